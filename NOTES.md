@@ -1,0 +1,15 @@
+# Notes
+
+## Open questions about the spec
+- **Does "their order" reach across signal numbers?** Taken as no, as in POSIX. Sends of one queued signal come out in the order they were sent, but of two different signals the lower number goes first.
+- **Can every signal be blocked?** Taken as no, since a kernel has to be able to end a process. The kernel names the signals that can't be blocked, ignored or handled, and they are 9 and 19 unless it says otherwise.
+- **What if a frame doesn't fit on the stack?** The step fails and changes nothing, so the signal is still pending. The kernel decides whether to grow the stack or end the process.
+
+## Rules that must always hold
+1. A thread never gets a signal that it blocks.
+2. No signal is lost or left stranded. It waits while it's blocked, and once an eligible thread unblocks it, exactly one thread gets it.
+3. Repeats of an ordinary signal merge. Queued signals arrive once each, with their values, in the order they were sent.
+4. Returning through an untouched frame restores the registers and the mask bit for bit, however deeply handlers nest.
+5. A frame never overwrites what the thread has on its stack, and nothing that a thread puts in its stack or registers can crash the kernel.
+6. An interrupted call either restarts with its arguments intact or fails, as the call and the handler ask.
+7. Checking for pending signals takes a few word operations, however many threads and signals there are.

@@ -1,0 +1,3 @@
+// The signal subsystem of a kernel, for simulated threads.
+
+pub module
