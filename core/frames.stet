@@ -1,0 +1,89 @@
+// The frame that holds a thread's state on its own stack while a handler runs.
+//
+// A frame starts at a multiple of 16, and is made of little-endian 64-bit words:
+//
+//   0   a marker       24  the mask    48  flags
+//   8   the signal     32  pc          56  r0 to r15
+//   16  its value      40  sp
+
+// A thread can put anything in its stack and its registers, and that mustn't crash the kernel.
+must not panic
+
+import ./sets { Signal, SignalSet }
+
+const general_count = 16
+
+pub const marker_offset = 0
+pub const signal_offset = 8
+pub const value_offset = 16
+pub const mask_offset = 24
+pub const pc_offset = 32
+pub const sp_offset = 40
+pub const flags_offset = 48
+pub const general_offset = 56
+pub const size = general_offset + 8 * general_count
+
+const alignment: u64 = 16
+
+// This reads "SIGFRAME" in a dump. It catches a return with the wrong sp, but not a forgery.
+const marker: u64 = 0x454d_4152_4647_4953
+
+// Only what a thread may set for itself belongs here, since a handler can rewrite its frame.
+pub data Registers {
+  general: [u64; general_count] = [0; general_count],
+  pc: u64 = 0,
+  sp: u64 = 0,
+  flags: u64 = 0,
+}
+
+// `base` is the address of the first byte. The stack grows down, toward it.
+pub data Stack { base: u64, bytes: List<u8> }
+
+// What a frame saves, and a return restores.
+pub data Context { registers: Registers, mask: SignalSet }
+
+// Writes a frame just below the stack pointer, and returns its address. Returns none, and writes
+// nothing, if the stack has no room there.
+pub fn push(
+  edit stack: Stack,
+  registers: Registers,
+  mask: SignalSet,
+  signal: Signal,
+  value: u64,
+) -> u64? {
+  if registers.sp < size { return none }
+  address = (registers.sp - size) & ~(alignment - 1)
+  if address < stack.base or registers.sp - stack.base > u64(stack.bytes.size) { return none }
+
+  start = Int(address - stack.base)
+  edit frame = stack.bytes[start..start + size]
+  frame.store_le64(marker_offset, marker)
+  frame.store_le64(signal_offset, u64(signal))
+  frame.store_le64(value_offset, value)
+  frame.store_le64(mask_offset, mask.bits)
+  frame.store_le64(pc_offset, registers.pc)
+  frame.store_le64(sp_offset, registers.sp)
+  frame.store_le64(flags_offset, registers.flags)
+  for i, word in registers.general { frame.store_le64(general_offset + 8 * i, word) }
+  address
+}
+
+// Returns what the frame at an address holds, or none if there's no frame there.
+pub fn load(stack: Stack, address: u64) -> Context? {
+  if address % alignment != 0 or address < stack.base { return none }
+  start = try Size.of(address - stack.base)
+  frame = try stack.bytes.slice(start, start + size)
+  if frame.load_le64(marker_offset) != marker { return none }
+
+  var registers = Registers {
+    pc: frame.load_le64(pc_offset),
+    sp: frame.load_le64(sp_offset),
+    flags: frame.load_le64(flags_offset),
+  }
+
+  for i in 0..general_count {
+    registers.general[i] = frame.load_le64(general_offset + 8 * i)
+  }
+
+  Context { registers, mask: SignalSet { bits: frame.load_le64(mask_offset) } }
+}
