@@ -1,10 +1,168 @@
 // The signal subsystem of a kernel, for simulated threads.
+//
+// The kernel runs the threads' code. Before it lets a thread go on, it asks `has_pending`, and if
+// so it calls `step`, which may point the thread at a handler. When that handler is done, the
+// kernel calls `return_from_handler`.
 
 pub module
 
+import ./core/frames
+import ./core/pending { Pending, Pool }
 import ./core/sets
 
 pub type Signal = sets.Signal
 pub type SignalSet = sets.SignalSet
+pub type Registers = frames.Registers
+pub type Stack = frames.Stack
+pub type QueueFull = pending.QueueFull
 
 pub const first_queued = sets.first_queued
+
+// The size of a frame, and where a handler or a debugger finds the saved state in one.
+pub const frame_size = frames.size
+pub const frame_mask_offset = frames.mask_offset
+pub const frame_pc_offset = frames.pc_offset
+pub const frame_sp_offset = frames.sp_offset
+pub const frame_flags_offset = frames.flags_offset
+pub const frame_general_offset = frames.general_offset
+
+// The general registers in which a handler gets its arguments and its return address.
+pub const signal_register = 0
+pub const value_register = 1
+pub const frame_register = 2
+pub const link_register = 15
+
+// Threads are numbered from 0, so `Int(id)` can index a table of the kernel's own.
+pub type ThreadId = distinct u32
+
+pub data Handler {
+  entry: u64,
+
+  // Where the handler returns to. The code there should make the kernel call `return_from_handler`.
+  return_address: u64,
+
+  // These are blocked while the handler runs, along with whatever the thread blocked already.
+  mask: SignalSet = SignalSet {},
+
+  // Unless this is set, the handler's own signal is blocked too. POSIX calls it SA_NODEFER.
+  is_reentrant: Bool = false,
+}
+
+// What `default` means for each signal, such as ending the process, is up to the kernel.
+pub type Action = default | handle(Handler)
+
+pub type Sent = added | merged
+
+pub data Delivery { signal: Signal, value: u64 }
+
+pub type Step =
+  | idle  // There was no signal to take.
+  | entered_handler(Delivery)
+  | default_action(Delivery)  // The signal has been taken, and the kernel should now act on it.
+
+// The stack pointer is outside the stack, or too near its base for a frame.
+pub data NoRoomForFrame { signal: Signal }
+
+NoRoomForFrame is Shown {
+  fn text(self) -> Text { "the stack has no room for the frame of signal {@signal}" }
+}
+
+pub data BadFrame { address: u64 }
+
+BadFrame is Shown {
+  fn text(self) -> Text { "there's no signal frame at 0x{@address.hex(1)}" }
+}
+
+type Thread { mask: SignalSet, pending: Pending, registers: Registers, stack: Stack }
+
+// The signals that the thread could take now.
+fn Thread.ready(self) -> SignalSet { @pending.set.difference(@mask) }
+
+pub type Process { threads: List<Thread>, actions: [Action; sets.last_signal], pool: Pool }
+
+// The process and its threads can hold `queue_capacity` queued signals between them. The memory for
+// those is allocated here, so that a send never has to.
+pub fn Process.new(queue_capacity: u32) -> Process {
+  Process { threads: [], actions: [Action.default; sets.last_signal], pool: Pool(queue_capacity) }
+}
+
+pub fn Process.add_thread(
+  edit self,
+  registers: Registers,
+  take stack: Stack,
+  mask: SignalSet = SignalSet {},
+) -> ThreadId {
+  id = ThreadId(@threads.size)
+  @threads.push(Thread { mask, pending: Pending(), registers, stack })
+  id
+}
+
+fn Process.thread(self, id: ThreadId) -> edit Thread { @threads[Int(id)] }
+
+// The kernel can edit the registers and the stack in place, as it runs the thread's code.
+pub fn Process.registers(self, id: ThreadId) -> edit Registers { @thread(id).registers }
+
+pub fn Process.stack(self, id: ThreadId) -> edit Stack { @thread(id).stack }
+
+pub fn Process.action(self, signal: Signal) -> Action { @actions[signal - 1] }
+
+pub fn Process.set_action(edit self, signal: Signal, action: Action) {
+  @actions[signal - 1] = action
+}
+
+pub fn Process.mask(self, id: ThreadId) -> SignalSet { @thread(id).mask }
+
+pub fn Process.set_mask(edit self, id: ThreadId, mask: SignalSet) { @thread(id).mask = mask }
+
+// Sends a signal that only this thread can take.
+pub fn Process.send_to(edit self, id: ThreadId, signal: Signal, value: u64 = 0) -> Sent
+    fails QueueFull {
+  if @threads[Int(id)].pending.add(edit @pool, signal, value) { :added } else { :merged }
+}
+
+// Whether `step` has a signal to take. This is the check to make after every system call.
+pub fn Process.has_pending(self, id: ThreadId) -> Bool { not @thread(id).ready().is_empty() }
+
+// Takes the lowest signal that's ready for a thread, and acts on it. A failure changes nothing, so
+// the signal is still pending.
+pub fn Process.step(edit self, id: ThreadId) -> Step fails NoRoomForFrame {
+  signal = @thread(id).ready().lowest() else return :idle
+  delivery = Delivery { signal, value: @thread(id).pending.first_value(@pool, signal) }
+  step: Step = match @action(signal) {
+    :default => :default_action(delivery)
+    :handle(handler) => {
+      @enter_handler(id, handler, delivery)
+      :entered_handler(delivery)
+    }
+  }
+
+  @threads[Int(id)].pending.remove_first(edit @pool, signal)
+  step
+}
+
+fn Process.enter_handler(edit self, id: ThreadId, handler: Handler, delivery: Delivery) {
+  Delivery { signal, value } = delivery
+  edit thread = @thread(id)
+  frame = frames.push(edit thread.stack, thread.registers, thread.mask, signal, value)
+    else fail NoRoomForFrame { signal }
+
+  thread.registers.pc = handler.entry
+  thread.registers.sp = frame
+  thread.registers.general[signal_register] = u64(signal)
+  thread.registers.general[value_register] = value
+  thread.registers.general[frame_register] = frame
+  thread.registers.general[link_register] = handler.return_address
+
+  mask = thread.mask.union(handler.mask)
+  @set_mask(id, if handler.is_reentrant { mask } else { mask.plus(signal) })
+}
+
+// Restores the registers and the mask from the frame at the thread's stack pointer, with any
+// changes that the handler made to it. A failure changes nothing.
+pub fn Process.return_from_handler(edit self, id: ThreadId) fails BadFrame {
+  edit thread = @thread(id)
+  address = thread.registers.sp
+  saved = frames.load(thread.stack, address) else fail BadFrame { address }
+  thread.registers = saved.registers
+  @set_mask(id, saved.mask)
+}
