@@ -6,6 +6,7 @@
 
 pub module
 
+import ./core/acceptors { Acceptors }
 import ./core/frames
 import ./core/pending { Pending, Pool }
 import ./core/sets
@@ -73,18 +74,35 @@ BadFrame is Shown {
   fn text(self) -> Text { "there's no signal frame at 0x{@address.hex(1)}" }
 }
 
-type Thread { mask: SignalSet, pending: Pending, registers: Registers, stack: Stack }
+type Thread {
+  mask: SignalSet,
+
+  // The process's pending signals for which this thread is the recipient. Each of those has one
+  // recipient, which doesn't block it, unless every thread blocks it.
+  assigned: SignalSet = SignalSet {},
+
+  // The signals that were sent to this thread in particular.
+  pending: Pending,
+  registers: Registers,
+  stack: Stack,
+}
 
 // The signals that the thread could take now.
-fn Thread.ready(self) -> SignalSet { @pending.set.difference(@mask) }
+fn Thread.ready(self) -> SignalSet { @pending.set.union(@assigned).difference(@mask) }
 
-pub type Process { threads: List<Thread>, actions: [Action; sets.last_signal], pool: Pool }
+pub type Process {
+  threads: List<Thread> = [],
+  actions: [Action; sets.last_signal] = [Action.default; sets.last_signal],
+
+  // The signals that were sent to the process as a whole.
+  pending: Pending = Pending(),
+  pool: Pool,
+  acceptors: Acceptors = Acceptors(),
+}
 
 // The process and its threads can hold `queue_capacity` queued signals between them. The memory for
 // those is allocated here, so that a send never has to.
-pub fn Process.new(queue_capacity: u32) -> Process {
-  Process { threads: [], actions: [Action.default; sets.last_signal], pool: Pool(queue_capacity) }
-}
+pub fn Process.new(queue_capacity: u32) -> Process { Process { pool: Pool(queue_capacity) } }
 
 pub fn Process.add_thread(
   edit self,
@@ -93,7 +111,9 @@ pub fn Process.add_thread(
   mask: SignalSet = SignalSet {},
 ) -> ThreadId {
   id = ThreadId(@threads.size)
-  @threads.push(Thread { mask, pending: Pending(), registers, stack })
+  @threads.push(Thread { mask: SignalSet.all(), pending: Pending(), registers, stack })
+  @acceptors.grow_to(@threads.size)
+  @set_mask(id, mask)
   id
 }
 
@@ -112,7 +132,36 @@ pub fn Process.set_action(edit self, signal: Signal, action: Action) {
 
 pub fn Process.mask(self, id: ThreadId) -> SignalSet { @thread(id).mask }
 
-pub fn Process.set_mask(edit self, id: ThreadId, mask: SignalSet) { @thread(id).mask = mask }
+// The thread becomes the recipient of the process's signals that were waiting for someone to
+// unblock them, and those that it now blocks go to other threads.
+pub fn Process.set_mask(edit self, id: ThreadId, mask: SignalSet) {
+  unassigned = @pending.set.difference(@acceptors.accepted())
+  edit thread = @thread(id)
+  var released = thread.assigned.intersection(mask)
+  thread.assigned = thread.assigned.union(unassigned).difference(mask)
+  thread.mask = mask
+  @acceptors.set(Int(id), SignalSet.all().difference(mask))
+
+  while released.lowest() is some(signal) {
+    @choose_recipient(signal)
+    released = released.minus(signal)
+  }
+}
+
+// Sends a signal to the process. Its recipient is the lowest-numbered thread that doesn't block it,
+// or if they all do, the first to unblock it.
+pub fn Process.send(edit self, signal: Signal, value: u64 = 0) -> Sent fails QueueFull {
+  was_pending = @pending.set.has(signal)
+  if not @pending.add(edit @pool, signal, value) { return :merged }
+  if not was_pending { @choose_recipient(signal) }
+  :added
+}
+
+fn Process.choose_recipient(edit self, signal: Signal) {
+  id = ThreadId(@acceptors.first(signal) else return)
+  edit thread = @thread(id)
+  thread.assigned = thread.assigned.plus(signal)
+}
 
 // Sends a signal that only this thread can take.
 pub fn Process.send_to(edit self, id: ThreadId, signal: Signal, value: u64 = 0) -> Sent
@@ -127,34 +176,67 @@ pub fn Process.has_pending(self, id: ThreadId) -> Bool { not @thread(id).ready()
 // the signal is still pending.
 pub fn Process.step(edit self, id: ThreadId) -> Step fails NoRoomForFrame {
   signal = @thread(id).ready().lowest() else return :idle
-  delivery = Delivery { signal, value: @thread(id).pending.first_value(@pool, signal) }
-  step: Step = match @action(signal) {
-    :default => :default_action(delivery)
+  source = @source(id, signal)
+  delivery = Delivery { signal, value: @first_value(id, source, signal) }
+  match @action(signal) {
+    :default => {
+      @remove_first(id, source, signal)
+      :default_action(delivery)
+    }
     :handle(handler) => {
-      @enter_handler(id, handler, delivery)
+      // The frame comes first, as it's the only part that can fail. The mask comes last, so that
+      // only later sends of the signal are passed to another thread.
+      @thread(id).enter_handler(handler, delivery)
+      @remove_first(id, source, signal)
+      mask = @mask(id).union(handler.mask)
+      @set_mask(id, if handler.is_reentrant { mask } else { mask.plus(signal) })
       :entered_handler(delivery)
     }
   }
-
-  @threads[Int(id)].pending.remove_first(edit @pool, signal)
-  step
 }
 
-fn Process.enter_handler(edit self, id: ThreadId, handler: Handler, delivery: Delivery) {
+// Whom a signal was sent to.
+type Source = thread | process
+
+// Says where a signal that's ready for a thread should be taken from. If it's been sent to both,
+// queued signals still have to keep their order.
+fn Process.source(self, id: ThreadId, signal: Signal) -> Source {
+  thread = @thread(id)
+  if not thread.assigned.has(signal) { return :thread }
+  if not thread.pending.set.has(signal) { return :process }
+  if @pending.was_sent_before(thread.pending, @pool, signal) { :process } else { :thread }
+}
+
+fn Process.first_value(self, id: ThreadId, source: Source, signal: Signal) -> u64 {
+  match source {
+    :thread => @thread(id).pending.first_value(@pool, signal)
+    :process => @pending.first_value(@pool, signal)
+  }
+}
+
+fn Process.remove_first(edit self, id: ThreadId, source: Source, signal: Signal) {
+  edit thread = @threads[Int(id)]
+  match source {
+    :thread => thread.pending.remove_first(edit @pool, signal)
+    :process => {
+      @pending.remove_first(edit @pool, signal)
+      thread.assigned = thread.assigned.intersection(@pending.set)
+    }
+  }
+}
+
+// Saves the thread's state in a frame, and sets its registers to run a handler.
+fn Thread.enter_handler(edit self, handler: Handler, delivery: Delivery) fails NoRoomForFrame {
   Delivery { signal, value } = delivery
-  edit thread = @thread(id)
-  frame = frames.push(edit thread.stack, thread.registers, thread.mask, signal, value)
+  frame = frames.push(edit @stack, @registers, @mask, signal, value)
     else fail NoRoomForFrame { signal }
 
-  thread.registers.pc = handler.entry
-  thread.registers.sp = frame
-  thread.registers.general[signal_register] = u64(signal)
-  thread.registers.general[value_register] = value
-  thread.registers.general[frame_register] = frame
-  thread.registers.general[link_register] = handler.return_address
-
-  mask = thread.mask.union(handler.mask)
-  @set_mask(id, if handler.is_reentrant { mask } else { mask.plus(signal) })
+  @registers.pc = handler.entry
+  @registers.sp = frame
+  @registers.general[signal_register] = u64(signal)
+  @registers.general[value_register] = value
+  @registers.general[frame_register] = frame
+  @registers.general[link_register] = handler.return_address
 }
 
 // Restores the registers and the mask from the frame at the thread's stack pointer, with any
