@@ -19,6 +19,9 @@ pub type QueueFull = pending.QueueFull
 
 pub const first_queued = sets.first_queued
 
+// SIGKILL and SIGSTOP, as Linux numbers them.
+pub const kill_and_stop: SignalSet = SignalSet.of([9, 19])
+
 // The size of a frame, and where a handler or a debugger finds the saved state in one.
 pub const frame_size = frames.size
 pub const frame_mask_offset = frames.mask_offset
@@ -50,9 +53,9 @@ pub data Handler {
 }
 
 // What `default` means for each signal, such as ending the process, is up to the kernel.
-pub type Action = default | handle(Handler)
+pub type Action = default | ignore | handle(Handler)
 
-pub type Sent = added | merged
+pub type Sent = added | merged | ignored
 
 pub data Delivery { signal: Signal, value: u64 }
 
@@ -60,6 +63,13 @@ pub type Step =
   | idle  // There was no signal to take.
   | entered_handler(Delivery)
   | default_action(Delivery)  // The signal has been taken, and the kernel should now act on it.
+  | discarded(Delivery)  // It's ignored, but had to wait since it was blocked when it was sent.
+
+pub data Uncatchable { signal: Signal }
+
+Uncatchable is Shown {
+  fn text(self) -> Text { "signal {@signal} can't be ignored or handled" }
+}
 
 // The stack pointer is outside the stack, or too near its base for a frame.
 pub data NoRoomForFrame { signal: Signal }
@@ -91,6 +101,7 @@ type Thread {
 fn Thread.ready(self) -> SignalSet { @pending.set.union(@assigned).difference(@mask) }
 
 pub type Process {
+  uncatchable: SignalSet,
   threads: List<Thread> = [],
   actions: [Action; sets.last_signal] = [Action.default; sets.last_signal],
 
@@ -102,7 +113,12 @@ pub type Process {
 
 // The process and its threads can hold `queue_capacity` queued signals between them. The memory for
 // those is allocated here, so that a send never has to.
-pub fn Process.new(queue_capacity: u32) -> Process { Process { pool: Pool(queue_capacity) } }
+//
+// The `uncatchable` signals can't be blocked, ignored or handled, and are taken ahead of all
+// others.
+pub fn Process.new(queue_capacity: u32, uncatchable: SignalSet = kill_and_stop) -> Process {
+  Process { uncatchable, pool: Pool(queue_capacity) }
+}
 
 pub fn Process.add_thread(
   edit self,
@@ -126,15 +142,28 @@ pub fn Process.stack(self, id: ThreadId) -> edit Stack { @thread(id).stack }
 
 pub fn Process.action(self, signal: Signal) -> Action { @actions[signal - 1] }
 
-pub fn Process.set_action(edit self, signal: Signal, action: Action) {
+// Ignoring a signal discards whatever is pending of it, even where it's blocked.
+pub fn Process.set_action(edit self, signal: Signal, action: Action) fails Uncatchable {
+  if @uncatchable.has(signal) and action is not :default { fail Uncatchable { signal } }
   @actions[signal - 1] = action
+  if action is :ignore { @discard(signal) }
+}
+
+fn Process.discard(edit self, signal: Signal) {
+  signals = SignalSet.of([signal])
+  @pending.discard(edit @pool, signals)
+  for edit thread in @threads {
+    thread.pending.discard(edit @pool, signals)
+    thread.assigned = thread.assigned.minus(signal)
+  }
 }
 
 pub fn Process.mask(self, id: ThreadId) -> SignalSet { @thread(id).mask }
 
 // The thread becomes the recipient of the process's signals that were waiting for someone to
 // unblock them, and those that it now blocks go to other threads.
-pub fn Process.set_mask(edit self, id: ThreadId, mask: SignalSet) {
+pub fn Process.set_mask(edit self, id: ThreadId, wanted: SignalSet) {
+  mask = wanted.difference(@uncatchable)
   unassigned = @pending.set.difference(@acceptors.accepted())
   edit thread = @thread(id)
   var released = thread.assigned.intersection(mask)
@@ -151,6 +180,8 @@ pub fn Process.set_mask(edit self, id: ThreadId, mask: SignalSet) {
 // Sends a signal to the process. Its recipient is the lowest-numbered thread that doesn't block it,
 // or if they all do, the first to unblock it.
 pub fn Process.send(edit self, signal: Signal, value: u64 = 0) -> Sent fails QueueFull {
+  // A blocked signal is kept even if it's ignored, as it may have a handler by the time it's taken.
+  if @action(signal) is :ignore and @acceptors.accepted().has(signal) { return :ignored }
   was_pending = @pending.set.has(signal)
   if not @pending.add(edit @pool, signal, value) { return :merged }
   if not was_pending { @choose_recipient(signal) }
@@ -166,22 +197,28 @@ fn Process.choose_recipient(edit self, signal: Signal) {
 // Sends a signal that only this thread can take.
 pub fn Process.send_to(edit self, id: ThreadId, signal: Signal, value: u64 = 0) -> Sent
     fails QueueFull {
+  if not @mask(id).has(signal) and @action(signal) is :ignore { return :ignored }
   if @threads[Int(id)].pending.add(edit @pool, signal, value) { :added } else { :merged }
 }
 
 // Whether `step` has a signal to take. This is the check to make after every system call.
 pub fn Process.has_pending(self, id: ThreadId) -> Bool { not @thread(id).ready().is_empty() }
 
-// Takes the lowest signal that's ready for a thread, and acts on it. A failure changes nothing, so
-// the signal is still pending.
+// Takes one signal that's ready for a thread, and acts on it. Uncatchable signals come first, and
+// then the lowest. A failure changes nothing, so the signal is still pending.
 pub fn Process.step(edit self, id: ThreadId) -> Step fails NoRoomForFrame {
-  signal = @thread(id).ready().lowest() else return :idle
+  ready = @thread(id).ready()
+  signal = ready.intersection(@uncatchable).lowest() else ready.lowest() else return :idle
   source = @source(id, signal)
   delivery = Delivery { signal, value: @first_value(id, source, signal) }
   match @action(signal) {
     :default => {
       @remove_first(id, source, signal)
       :default_action(delivery)
+    }
+    :ignore => {
+      @remove_first(id, source, signal)
+      :discarded(delivery)
     }
     :handle(handler) => {
       // The frame comes first, as it's the only part that can fail. The mask comes last, so that
