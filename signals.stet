@@ -10,6 +10,7 @@ import ./core/acceptors { Acceptors }
 import ./core/frames
 import ./core/pending { Pending, Pool }
 import ./core/sets
+import ./core/wake_list { WakeList }
 
 pub type Signal = sets.Signal
 pub type SignalSet = sets.SignalSet
@@ -109,6 +110,7 @@ pub type Process {
   pending: Pending = Pending(),
   pool: Pool,
   acceptors: Acceptors = Acceptors(),
+  to_wake: WakeList = WakeList(),
 }
 
 // The process and its threads can hold `queue_capacity` queued signals between them. The memory for
@@ -129,6 +131,7 @@ pub fn Process.add_thread(
   id = ThreadId(@threads.size)
   @threads.push(Thread { mask: SignalSet.all(), pending: Pending(), registers, stack })
   @acceptors.grow_to(@threads.size)
+  @to_wake.grow_to(@threads.size)
   @set_mask(id, mask)
   id
 }
@@ -166,9 +169,11 @@ pub fn Process.set_mask(edit self, id: ThreadId, wanted: SignalSet) {
   mask = wanted.difference(@uncatchable)
   unassigned = @pending.set.difference(@acceptors.accepted())
   edit thread = @thread(id)
+  was_ready = thread.ready()
   var released = thread.assigned.intersection(mask)
   thread.assigned = thread.assigned.union(unassigned).difference(mask)
   thread.mask = mask
+  if not thread.ready().difference(was_ready).is_empty() { @to_wake.add(u32(id)) }
   @acceptors.set(Int(id), SignalSet.all().difference(mask))
 
   while released.lowest() is some(signal) {
@@ -192,13 +197,27 @@ fn Process.choose_recipient(edit self, signal: Signal) {
   id = ThreadId(@acceptors.first(signal) else return)
   edit thread = @thread(id)
   thread.assigned = thread.assigned.plus(signal)
+  @to_wake.add(u32(id))
 }
 
 // Sends a signal that only this thread can take.
 pub fn Process.send_to(edit self, id: ThreadId, signal: Signal, value: u64 = 0) -> Sent
     fails QueueFull {
-  if not @mask(id).has(signal) and @action(signal) is :ignore { return :ignored }
-  if @threads[Int(id)].pending.add(edit @pool, signal, value) { :added } else { :merged }
+  is_blocked = @mask(id).has(signal)
+  if not is_blocked and @action(signal) is :ignore { return :ignored }
+  if not @threads[Int(id)].pending.add(edit @pool, signal, value) { return :merged }
+  if not is_blocked { @to_wake.add(u32(id)) }
+  :added
+}
+
+// Returns a thread that has been given a signal and has yet to take it, so that the kernel can wake
+// or interrupt it. Any call that changes the process may add some, so afterward ask until there are
+// none. Each thread should be stepped until it has nothing pending, as it won't be named again.
+pub fn Process.next_to_wake(edit self) -> ThreadId? {
+  loop {
+    id = ThreadId(try @to_wake.pop())
+    if @has_pending(id) { return id }
+  }
 }
 
 // Whether `step` has a signal to take. This is the check to make after every system call.

@@ -28,3 +28,9 @@ pub fn run_handlers(edit process: Process, id: ThreadId) -> List<(Int, u64)> {
 
   taken
 }
+
+pub fn woken(edit process: Process) -> List<ThreadId> {
+  var ids = List<ThreadId>()
+  while process.next_to_wake() is some(id) { ids.push(id) }
+  ids
+}
