@@ -7,6 +7,7 @@
 pub module
 
 import ./core/acceptors { Acceptors }
+import ./core/calls
 import ./core/frames
 import ./core/pending { Pending, Pool }
 import ./core/sets
@@ -16,6 +17,9 @@ pub type Signal = sets.Signal
 pub type SignalSet = sets.SignalSet
 pub type Registers = frames.Registers
 pub type Stack = frames.Stack
+pub type Call = calls.Call
+pub type CallPolicy = calls.Policy
+pub type CallOutcome = calls.Outcome
 pub type QueueFull = pending.QueueFull
 
 pub const first_queued = sets.first_queued
@@ -37,6 +41,10 @@ pub const value_register = 1
 pub const frame_register = 2
 pub const link_register = 15
 
+// A call that a handler makes fail has -EINTR as its result.
+pub const result_register = calls.result_register
+pub const interrupted_result: u64 = calls.interrupted_result
+
 // Threads are numbered from 0, so `Int(id)` can index a table of the kernel's own.
 pub type ThreadId = distinct u32
 
@@ -51,6 +59,9 @@ pub data Handler {
 
   // Unless this is set, the handler's own signal is blocked too. POSIX calls it SA_NODEFER.
   is_reentrant: Bool = false,
+
+  // This decides for a call whose policy is `ask_handler`. POSIX calls it SA_RESTART.
+  restarts_calls: Bool = false,
 }
 
 // What `default` means for each signal, such as ending the process, is up to the kernel.
@@ -62,7 +73,7 @@ pub data Delivery { signal: Signal, value: u64 }
 
 pub type Step =
   | idle  // There was no signal to take.
-  | entered_handler(Delivery)
+  | entered_handler(Delivery, CallOutcome?)  // There's an outcome if the thread was in a call.
   | default_action(Delivery)  // The signal has been taken, and the kernel should now act on it.
   | discarded(Delivery)  // It's ignored, but had to wait since it was blocked when it was sent.
 
@@ -94,6 +105,9 @@ type Thread {
 
   // The signals that were sent to this thread in particular.
   pending: Pending,
+
+  // The call in which the thread is waiting.
+  call: Call? = none,
   registers: Registers,
   stack: Stack,
 }
@@ -220,6 +234,30 @@ pub fn Process.next_to_wake(edit self) -> ThreadId? {
   }
 }
 
+// Notes that a thread is waiting in a call that a handler may interrupt. Its registers should be as
+// they were when it made the call, with pc at the next instruction.
+pub fn Process.begin_call(edit self, id: ThreadId, call: Call) {
+  require @call(id) is none
+
+  @thread(id).call = call
+
+  // A signal that came just before the wait mustn't be slept through.
+  if @has_pending(id) { @to_wake.add(u32(id)) }
+}
+
+// Ends a wait with the call's own result. A call that has done part of its work should end this way
+// before the thread is stepped, since a restart would do that part again.
+pub fn Process.finish_call(edit self, id: ThreadId, returned: u64) {
+  require @call(id) is not none
+
+  edit thread = @thread(id)
+  thread.call = none
+  thread.registers.general[result_register] = returned
+}
+
+// The call in which a thread is waiting. Only `finish_call` or a handler ends the wait.
+pub fn Process.call(self, id: ThreadId) -> Call? { @thread(id).call }
+
 // Whether `step` has a signal to take. This is the check to make after every system call.
 pub fn Process.has_pending(self, id: ThreadId) -> Bool { not @thread(id).ready().is_empty() }
 
@@ -242,11 +280,11 @@ pub fn Process.step(edit self, id: ThreadId) -> Step fails NoRoomForFrame {
     :handle(handler) => {
       // The frame comes first, as it's the only part that can fail. The mask comes last, so that
       // only later sends of the signal are passed to another thread.
-      @thread(id).enter_handler(handler, delivery)
+      outcome = @thread(id).enter_handler(handler, delivery)
       @remove_first(id, source, signal)
       mask = @mask(id).union(handler.mask)
       @set_mask(id, if handler.is_reentrant { mask } else { mask.plus(signal) })
-      :entered_handler(delivery)
+      :entered_handler(delivery, outcome)
     }
   }
 }
@@ -281,23 +319,34 @@ fn Process.remove_first(edit self, id: ThreadId, source: Source, signal: Signal)
   }
 }
 
-// Saves the thread's state in a frame, and sets its registers to run a handler.
-fn Thread.enter_handler(edit self, handler: Handler, delivery: Delivery) fails NoRoomForFrame {
+// Saves the thread's state in a frame, and sets its registers to run a handler. The outcome of a
+// call is saved as part of that state, so a nested handler can't decide it again.
+fn Thread.enter_handler(edit self, handler: Handler, delivery: Delivery) -> CallOutcome? {
   Delivery { signal, value } = delivery
-  frame = frames.push(edit @stack, @registers, @mask, signal, value)
-    else fail NoRoomForFrame { signal }
+  var resumed = @registers, outcome: CallOutcome? = none
+  if @call is some(call) {
+    decided = calls.outcome(call.policy, handler.restarts_calls)
+    resumed = call.interrupt(resumed, decided)
+    outcome = decided
+  }
 
+  frame = frames.push(edit @stack, resumed, @mask, signal, value)
+    else fail NoRoomForFrame { signal }
+  @call = none
   @registers.pc = handler.entry
   @registers.sp = frame
   @registers.general[signal_register] = u64(signal)
   @registers.general[value_register] = value
   @registers.general[frame_register] = frame
   @registers.general[link_register] = handler.return_address
+  outcome
 }
 
 // Restores the registers and the mask from the frame at the thread's stack pointer, with any
 // changes that the handler made to it. A failure changes nothing.
 pub fn Process.return_from_handler(edit self, id: ThreadId) fails BadFrame {
+  require @call(id) is none
+
   edit thread = @thread(id)
   address = thread.registers.sp
   saved = frames.load(thread.stack, address) else fail BadFrame { address }

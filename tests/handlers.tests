@@ -6,7 +6,7 @@ test "a handler starts with its arguments, on a frame, with more blocked" {
   id = spawn(edit process, blocked: [3])
   expect not process.has_pending(id) and process.step(id) == :idle
   expect process.send_to(id, 10, 77) == :added and process.has_pending(id)
-  expect process.step(id) == :entered_handler(Delivery { signal: 10, value: 77 })
+  expect process.step(id) == :entered_handler(Delivery { signal: 10, value: 77 }, none)
 
   registers = process.registers(id)
   expect registers.pc == 0x500 and registers.sp == 0x7340
@@ -59,7 +59,7 @@ test "nested handlers unwind bit for bit" (levels: List<(Registers, SignalSet, u
     before = (process.registers(id), process.mask(id))
 
     _ = process.send_to(id, 10)
-    expect process.step(id) is :entered_handler(_)
+    expect process.step(id) is :entered_handler(_, _)
     expected.push((before.0, before.1, process.registers(id).sp))
   }
 

@@ -21,7 +21,7 @@ pub fn spawn(edit process: Process, blocked: [Signal] = [], stack_size: Size = 1
 // Runs each handler to its end, until nothing is left, and returns the signals and their values.
 pub fn run_handlers(edit process: Process, id: ThreadId) -> List<(Int, u64)> {
   var taken = List<(Int, u64)>()
-  while process.step(id) is :entered_handler(Delivery { signal, value }) {
+  while process.step(id) is :entered_handler(Delivery { signal, value }, _) {
     taken.push((signal, value))
     process.return_from_handler(id)
   }

@@ -47,8 +47,8 @@ test "while one thread handles a queued signal, the next in line goes to another
   var process = handling([40])
   ids = [spawn(edit process), spawn(edit process)]
   for value in u64(1)..=3 { _ = process.send(40, value) }
-  expect process.step(ids[0]) == :entered_handler(Delivery { signal: 40, value: 1 })
-  expect process.step(ids[1]) == :entered_handler(Delivery { signal: 40, value: 2 })
+  expect process.step(ids[0]) == :entered_handler(Delivery { signal: 40, value: 1 }, none)
+  expect process.step(ids[1]) == :entered_handler(Delivery { signal: 40, value: 2 }, none)
   expect recipients(process, ids).is_empty()
   process.return_from_handler(ids[1])
   expect run_handlers(edit process, ids[1]) == [(40, 3)]
