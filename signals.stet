@@ -45,7 +45,8 @@ pub const link_register = 15
 pub const result_register = calls.result_register
 pub const interrupted_result: u64 = calls.interrupted_result
 
-// Threads are numbered from 0, so `Int(id)` can index a table of the kernel's own.
+// Threads are numbered from 0, so `Int(id)` can index a table of the kernel's own. Like a file
+// descriptor, a removed thread's id is given out again, and until then it's a bug to use it.
 pub type ThreadId = distinct u32
 
 pub data Handler {
@@ -97,6 +98,8 @@ BadFrame is Shown {
 }
 
 type Thread {
+  // A removed thread keeps its slot, with everything blocked and nothing pending.
+  is_removed: Bool = false,
   mask: SignalSet,
 
   // The process's pending signals for which this thread is the recipient. Each of those has one
@@ -118,6 +121,7 @@ fn Thread.ready(self) -> SignalSet { @pending.set.union(@assigned).difference(@m
 pub type Process {
   uncatchable: SignalSet,
   threads: List<Thread> = [],
+  free_ids: List<ThreadId> = [],
   actions: [Action; sets.last_signal] = [Action.default; sets.last_signal],
 
   // The signals that were sent to the process as a whole.
@@ -142,15 +146,39 @@ pub fn Process.add_thread(
   take stack: Stack,
   mask: SignalSet = SignalSet {},
 ) -> ThreadId {
-  id = ThreadId(@threads.size)
-  @threads.push(Thread { mask: SignalSet.all(), pending: Pending(), registers, stack })
-  @acceptors.grow_to(@threads.size)
-  @to_wake.grow_to(@threads.size)
+  thread = Thread { mask: SignalSet.all(), pending: Pending(), registers, stack }
+  id = @free_ids.pop() else ThreadId(@threads.size)
+  if Int(id) < @threads.size {
+    @threads[Int(id)] = thread
+  } else {
+    @threads.push(thread)
+    @acceptors.grow_to(@threads.size)
+    @to_wake.grow_to(@threads.size)
+  }
+
   @set_mask(id, mask)
   id
 }
 
-fn Process.thread(self, id: ThreadId) -> edit Thread { @threads[Int(id)] }
+// The signals that were sent to this thread are discarded, and those of the process go to others.
+pub fn Process.remove_thread(edit self, id: ThreadId) {
+  @apply_mask(id, SignalSet.all())
+  edit thread = @threads[Int(id)]
+  thread.pending.discard(edit @pool, SignalSet.all())
+  thread.stack.bytes = []
+  thread.is_removed = true
+  @free_ids.push(id)
+}
+
+pub fn Process.has_thread(self, id: ThreadId) -> Bool {
+  @threads.get(Int(id)) is some(thread) and not thread.is_removed
+}
+
+fn Process.thread(self, id: ThreadId) -> edit Thread {
+  require @has_thread(id)
+
+  @threads[Int(id)]
+}
 
 // The kernel can edit the registers and the stack in place, as it runs the thread's code.
 pub fn Process.registers(self, id: ThreadId) -> edit Registers { @thread(id).registers }
@@ -180,7 +208,10 @@ pub fn Process.mask(self, id: ThreadId) -> SignalSet { @thread(id).mask }
 // The thread becomes the recipient of the process's signals that were waiting for someone to
 // unblock them, and those that it now blocks go to other threads.
 pub fn Process.set_mask(edit self, id: ThreadId, wanted: SignalSet) {
-  mask = wanted.difference(@uncatchable)
+  @apply_mask(id, wanted.difference(@uncatchable))
+}
+
+fn Process.apply_mask(edit self, id: ThreadId, mask: SignalSet) {
   unassigned = @pending.set.difference(@acceptors.accepted())
   edit thread = @thread(id)
   was_ready = thread.ready()
@@ -259,7 +290,7 @@ pub fn Process.finish_call(edit self, id: ThreadId, returned: u64) {
 pub fn Process.call(self, id: ThreadId) -> Call? { @thread(id).call }
 
 // Whether `step` has a signal to take. This is the check to make after every system call.
-pub fn Process.has_pending(self, id: ThreadId) -> Bool { not @thread(id).ready().is_empty() }
+pub fn Process.has_pending(self, id: ThreadId) -> Bool { not @threads[Int(id)].ready().is_empty() }
 
 // Takes one signal that's ready for a thread, and acts on it. Uncatchable signals come first, and
 // then the lowest. A failure changes nothing, so the signal is still pending.

@@ -1,0 +1,34 @@
+import signals { Call, ThreadId }
+import ./helpers { handling, run_handlers, spawn, woken }
+
+test "a removed thread's own signals go with it, and the process's are passed on" {
+  var process = handling([10, 11])
+  (first, second) = (spawn(edit process), spawn(edit process))
+  _ = process.send(10, 1)
+  _ = process.send_to(first, 11, 2)
+  process.remove_thread(first)
+  expect not process.has_thread(first) and process.has_thread(second)
+  expect woken(edit process) == [second]
+  expect run_handlers(edit process, second) == [(10, 1)]
+}
+
+test "even a kill waits, while there's no thread to take it" {
+  var process = handling([])
+  process.remove_thread(spawn(edit process))
+  _ = process.send(9)
+  expect woken(edit process).is_empty()
+  expect process.step(spawn(edit process)) is :default_action(_)
+}
+
+test "a thread that reuses an id starts afresh, and the old one's room in the queue is free" {
+  var process = handling([40])
+  for _ in 0..3 {
+    id = spawn(edit process)
+    expect id == ThreadId(0) and not process.has_pending(id) and process.call(id) is none
+    for _ in 0..8 { expect process.send_to(id, 40) == :added }
+    process.begin_call(id, Call { address: 0x100 })
+    process.remove_thread(id)
+  }
+
+  expect not process.has_thread(ThreadId(1))
+}
