@@ -1,0 +1,160 @@
+// Plays long random histories, in which several threads act in any order, on both the package and
+// its model, and compares the two after every move.
+import random { Rng }
+import signals { Action, Call, CallPolicy, Handler, Process, Signal, SignalSet, ThreadId }
+import ./helpers { spawn, stack_base, woken }
+import ./model { Model, PlainThread, Waiting }
+
+// There are few, so that they meet often. They include the ends of both kinds, and a kill.
+const signals_in_play: List<Signal> = [1, 9, 31, 32, 40, 64]
+const max_threads = 5
+
+type World { rng: Rng, process: Process, model: Model }
+
+fn World.one_in(edit self, n: Int) -> Bool { @rng.below(n) == 0 }
+
+fn World.word(edit self) -> u64 { u64(@rng.below(1 << 62)) *% 0x9e37_79b9_7f4a_7c15 }
+
+fn World.signal(edit self) -> Signal { signals_in_play[@rng.below(signals_in_play.size)] }
+
+fn World.some_signals(edit self) -> List<Signal> { List.filled_by(@rng.below(8), _ => @signal()) }
+
+fn World.add_thread(edit self) {
+  blocked = @some_signals()
+  id = spawn(edit @process, blocked, stack_size: 200 + @rng.below(1000))
+  expect not @model.threads.has(Int(id))
+  @model.threads[Int(id)] = PlainThread { registers: @process.registers(id), stack_base }
+  @model.set_mask(Int(id), blocked.map(signal => Int(signal)))
+}
+
+fn World.set_action(edit self, signal: Signal) {
+  handler = Handler {
+    entry: @word(),
+    return_address: @word(),
+    mask: SignalSet.of(@some_signals().first_items(2)),
+    is_reentrant: @one_in(3),
+    restarts_calls: @one_in(2),
+  }
+
+  action: Action = if @one_in(4) {
+    :ignore
+  } else if @one_in(5) {
+    :default
+  } else {
+    :handle(handler)
+  }
+
+  if @model.set_action(signal, action) {
+    expect @process.set_action(signal, action) succeeds
+  } else {
+    expect @process.set_action(signal, action) fails signals.Uncatchable { .. }
+  }
+}
+
+fn World.send(edit self, target: Int?) {
+  (signal, value) = (@signal(), @word())
+  sent = some(match target {
+    some(id) => @process.send_to(ThreadId(id), signal, value)
+    none => @process.send(signal, value)
+  }) catch _ {
+    none
+  }
+
+  expect sent == @model.send(Waiting { target, signal, value })
+}
+
+// The thread's own code changes its registers, and pushes some bytes if there's room.
+fn World.compute(edit self, id: ThreadId) {
+  var registers = @process.registers(id)
+  for i in 0..16 { registers.general[i] = @word() }
+  (registers.pc, registers.flags) = (@word(), @word())
+  top = Int(registers.sp - stack_base)
+  pushed = min(@rng.below(12), top)
+  @process.stack(id).bytes[top - pushed..top].fill(0xff)
+  registers.sp -= u64(pushed)
+  @process.registers(id) = registers
+  @model.thread(Int(id)).registers = registers
+}
+
+fn World.begin_or_finish_call(edit self, id: ThreadId) {
+  word = @word()
+  call = Call { address: word, policy: CallPolicy.all[@rng.below(3)] }
+  edit thread = @model.thread(Int(id))
+  if thread.call.take() is none {
+    @process.begin_call(id, call)
+    thread.call = call
+    expect woken(edit @process) == if @model.ready(Int(id)).is_empty() { [] } else { [id] }
+  } else {
+    @process.finish_call(id, word)
+    thread.registers.general[0] = word
+  }
+}
+
+fn World.return_from_handler(edit self, id: ThreadId) {
+  @process.registers(id).sp = @model.thread(Int(id)).saved.last()?.frame else return
+  @process.return_from_handler(id)
+  @model.return_from_handler(Int(id))
+}
+
+fn World.move(edit self) {
+  ids = @model.threads.keys()
+  if ids.size < max_threads and @one_in(4 + 10 * ids.size) { return @add_thread() }
+  number = @rng.choice(ids) else return @send(none)
+  id = ThreadId(number)
+  is_running = @model.thread(number).call is none
+  match @rng.below(50) {
+    0 => {
+      @process.remove_thread(id)
+      @model.remove_thread(number)
+    }
+    1..=2 => @set_action(@signal())
+    3..=7 => {
+      blocked = @some_signals()
+      @process.set_mask(id, SignalSet.of(blocked))
+      @model.set_mask(number, blocked.map(signal => Int(signal)))
+    }
+    8..=14 => @send(none)
+    15..=18 => @send(number)
+    19..=22 => @begin_or_finish_call(id)
+    23..=25 if is_running => @compute(id)
+    26..=35 if is_running => @return_from_handler(id)
+    else => expect (some(@process.step(id)) catch _ { none }) == @model.step(number)
+  }
+}
+
+fn World.compare(edit self, before: Model) {
+  to_wake = woken(edit @process)
+  for id in to_wake { expect not @model.ready(Int(id)).is_empty() }
+  for number in 0..max_threads {
+    id = ThreadId(number)
+    expect @process.has_thread(id) == @model.threads.has(number)
+    thread = @model.threads.get(number) else continue
+    expect @process.registers(id) == thread.registers and @process.call(id) == thread.call
+    expect @process.mask(id) == SignalSet.of(thread.blocked.map(signal => Signal(signal)))
+
+    (ready, was_ready) = (@model.ready(number), before.ready(number))
+    expect @process.has_pending(id) == (not ready.is_empty())
+    if ready.any(signal => not was_ready.has(signal)) { expect to_wake.has(id) }
+  }
+
+  // Whatever the rule for recipients, no signal may be stuck while a thread could take it.
+  for sent in @model.waiting {
+    eligible = @model.threads.keys().filter(number => {
+      (sent.target else number) == number and not @process.mask(ThreadId(number)).has(sent.signal)
+    })
+
+    expect eligible.is_empty() or eligible.any(number => @process.has_pending(ThreadId(number)))
+  }
+}
+
+test "the package agrees with its model" (seed: u32) {
+  var rng = random.new(seed)
+  queue_capacity = rng.below(12)
+  var world = World { rng, process: Process(u32(queue_capacity)), model: Model { queue_capacity } }
+  for signal in signals_in_play { world.set_action(signal) }
+  for _ in 0..500 {
+    before = copy world.model
+    world.move()
+    world.compare(before)
+  }
+}
