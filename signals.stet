@@ -379,8 +379,8 @@ pub fn Process.return_from_handler(edit self, id: ThreadId) fails BadFrame {
   require @call(id) is none
 
   edit thread = @thread(id)
-  address = thread.registers.sp
-  saved = frames.load(thread.stack, address) else fail BadFrame { address }
-  thread.registers = saved.registers
-  @set_mask(id, saved.mask)
+  mask = frames.restore(thread.stack, edit thread.registers)
+    else fail BadFrame { address: thread.registers.sp }
+
+  @set_mask(id, mask)
 }

@@ -39,9 +39,6 @@ pub data Registers {
 // `base` is the address of the first byte. The stack grows down, toward it.
 pub data Stack { base: u64, bytes: List<u8> }
 
-// What a frame saves, and a return restores.
-pub data Context { registers: Registers, mask: SignalSet }
-
 // Writes a frame just below the stack pointer, and returns its address. Returns none, and writes
 // nothing, if the stack has no room there.
 pub fn push(
@@ -68,22 +65,20 @@ pub fn push(
   address
 }
 
-// Returns what the frame at an address holds, or none if there's no frame there.
-pub fn load(stack: Stack, address: u64) -> Context? {
-  if address % alignment != 0 or address < stack.base { return none }
-  start = try Size.of(address - stack.base)
+// Loads the registers from the frame at their stack pointer, and returns its mask. Returns none,
+// and changes nothing, if there's no frame there.
+pub fn restore(stack: Stack, edit registers: Registers) -> SignalSet? {
+  if registers.sp % alignment != 0 or registers.sp < stack.base { return none }
+  start = try Size.of(registers.sp - stack.base)
   frame = try stack.bytes.slice(start, start + size)
   if frame.load_le64(marker_offset) != marker { return none }
 
-  var registers = Registers {
-    pc: frame.load_le64(pc_offset),
-    sp: frame.load_le64(sp_offset),
-    flags: frame.load_le64(flags_offset),
-  }
-
+  registers.pc = frame.load_le64(pc_offset)
+  registers.sp = frame.load_le64(sp_offset)
+  registers.flags = frame.load_le64(flags_offset)
   for i in 0..general_count {
     registers.general[i] = frame.load_le64(general_offset + 8 * i)
   }
 
-  Context { registers, mask: SignalSet { bits: frame.load_le64(mask_offset) } }
+  SignalSet { bits: frame.load_le64(mask_offset) }
 }

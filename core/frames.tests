@@ -2,6 +2,14 @@ fn stack_at(base: u64, byte_count: Size) -> Stack {
   Stack { base, bytes: List.filled(byte_count, u8(0xee)) }
 }
 
+data Context { registers: Registers, mask: SignalSet }
+
+fn load(stack: Stack, address: u64) -> Context? {
+  var registers = Registers { sp: address }
+  mask = try restore(stack, edit registers)
+  Context { registers, mask }
+}
+
 test "the layout, worked by hand" {
   var stack = stack_at(0x1000, 256)
   var registers = Registers { pc: 0x0102, sp: 0x10fb, flags: 5 }
