@@ -48,12 +48,42 @@ pub fn push(
   signal: Signal,
   value: u64,
 ) -> u64? {
+  claim (result is not none) == (old stack).has_room_below(registers.sp)
+  claim if result is some(address) {
+    address + size <= registers.sp < address + size + 16
+      and stack.holds(address, registers, mask)
+      and stack.changed_only_frame(old stack, address)
+  } else {
+    identical(stack, old stack)
+  }
+
   if registers.sp < size { return none }
   address = (registers.sp - size) & ~(alignment - 1)
   if address < stack.base or registers.sp - stack.base > u64(stack.bytes.size) { return none }
 
   start = Int(address - stack.base)
-  edit frame = stack.bytes[start..start + size]
+  write(edit stack.bytes[start..start + size], registers, mask, signal, value)
+  address
+}
+
+inline fn write(
+  edit frame: [u8],
+  registers: Registers,
+  mask: SignalSet,
+  signal: Signal,
+  value: u64,
+) {
+  require frame.size == size
+  claim frame.load_le64(marker_offset) == marker and has_state(frame, registers, mask)
+
+  for i, word in registers.general {
+    invariant every j in 0..i {
+      frame.load_le64(general_offset + 8 * j) == registers.general[j]
+    }
+
+    frame.store_le64(general_offset + 8 * i, word)
+  }
+
   frame.store_le64(marker_offset, marker)
   frame.store_le64(signal_offset, u64(signal))
   frame.store_le64(value_offset, value)
@@ -61,13 +91,18 @@ pub fn push(
   frame.store_le64(pc_offset, registers.pc)
   frame.store_le64(sp_offset, registers.sp)
   frame.store_le64(flags_offset, registers.flags)
-  for i, word in registers.general { frame.store_le64(general_offset + 8 * i, word) }
-  address
 }
 
 // Loads the registers from the frame at their stack pointer, and returns its mask. Returns none,
 // and changes nothing, if there's no frame there.
 pub fn restore(stack: Stack, edit registers: Registers) -> SignalSet? {
+  claim (result is not none) == stack.has_frame(old registers.sp)
+  claim if result is some(mask) {
+    stack.holds(old registers.sp, registers, mask)
+  } else {
+    registers == old registers
+  }
+
   if registers.sp % alignment != 0 or registers.sp < stack.base { return none }
   start = try Size.of(registers.sp - stack.base)
   frame = try stack.bytes.slice(start, start + size)
@@ -81,4 +116,45 @@ pub fn restore(stack: Stack, edit registers: Registers) -> SignalSet? {
   }
 
   SignalSet { bits: frame.load_le64(mask_offset) }
+}
+
+// The claims are written in terms of these definitions, which are never compiled.
+
+// Whether sp is in the stack, with an aligned frame's worth of bytes below it.
+pub spec fn Stack.has_room_below(self, sp: Int) -> Bool {
+  (@base + 15) / 16 * 16 + size <= sp <= @base + @bytes.size
+}
+
+// The bytes that a frame at this address would cover.
+pub spec fn Stack.frame_at(self, address: Int) -> [u8]? {
+  start = address - @base
+  if 0 <= start <= @bytes.size - size { @bytes[start..start + size] } else { none }
+}
+
+pub spec fn Stack.has_frame(self, address: Int) -> Bool {
+  address % 16 == 0
+    and @frame_at(address) is some(frame)
+    and frame.load_le64(marker_offset) == marker
+}
+
+// Whether there's a frame at the address, with this state in it.
+pub spec fn Stack.holds(self, address: Int, registers: Registers, mask: SignalSet) -> Bool {
+  @has_frame(address) and @frame_at(address) is some(frame) and has_state(frame, registers, mask)
+}
+
+spec fn has_state(frame: [u8], registers: Registers, mask: SignalSet) -> Bool {
+  frame.size == size
+    and frame.load_le64(mask_offset) == mask.bits
+    and frame.load_le64(pc_offset) == registers.pc
+    and frame.load_le64(sp_offset) == registers.sp
+    and frame.load_le64(flags_offset) == registers.flags
+    and every i in 0..general_count {
+      frame.load_le64(general_offset + 8 * i) == registers.general[i]
+    }
+}
+
+pub spec fn Stack.changed_only_frame(self, before: Stack, address: Int) -> Bool {
+  @base == before.base and @bytes.size == before.bytes.size and every i in 0..@bytes.size {
+    address <= @base + i < address + size or @bytes[i] == before.bytes[i]
+  }
 }
