@@ -6,6 +6,7 @@
 
 pub module
 
+import cost
 import ./core/acceptors { Acceptors }
 import ./core/calls
 import ./core/frames
@@ -189,6 +190,8 @@ pub fn Process.action(self, signal: Signal) -> Action { @actions[signal - 1] }
 
 // Ignoring a signal discards whatever is pending of it, even where it's blocked.
 pub fn Process.set_action(edit self, signal: Signal, action: Action) fails Uncatchable {
+  claim never allocates
+
   if @uncatchable.has(signal) and action is not :default { fail Uncatchable { signal } }
   @actions[signal - 1] = action
   if action is :ignore { @discard(signal) }
@@ -208,6 +211,8 @@ pub fn Process.mask(self, id: ThreadId) -> SignalSet { @thread(id).mask }
 // The thread becomes the recipient of the process's signals that were waiting for someone to
 // unblock them, and those that it now blocks go to other threads.
 pub fn Process.set_mask(edit self, id: ThreadId, wanted: SignalSet) {
+  claim never allocates
+
   @apply_mask(id, wanted.difference(@uncatchable))
 }
 
@@ -230,6 +235,9 @@ fn Process.apply_mask(edit self, id: ThreadId, mask: SignalSet) {
 // Sends a signal to the process. Its recipient is the lowest-numbered thread that doesn't block it,
 // or if they all do, the first to unblock it.
 pub fn Process.send(edit self, signal: Signal, value: u64 = 0) -> Sent fails QueueFull {
+  claim never allocates
+  claim if fails { signal >= first_queued and identical(self, old self) }
+
   // A blocked signal is kept even if it's ignored, as it may have a handler by the time it's taken.
   if @action(signal) is :ignore and @acceptors.accepted().has(signal) { return :ignored }
   was_pending = @pending.set.has(signal)
@@ -248,6 +256,9 @@ fn Process.choose_recipient(edit self, signal: Signal) {
 // Sends a signal that only this thread can take.
 pub fn Process.send_to(edit self, id: ThreadId, signal: Signal, value: u64 = 0) -> Sent
     fails QueueFull {
+  claim never allocates
+  claim if fails { signal >= first_queued and identical(self, old self) }
+
   is_blocked = @mask(id).has(signal)
   if not is_blocked and @action(signal) is :ignore { return :ignored }
   if not @threads[Int(id)].pending.add(edit @pool, signal, value) { return :merged }
@@ -259,6 +270,8 @@ pub fn Process.send_to(edit self, id: ThreadId, signal: Signal, value: u64 = 0) 
 // or interrupt it. Any call that changes the process may add some, so afterward ask until there are
 // none. Each thread should be stepped until it has nothing pending, as it won't be named again.
 pub fn Process.next_to_wake(edit self) -> ThreadId? {
+  claim never allocates
+
   loop {
     id = ThreadId(try @to_wake.pop())
     if @has_pending(id) { return id }
@@ -290,11 +303,36 @@ pub fn Process.finish_call(edit self, id: ThreadId, returned: u64) {
 pub fn Process.call(self, id: ThreadId) -> Call? { @thread(id).call }
 
 // Whether `step` has a signal to take. This is the check to make after every system call.
-pub fn Process.has_pending(self, id: ThreadId) -> Bool { not @threads[Int(id)].ready().is_empty() }
+pub fn Process.has_pending(self, id: ThreadId) -> Bool {
+  claim cost.steps() == 0
+
+  not @threads[Int(id)].ready().is_empty()
+}
 
 // Takes one signal that's ready for a thread, and acts on it. Uncatchable signals come first, and
 // then the lowest. A failure changes nothing, so the signal is still pending.
 pub fn Process.step(edit self, id: ThreadId) -> Step fails NoRoomForFrame {
+  claim never allocates
+  claim (succeeds and result == :idle) == (not (old self).has_pending(id))
+  claim if succeeds and signal_taken(result) is some(signal) { not (old self).mask(id).has(signal) }
+
+  claim if fails {
+    identical(self, old self) and not @stack(id).has_room_below(@registers(id).sp)
+  }
+
+  claim if succeeds and result is :entered_handler(_, outcome) {
+    @thread(id).has_saved((old self).thread(id), outcome)
+  } else {
+    @registers(id) == (old self).registers(id)
+      and @stack(id) == (old self).stack(id)
+      and @call(id) == (old self).call(id)
+  }
+
+  claim if succeeds and result is :entered_handler(delivery, outcome) {
+    (old self).action(delivery.signal) is :handle(handler)
+      and outcome == expected_outcome((old self).call(id), handler)
+  }
+
   ready = @thread(id).ready()
   signal = ready.intersection(@uncatchable).lowest() else ready.lowest() else return :idle
   source = @source(id, signal)
@@ -377,10 +415,54 @@ fn Thread.enter_handler(edit self, handler: Handler, delivery: Delivery) -> Call
 // changes that the handler made to it. A failure changes nothing.
 pub fn Process.return_from_handler(edit self, id: ThreadId) fails BadFrame {
   require @call(id) is none
+  claim never allocates
+  claim succeeds == (old self).stack(id).has_frame((old self).registers(id).sp)
+  claim if fails { identical(self, old self) }
+  claim every registers: Registers {
+    every mask: SignalSet {
+      if (old self).stack(id).holds((old self).registers(id).sp, registers, mask) {
+        @registers(id) == registers and @mask(id) == mask.difference(@uncatchable)
+      }
+    }
+  }
 
   edit thread = @thread(id)
   mask = frames.restore(thread.stack, edit thread.registers)
     else fail BadFrame { address: thread.registers.sp }
 
   @set_mask(id, mask)
+}
+
+// The claims are written in terms of these definitions, which are never compiled.
+
+spec fn signal_taken(step: Step) -> Signal? {
+  match step {
+    :idle => none
+    :entered_handler(taken, _) | :default_action(taken) | :discarded(taken) => taken.signal
+  }
+}
+
+spec fn expected_outcome(waiting_in: Call?, handler: Handler) -> CallOutcome? {
+  call = try waiting_in
+  if call.policy == :always_restart or (call.policy == :ask_handler and handler.restarts_calls) {
+    :restarted
+  } else {
+    :failed
+  }
+}
+
+// The registers that a thread should go on with, after a handler that starts now has returned.
+spec fn Thread.resumed(self, outcome: CallOutcome?) -> Registers {
+  var registers = @registers
+  if outcome == :restarted and @call is some(call) { registers.pc = call.address }
+  if outcome == :failed { registers.general[0] = 0xffff_ffff_ffff_fffc }
+  registers
+}
+
+// Whether the thread is on a new frame that has its earlier state, below all that was on its stack.
+spec fn Thread.has_saved(self, before: Thread, outcome: CallOutcome?) -> Bool {
+  @call is none
+    and @registers.sp + frame_size <= before.registers.sp
+    and @stack.changed_only_frame(before.stack, @registers.sp)
+    and @stack.holds(@registers.sp, before.resumed(outcome), before.mask)
 }
