@@ -120,7 +120,7 @@ type Thread {
 fn Thread.ready(self) -> SignalSet { @pending.set.union(@assigned).difference(@mask) }
 
 pub type Process {
-  uncatchable: SignalSet,
+  pub readonly uncatchable: SignalSet,
   threads: List<Thread> = [],
   free_ids: List<ThreadId> = [],
   actions: [Action; sets.last_signal] = [Action.default; sets.last_signal],
@@ -131,6 +131,10 @@ pub type Process {
   acceptors: Acceptors = Acceptors(),
   to_wake: WakeList = WakeList(),
 }
+  // The two that are left out lend a thread's registers and stack, which have no mask in them.
+  claim every pub method except [registers, stack] {
+    if (old self).masks_are_legal() { @masks_are_legal() }
+  }
 
 // The process and its threads can hold `queue_capacity` queued signals between them. The memory for
 // those is allocated here, so that a send never has to.
@@ -138,6 +142,8 @@ pub type Process {
 // The `uncatchable` signals can't be blocked, ignored or handled, and are taken ahead of all
 // others.
 pub fn Process.new(queue_capacity: u32, uncatchable: SignalSet = kill_and_stop) -> Process {
+  claim result.masks_are_legal()
+
   Process { uncatchable, pool: Pool(queue_capacity) }
 }
 
@@ -212,6 +218,7 @@ pub fn Process.mask(self, id: ThreadId) -> SignalSet { @thread(id).mask }
 // unblock them, and those that it now blocks go to other threads.
 pub fn Process.set_mask(edit self, id: ThreadId, wanted: SignalSet) {
   claim never allocates
+  claim @mask(id) == wanted.difference(@uncatchable)
 
   @apply_mask(id, wanted.difference(@uncatchable))
 }
@@ -282,6 +289,7 @@ pub fn Process.next_to_wake(edit self) -> ThreadId? {
 // they were when it made the call, with pc at the next instruction.
 pub fn Process.begin_call(edit self, id: ThreadId, call: Call) {
   require @call(id) is none
+  claim never allocates
 
   @thread(id).call = call
 
@@ -293,6 +301,7 @@ pub fn Process.begin_call(edit self, id: ThreadId, call: Call) {
 // before the thread is stepped, since a restart would do that part again.
 pub fn Process.finish_call(edit self, id: ThreadId, returned: u64) {
   require @call(id) is not none
+  claim never allocates
 
   edit thread = @thread(id)
   thread.call = none
@@ -304,7 +313,8 @@ pub fn Process.call(self, id: ThreadId) -> Call? { @thread(id).call }
 
 // Whether `step` has a signal to take. This is the check to make after every system call.
 pub fn Process.has_pending(self, id: ThreadId) -> Bool {
-  claim cost.steps() == 0
+  claim never allocates
+  claim cost.steps() == 0  // It runs no loop, and copies no block of memory.
 
   not @threads[Int(id)].ready().is_empty()
 }
@@ -434,6 +444,13 @@ pub fn Process.return_from_handler(edit self, id: ThreadId) fails BadFrame {
 }
 
 // The claims are written in terms of these definitions, which are never compiled.
+
+// No thread blocks an uncatchable signal.
+pub spec fn Process.masks_are_legal(self) -> Bool {
+  every thread in @threads {
+    thread.is_removed or thread.mask.intersection(@uncatchable).is_empty()
+  }
+}
 
 spec fn signal_taken(step: Step) -> Signal? {
   match step {

@@ -1,0 +1,19 @@
+import ./signals { Handler, Registers, Stack }
+
+// The law would be true of anything, if no frame counted as untouched.
+test "the law covers a frame that other handlers have nested in, and not one that was edited" {
+  var process = Process(queue_capacity: 0)
+  process.set_action(10, :handle(Handler { entry: 1, return_address: 2, is_reentrant: true }))
+  id = process.add_thread(Registers { sp: 512 }, Stack { base: 0, bytes: List.filled(512, u8(0)) })
+  _ = process.send(10)
+  _ = process.step(id)
+
+  var later = copy process
+  _ = later.send(10)
+  _ = later.step(id)
+  expect not is_untouched(process, later, id)
+  later.return_from_handler(id)
+  expect is_untouched(process, later, id)
+  later.stack(id).bytes[500] = 1
+  expect not is_untouched(process, later, id)
+}
