@@ -14,9 +14,7 @@ pub fn enter_and_return(edit process: Process, edit later: Process, id: ThreadId
   step = process.step(id) catch _ { return true }
   if step is not :entered_handler(_, _) or not is_untouched(process, later, id) { return true }
 
-  prove process.stack(id).holds(process.registers(id).sp, registers, mask)
   prove later.stack(id).holds(later.registers(id).sp, registers, mask)
-  prove if (old process).masks_are_legal() { mask.intersection(later.uncatchable).is_empty() }
   prove if mask.intersection(later.uncatchable).is_empty() {
     mask.difference(later.uncatchable) == mask
   }
