@@ -1,0 +1,40 @@
+import signals { Handler, Process, QueueFull, SignalSet }
+import ./helpers { plain_handler, run_handlers, spawn, woken }
+
+test "a long queue fills to its capacity, and drains in order" {
+  count = 70_000
+  var process = Process(queue_capacity: u32(count))
+  process.set_action(64, :handle(plain_handler))
+  id = spawn(edit process)
+  for value in 0..count { _ = process.send(64, u64(value)) }
+  expect process.send_to(id, 32) fails QueueFull {}
+  expect process.send(31) == :added and process.step(id) is :default_action(_)
+  expect run_handlers(edit process, id) == List.filled_by(count, value => (64, u64(value)))
+}
+
+test "a signal is passed along thousands of threads, as each one blocks it" {
+  var process = Process(queue_capacity: 0)
+  ids = List.filled_by(5000, _ => spawn(edit process, stack_size: 0))
+  _ = process.send(10)
+  for id in ids {
+    expect woken(edit process) == [id]
+    process.set_mask(id, SignalSet.all())
+  }
+
+  expect woken(edit process).is_empty()
+}
+
+test "handlers nest until the stack is full, and then all unwind" {
+  var process = Process(queue_capacity: 0)
+  process.set_action(10, :handle(Handler { ..plain_handler, is_reentrant: true }))
+  id = spawn(edit process, stack_size: 1000 * 192)
+  before = process.registers(id)
+  for _ in 0..1000 {
+    expect process.send(10) == :added and process.step(id) != :idle
+  }
+
+  _ = process.send(10)
+  expect process.step(id) fails signals.NoRoomForFrame { signal: 10 }
+  for _ in 0..1000 { process.return_from_handler(id) }
+  expect process.registers(id) == before and process.has_pending(id)
+}
