@@ -13,3 +13,15 @@
 5. A frame never overwrites what the thread has on its stack, and nothing that a thread puts in its stack or registers can crash the kernel.
 6. An interrupted call either restarts with its arguments intact or fails, as the call and the handler ask.
 7. Checking for pending signals takes a few word operations, however many threads and signals there are.
+
+## Other rules
+- A merged signal keeps the value of its first send.
+- An ordinary signal can be pending once for the process and once for each thread. A thread takes its own first.
+- A thread that can take a queued signal from both its own queue and the process's takes the one that was sent first.
+- A signal for the process has one recipient at a time. It stays with that thread, even if others unblock it later.
+- A signal that's ignored is dropped as it's sent, unless it's blocked. Then it waits, and gets the action that it has when it's taken.
+- Setting a signal to be ignored discards every pending send of it, blocked or not.
+- Removing a thread discards the signals that were sent to it in particular. `has_pending` is false for its id.
+- A mask that names an uncatchable signal is accepted, without that signal.
+- `queue_capacity` is shared by the process and all its threads. Ordinary signals don't count toward it.
+- Of nested handlers, only the one that interrupted a call decides whether it restarts.

@@ -1,2 +1,92 @@
 # signals
-The signal subsystem of a kernel, as a Stet package. It chooses the thread that receives a signal, builds handler frames on that thread's byte stack, and decides whether an interrupted call restarts or fails.
+The signal subsystem of a kernel, as a Stet package. It chooses the thread that receives a signal, builds handler frames on that thread's byte stack, and decides whether an interrupted call restarts or fails. Your kernel runs the threads' code and schedules them.
+
+Add it with `stet add DIR kernel/signals`, where DIR is this folder.
+
+```stet
+import kernel/signals { Call, Handler, Process, Registers, Stack }
+
+fn main() {
+  var process = Process(queue_capacity: 64)
+  process.set_action(10, :handle(Handler { entry: 0x2000, return_address: 0x3000 }))
+  stack = Stack { base: 0x7000, bytes: List.filled(512, u8(0)) }
+  thread = process.add_thread(Registers { pc: 0x1004, sp: 0x7200 }, stack)
+
+  // The thread waits in a call that it made at 0x1000, and a signal comes.
+  process.begin_call(thread, Call { address: 0x1000 })
+  _ = process.send(10)
+
+  while process.next_to_wake() is some(id) {
+    while process.has_pending(id) {
+      match process.step(id) {
+        :entered_handler(_, _) => Console.print("run from {process.registers(id).pc.hex(4)}")
+        :default_action(taken) => Console.print("signal {taken.signal} has no handler")
+        :discarded(_) | :idle => {}
+      }
+    }
+  }
+
+  // The handler is done. It didn't ask for a restart, so the call has failed with -EINTR.
+  process.return_from_handler(thread)
+  Console.print("the call returns {Int.wrap(process.registers(thread).general[0])}")
+}
+```
+This prints `run from 2000` and `the call returns -4`. demo/main.stet is a toy kernel with two threads, nested handlers and queued values. Build it with `stet build demo/main.stet -o tmp/demo`, and run `tmp/demo`.
+
+## The calls
+| Method of `Process` | What it does |
+|-|-|
+| `add_thread`, `remove_thread`, `has_thread` | Manage threads. A removed thread's id is given out again. |
+| `registers(id)`, `stack(id)` | Lend a thread's registers or stack, to read or edit in place. |
+| `set_action`, `action` | A signal is handled, ignored, or at first left to the kernel (`:default`). |
+| `set_mask`, `mask` | The signals that a thread blocks. |
+| `send(signal, value)` | Sends to the process. The recipient is the lowest-numbered thread that doesn't block the signal, or else the first to unblock it. If the recipient blocks it or is removed, it's passed on. |
+| `send_to(id, signal, value)` | Sends to one thread. |
+| `next_to_wake()` | Names a thread that has been given a signal. After any change, ask until there are none. |
+| `has_pending(id)` | The check to make after every system call. |
+| `step(id)` | Takes one signal: uncatchable ones first, and then the lowest. Repeat it while `has_pending`. |
+| `return_from_handler(id)` | Restores the registers and mask from the frame at sp. |
+| `begin_call`, `finish_call`, `call` | Mark a wait that a handler may interrupt. Finish a call that has done part of its work before you step its thread, or a restart would repeat that part. |
+
+Signals 1 to 31 are ordinary, and 32 to 64 are queued. 9 and 19 can't be blocked, ignored or handled, unless you pass `Process` another `uncatchable` set.
+
+Four things can fail, and each leaves the process as it was: a queued send beyond `queue_capacity` (`QueueFull`), a step whose frame doesn't fit (`NoRoomForFrame`), a return with no frame at sp (`BadFrame`), and an action for an uncatchable signal (`Uncatchable`). A thread can cause all four, so a kernel should catch them.
+
+A kernel's own mistakes panic: a signal outside 1 to 64, an id that isn't a thread's, finishing a call that hasn't begun, or beginning a call or returning from a handler while the thread waits in a call. So check numbers from a thread with `Signal.of(n)` and `has_thread(id)`. A `Process` has no lock of its own.
+
+## The machine
+A thread has 16 general registers, pc, sp and flags, all of 64 bits. Its stack grows down, and nothing below sp is preserved. A handler starts with the signal in r0, its value in r1, the frame's address in r2 and sp, and its `return_address` in r15.
+
+A frame is 184 bytes at a multiple of 16, laid out as at the top of core/frames.stet. A handler may edit it to change what's restored, so keep privileged state out of `Registers`.
+
+When a handler interrupts a call, the call's `policy` decides. A restart puts pc back at the call's `address`, and a failure puts -4 (-EINTR) in r0. Either takes effect as the handler returns.
+
+| Policy | Handler with `restarts_calls` | Other handler | No handler |
+|-|-|-|-|
+| `:always_restart` | restarts | restarts | goes on waiting |
+| `:ask_handler` | restarts | fails | goes on waiting |
+| `:always_fail` | fails | fails | goes on waiting |
+
+There are no alternate stacks, job control, `sigsuspend` or `sigwait`.
+
+## Speed
+bench/main.stet measured about these times on one x86-64 core, with only the last thread accepting signals. A send or a change of mask takes time that's logarithmic in the number of threads. Setting a signal to `:ignore` visits every thread.
+
+| Threads | `has_pending` | Send, wake, enter a handler and return |
+|-:|-:|-:|
+| 1 | 1 ns | 45 ns |
+| 64 | 1 ns | 55 ns |
+| 100,000 | 1 ns | 125 ns |
+
+## What's proved
+- A step never gives a thread a signal that it blocks, and takes one exactly when `has_pending` says so, unless the stack has no room for a frame.
+- Returning through an untouched frame restores the registers and the mask bit for bit, whatever happened in between (proved.stet).
+- Entering a handler changes no byte of the stack outside the new frame, which lies below sp.
+- The frame of an interrupted call holds the restart or the failure that the table above gives, with every other register intact. A step that enters no handler leaves the call waiting.
+- No thread ever blocks an uncatchable signal, even by forging a frame.
+- Writing and reading a frame can't panic, whatever is in the stack and the registers.
+- A send, a step or a return that fails changes nothing.
+- `has_pending` runs no loop. Checking, sending, waking, stepping, returning, beginning or finishing a call, and setting a mask or an action never allocate.
+
+## What's only tested
+The choice of a recipient, waking, that no signal is lost or stranded, merging, the order and values of queued signals, and the registers and mask that a handler starts with. These are compared with a plain model over random histories of several threads (tests/histories.tests). Indexes into the queues and the thread tables are checked at run time.
