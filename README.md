@@ -70,13 +70,13 @@ When a handler interrupts a call, the call's `policy` decides. A restart puts pc
 There are no alternate stacks, job control, `sigsuspend` or `sigwait`.
 
 ## Speed
-bench/main.stet measured about these times on one x86-64 core, with only the last thread accepting signals. A send or a change of mask takes time that's logarithmic in the number of threads. Setting a signal to `:ignore` visits every thread.
+bench/main.stet measured about these times on one x86-64 core, with only the last thread accepting signals. `has_pending` combines three words of one thread, with no loop. A send or a change of mask takes time that's logarithmic in the number of threads. Setting a signal to `:ignore` visits every thread.
 
 | Threads | `has_pending` | Send, wake, enter a handler and return |
 |-:|-:|-:|
-| 1 | 1 ns | 45 ns |
-| 64 | 1 ns | 55 ns |
-| 100,000 | 1 ns | 125 ns |
+| 1 | 1 ns | 25 to 50 ns |
+| 64 | 1 ns | 50 to 60 ns |
+| 100,000 | 1 ns | 120 to 140 ns |
 
 ## What's proved
 - A step never gives a thread a signal that it blocks, and takes one exactly when `has_pending` says so, unless the stack has no room for a frame.
@@ -86,7 +86,8 @@ bench/main.stet measured about these times on one x86-64 core, with only the las
 - No thread ever blocks an uncatchable signal, even by forging a frame.
 - Writing and reading a frame can't panic, whatever is in the stack and the registers.
 - A send, a step or a return that fails changes nothing.
-- `has_pending` runs no loop. Checking, sending, waking, stepping, returning, beginning or finishing a call, and setting a mask or an action never allocate.
+- `has_pending` is true exactly when a signal that the thread doesn't block is marked as pending for it. The marking is only tested.
+- Checking, sending, waking, stepping, returning, beginning or finishing a call, and setting a mask or an action never allocate.
 
 ## What's only tested
-The choice of a recipient, waking, that no signal is lost or stranded, merging, the order and values of queued signals, and the registers and mask that a handler starts with. These are compared with a plain model over random histories of several threads (tests/histories.tests). Indexes into the queues and the thread tables are checked at run time.
+The choice of a recipient, waking, that no signal is lost or stranded, merging, the order and values of queued signals, and the registers and mask that a handler starts with. These are compared with a plain model over random histories of several threads (tests/histories.tests). Indexes into the queues and the thread tables are checked at run time. Speed is only measured.

@@ -6,7 +6,6 @@
 
 pub module
 
-import cost
 import ./core/acceptors { Acceptors }
 import ./core/calls
 import ./core/frames
@@ -314,9 +313,11 @@ pub fn Process.call(self, id: ThreadId) -> Call? { @thread(id).call }
 // Whether `step` has a signal to take. This is the check to make after every system call.
 pub fn Process.has_pending(self, id: ThreadId) -> Bool {
   claim never allocates
-  claim cost.steps() == 0  // It runs no loop, and copies no block of memory.
+  claim result == any signal in 1..=64 { @threads[Int(id)].can_take(signal) }
 
-  not @threads[Int(id)].ready().is_empty()
+  thread = @threads[Int(id)]
+  prove if thread.ready().lowest() is some(signal) { thread.can_take(signal) }
+  not thread.ready().is_empty()
 }
 
 // Takes one signal that's ready for a thread, and acts on it. Uncatchable signals come first, and
@@ -450,6 +451,10 @@ pub spec fn Process.masks_are_legal(self) -> Bool {
   every thread in @threads {
     thread.is_removed or thread.mask.intersection(@uncatchable).is_empty()
   }
+}
+
+spec fn Thread.can_take(self, signal: Signal) -> Bool {
+  (@pending.set.has(signal) or @assigned.has(signal)) and not @mask.has(signal)
 }
 
 spec fn signal_taken(step: Step) -> Signal? {
