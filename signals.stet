@@ -316,7 +316,6 @@ pub fn Process.has_pending(self, id: ThreadId) -> Bool {
   claim result == any signal in 1..=64 { @threads[Int(id)].can_take(signal) }
 
   thread = @threads[Int(id)]
-  prove if thread.ready().lowest() is some(signal) { thread.can_take(signal) }
   not thread.ready().is_empty()
 }
 
