@@ -7,9 +7,8 @@ import ./model { Model, PlainThread, Waiting }
 
 // There are few, so that they meet often. They include the ends of both kinds, and a kill.
 const signals_in_play: List<Signal> = [1, 9, 31, 32, 40, 64]
-const max_threads = 5
 
-type World { rng: Rng, process: Process, model: Model }
+type World { rng: Rng, process: Process, model: Model, max_threads: Int }
 
 fn World.one_in(edit self, n: Int) -> Bool { @rng.below(n) == 0 }
 
@@ -19,8 +18,13 @@ fn World.signal(edit self) -> Signal { signals_in_play[@rng.below(signals_in_pla
 
 fn World.some_signals(edit self) -> List<Signal> { List.filled_by(@rng.below(8), _ => @signal()) }
 
+// A crowd blocks more, or its first few threads would get everything.
+fn World.mask(edit self) -> List<Signal> {
+  List.filled_by(@rng.below(8) * (@max_threads / 5), _ => @signal())
+}
+
 fn World.add_thread(edit self) {
-  blocked = @some_signals()
+  blocked = @mask()
   id = spawn(edit @process, blocked, stack_size: 200 + @rng.below(1000))
   expect not @model.threads.has(Int(id))
   @model.threads[Int(id)] = PlainThread { registers: @process.registers(id), stack_base }
@@ -82,8 +86,7 @@ fn World.begin_or_finish_call(edit self, id: ThreadId) {
   edit thread = @model.thread(Int(id))
   if thread.call.take() is none {
     @process.begin_call(id, call)
-    thread.call = call
-    expect woken(edit @process) == if @model.ready(Int(id)).is_empty() { [] } else { [id] }
+    @model.begin_call(Int(id), call)
   } else {
     @process.finish_call(id, word)
     thread.registers.general[0] = word
@@ -98,7 +101,7 @@ fn World.return_from_handler(edit self, id: ThreadId) {
 
 fn World.move(edit self) {
   ids = @model.threads.keys()
-  if ids.size < max_threads and @one_in(4 + 10 * ids.size) { return @add_thread() }
+  if ids.size < @max_threads and @one_in(4 + 10 * ids.size) { return @add_thread() }
   number = @rng.choice(ids) else return @send(none)
   id = ThreadId(number)
   is_running = @model.thread(number).call is none
@@ -109,7 +112,7 @@ fn World.move(edit self) {
     }
     1..=2 => @set_action(@signal())
     3..=7 => {
-      blocked = @some_signals()
+      blocked = @mask()
       @process.set_mask(id, SignalSet.of(blocked))
       @model.set_mask(number, blocked.map(signal => Int(signal)))
     }
@@ -122,10 +125,19 @@ fn World.move(edit self) {
   }
 }
 
+// Returns whether a thread was named.
+fn World.wake_one(edit self) -> Bool {
+  id = @process.next_to_wake()
+  expect id.map(named => Int(named)) == @model.next_to_wake()
+  id is not none
+}
+
 fn World.compare(edit self, before: Model) {
-  to_wake = woken(edit @process)
+  // The wake list is read from a copy, so that it can build up over several moves.
+  var process = copy @process
+  to_wake = woken(edit process)
   for id in to_wake { expect not @model.ready(Int(id)).is_empty() }
-  for number in 0..max_threads {
+  for number in 0..@max_threads {
     id = ThreadId(number)
     expect @process.has_thread(id) == @model.threads.has(number)
     thread = @model.threads.get(number) else continue
@@ -147,14 +159,25 @@ fn World.compare(edit self, before: Model) {
   }
 }
 
-test "the package agrees with its model" (seed: u32) {
+fn play(seed: u32, starting_threads: Int, max_threads: Int, moves: Int) {
   var rng = random.new(seed)
   queue_capacity = rng.below(12)
-  var world = World { rng, process: Process(u32(queue_capacity)), model: Model { queue_capacity } }
+  process = Process(u32(queue_capacity))
+  var world = World { rng, process, model: Model { queue_capacity }, max_threads }
   for signal in signals_in_play { world.set_action(signal) }
-  for _ in 0..500 {
+  for _ in 0..starting_threads { world.add_thread() }
+  for _ in 0..moves {
     before = copy world.model
     world.move()
     world.compare(before)
+    while world.one_in(2) and world.wake_one() {}
   }
+}
+
+test "the package agrees with its model" (seed: u32) {
+  play(seed, starting_threads: 0, max_threads: 5, moves: 500)
+}
+
+test "it agrees in a crowd, where few threads accept each signal" (seed: u32) {
+  play(seed, starting_threads: 14, max_threads: 20, moves: 200)
 }

@@ -21,6 +21,7 @@ pub data Model {
   actions: Map<Int, Action> = Map(),
   waiting: List<Waiting> = [],
   recipients: Map<Int, Int> = Map(),
+  to_wake: List<Int> = [],
 }
 
 fn is_uncatchable(signal: Int) -> Bool { signal == 9 or signal == 19 }
@@ -36,13 +37,14 @@ fn Model.accepts(self, id: Int, signal: Int) -> Bool {
 // Each signal of the process keeps its recipient if it can, and otherwise gets the lowest thread.
 fn Model.settle(edit self) {
   var recipients = Map<Int, Int>()
-  for Waiting { target, signal, .. } in @waiting {
-    if target is not none { continue }
+  signals = @waiting.filter(sent => sent.target is none).map(sent => Int(sent.signal))
+  for signal in Set.of(signals).keys().sorted() {
     eligible = @threads.keys().filter(id => @accepts(id, signal))
     if @recipients.get(signal) is some(id) and eligible.has(id) {
       recipients[signal] = id
     } else if eligible.min() is some(id) {
       recipients[signal] = id
+      @to_wake.push_unique(id)
     }
   }
 
@@ -58,8 +60,31 @@ pub fn Model.ready(self, id: Int) -> List<Int> {
 }
 
 pub fn Model.set_mask(edit self, id: Int, blocked: [Int]) {
+  was_ready = @ready(id)
   @thread(id).blocked = Set.of(blocked.filter(signal => not is_uncatchable(signal)))
+
+  // A thread that unblocks a signal is woken ahead of those that it passes others to.
+  gains = @waiting.any(sent => {
+    is_available = sent.target == id or (sent.target is none and not @recipients.has(sent.signal))
+    is_available and @accepts(id, sent.signal) and not was_ready.has(sent.signal)
+  })
+
+  if gains { @to_wake.push_unique(id) }
   @settle()
+}
+
+pub fn Model.begin_call(edit self, id: Int, call: Call) {
+  @thread(id).call = call
+  if not @ready(id).is_empty() { @to_wake.push_unique(id) }
+}
+
+pub fn Model.next_to_wake(edit self) -> Int? {
+  while not @to_wake.is_empty() {
+    id = @to_wake.remove(0)
+    if not @ready(id).is_empty() { return id }
+  }
+
+  none
 }
 
 pub fn Model.remove_thread(edit self, id: Int) {
@@ -91,6 +116,7 @@ pub fn Model.send(edit self, sent: Waiting) -> Sent? {
   }
 
   @waiting.push(sent)
+  if sent.target is some(id) and @accepts(id, sent.signal) { @to_wake.push_unique(id) }
   @settle()
   :added
 }
@@ -147,6 +173,5 @@ pub fn Model.return_from_handler(edit self, id: Int) {
   edit thread = @thread(id)
   saved = thread.saved.pop() else panic("no handler is running")
   thread.registers = saved.registers
-  thread.blocked = saved.blocked
-  @settle()
+  @set_mask(id, saved.blocked.keys())
 }
