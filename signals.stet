@@ -7,6 +7,7 @@
 pub module
 
 import ./core/acceptors { Acceptors }
+import ./core/actions { Actions }
 import ./core/calls
 import ./core/frames
 import ./core/pending { Pending, Pool }
@@ -15,6 +16,8 @@ import ./core/wake_list { WakeList }
 
 pub type Signal = sets.Signal
 pub type SignalSet = sets.SignalSet
+pub type Handler = actions.Handler
+pub type Action = actions.Action
 pub type Registers = frames.Registers
 pub type Stack = frames.Stack
 pub type Call = calls.Call
@@ -48,25 +51,6 @@ pub const interrupted_result: u64 = calls.interrupted_result
 // Threads are numbered from 0, so `Int(id)` can index a table of the kernel's own. Like a file
 // descriptor, a removed thread's id is given out again, and until then it's a bug to use it.
 pub type ThreadId = distinct u32
-
-pub data Handler {
-  entry: u64,
-
-  // Where the handler returns to. The code there should make the kernel call `return_from_handler`.
-  return_address: u64,
-
-  // These are blocked while the handler runs, along with whatever the thread blocked already.
-  mask: SignalSet = SignalSet {},
-
-  // Unless this is set, the handler's own signal is blocked too. POSIX calls it SA_NODEFER.
-  is_reentrant: Bool = false,
-
-  // This decides for a call whose policy is `ask_handler`. POSIX calls it SA_RESTART.
-  restarts_calls: Bool = false,
-}
-
-// What `default` means for each signal, such as ending the process, is up to the kernel.
-pub type Action = default | ignore | handle(Handler)
 
 pub type Sent = added | merged | ignored
 
@@ -122,7 +106,7 @@ pub type Process {
   pub readonly uncatchable: SignalSet,
   threads: List<Thread> = [],
   free_ids: List<ThreadId> = [],
-  actions: [Action; sets.last_signal] = [Action.default; sets.last_signal],
+  actions: Actions = Actions(),
 
   // The signals that were sent to the process as a whole.
   pending: Pending = Pending(),
@@ -141,7 +125,7 @@ pub type Process {
 // The `uncatchable` signals can't be blocked, ignored or handled, and are taken ahead of all
 // others.
 pub fn Process.new(queue_capacity: u32, uncatchable: SignalSet = kill_and_stop) -> Process {
-  claim result.masks_are_legal()
+  tested claim result.masks_are_legal()
 
   Process { uncatchable, pool: Pool(queue_capacity) }
 }
@@ -191,14 +175,14 @@ pub fn Process.registers(self, id: ThreadId) -> edit Registers { @thread(id).reg
 
 pub fn Process.stack(self, id: ThreadId) -> edit Stack { @thread(id).stack }
 
-pub fn Process.action(self, signal: Signal) -> Action { @actions[signal - 1] }
+pub fn Process.action(self, signal: Signal) -> Action { @actions.get(signal) }
 
 // Ignoring a signal discards whatever is pending of it, even where it's blocked.
 pub fn Process.set_action(edit self, signal: Signal, action: Action) fails Uncatchable {
   claim never allocates
 
   if @uncatchable.has(signal) and action is not :default { fail Uncatchable { signal } }
-  @actions[signal - 1] = action
+  @actions.set(signal, action)
   if action is :ignore { @discard(signal) }
 }
 
@@ -217,7 +201,7 @@ pub fn Process.mask(self, id: ThreadId) -> SignalSet { @thread(id).mask }
 // unblock them, and those that it now blocks go to other threads.
 pub fn Process.set_mask(edit self, id: ThreadId, wanted: SignalSet) {
   claim never allocates
-  claim @mask(id) == wanted.difference(@uncatchable)
+  tested claim @mask(id) == wanted.difference(@uncatchable)
 
   @apply_mask(id, wanted.difference(@uncatchable))
 }
@@ -242,10 +226,10 @@ fn Process.apply_mask(edit self, id: ThreadId, mask: SignalSet) {
 // or if they all do, the first to unblock it.
 pub fn Process.send(edit self, signal: Signal, value: u64 = 0) -> Sent fails QueueFull {
   claim never allocates
-  claim if fails { signal >= first_queued and identical(self, old self) }
+  tested claim if fails { signal >= first_queued and identical(self, old self) }
 
   // A blocked signal is kept even if it's ignored, as it may have a handler by the time it's taken.
-  if @action(signal) is :ignore and @acceptors.accepted().has(signal) { return :ignored }
+  if @actions.ignored.has(signal) and @acceptors.accepted().has(signal) { return :ignored }
   was_pending = @pending.set.has(signal)
   if not @pending.add(edit @pool, signal, value) { return :merged }
   if not was_pending { @choose_recipient(signal) }
@@ -263,10 +247,10 @@ fn Process.choose_recipient(edit self, signal: Signal) {
 pub fn Process.send_to(edit self, id: ThreadId, signal: Signal, value: u64 = 0) -> Sent
     fails QueueFull {
   claim never allocates
-  claim if fails { signal >= first_queued and identical(self, old self) }
+  tested claim if fails { signal >= first_queued and identical(self, old self) }
 
   is_blocked = @mask(id).has(signal)
-  if not is_blocked and @action(signal) is :ignore { return :ignored }
+  if not is_blocked and @actions.ignored.has(signal) { return :ignored }
   if not @threads[Int(id)].pending.add(edit @pool, signal, value) { return :merged }
   if not is_blocked { @to_wake.add(u32(id)) }
   :added
@@ -313,7 +297,7 @@ pub fn Process.call(self, id: ThreadId) -> Call? { @thread(id).call }
 // Whether `step` has a signal to take. This is the check to make after every system call.
 pub fn Process.has_pending(self, id: ThreadId) -> Bool {
   claim never allocates
-  claim result == any signal in 1..=64 { @threads[Int(id)].can_take(signal) }
+  tested claim result == any signal in 1..=64 { @threads[Int(id)].can_take(signal) }
 
   thread = @threads[Int(id)]
   not thread.ready().is_empty()
@@ -323,14 +307,16 @@ pub fn Process.has_pending(self, id: ThreadId) -> Bool {
 // then the lowest. A failure changes nothing, so the signal is still pending.
 pub fn Process.step(edit self, id: ThreadId) -> Step fails NoRoomForFrame {
   claim never allocates
-  claim (succeeds and result == :idle) == (not (old self).has_pending(id))
-  claim if succeeds and signal_taken(result) is some(signal) { not (old self).mask(id).has(signal) }
+  tested claim (succeeds and result == :idle) == (not (old self).has_pending(id))
+  tested claim if succeeds and signal_taken(result) is some(signal) {
+    not (old self).mask(id).has(signal)
+  }
 
-  claim if fails {
+  tested claim if fails {
     identical(self, old self) and not @stack(id).has_room_below(@registers(id).sp)
   }
 
-  claim if succeeds and result is :entered_handler(_, outcome) {
+  tested claim if succeeds and result is :entered_handler(_, outcome) {
     @thread(id).has_saved((old self).thread(id), outcome)
   } else {
     @registers(id) == (old self).registers(id)
@@ -338,7 +324,7 @@ pub fn Process.step(edit self, id: ThreadId) -> Step fails NoRoomForFrame {
       and @call(id) == (old self).call(id)
   }
 
-  claim if succeeds and result is :entered_handler(delivery, outcome) {
+  tested claim if succeeds and result is :entered_handler(delivery, outcome) {
     (old self).action(delivery.signal) is :handle(handler)
       and outcome == expected_outcome((old self).call(id), handler)
   }
@@ -426,9 +412,9 @@ fn Thread.enter_handler(edit self, handler: Handler, delivery: Delivery) -> Call
 pub fn Process.return_from_handler(edit self, id: ThreadId) fails BadFrame {
   require @call(id) is none
   claim never allocates
-  claim succeeds == (old self).stack(id).has_frame((old self).registers(id).sp)
-  claim if fails { identical(self, old self) }
-  claim every registers: Registers {
+  tested claim succeeds == (old self).stack(id).has_frame((old self).registers(id).sp)
+  tested claim if fails { identical(self, old self) }
+  tested claim every registers: Registers {
     every mask: SignalSet {
       if (old self).stack(id).holds((old self).registers(id).sp, registers, mask) {
         @registers(id) == registers and @mask(id) == mask.difference(@uncatchable)
