@@ -109,7 +109,7 @@ pub type Process {
   actions: Actions = Actions(),
 
   // The signals that were sent to the process as a whole.
-  pending: Pending = Pending(),
+  pending: Pending,
   pool: Pool,
   acceptors: Acceptors = Acceptors(),
   to_wake: WakeList = WakeList(),
@@ -127,7 +127,9 @@ pub type Process {
 pub fn Process.new(queue_capacity: u32, uncatchable: SignalSet = kill_and_stop) -> Process {
   tested claim result.masks_are_legal()
 
-  Process { uncatchable, pool: Pool(queue_capacity) }
+  var pool = Pool(queue_capacity)
+  pending = pool.new_pending(row: 0)
+  Process { uncatchable, pending, pool }
 }
 
 pub fn Process.add_thread(
@@ -136,8 +138,9 @@ pub fn Process.add_thread(
   take stack: Stack,
   mask: SignalSet = SignalSet {},
 ) -> ThreadId {
-  thread = Thread { mask: SignalSet.all(), pending: Pending(), registers, stack }
   id = @free_ids.pop() else ThreadId(@threads.size)
+  pending = @pool.new_pending(row: u32(id) + 1)
+  thread = Thread { mask: SignalSet.all(), pending, registers, stack }
   if Int(id) < @threads.size {
     @threads[Int(id)] = thread
   } else {
@@ -329,29 +332,28 @@ pub fn Process.step(edit self, id: ThreadId) -> Step fails NoRoomForFrame {
       and outcome == expected_outcome((old self).call(id), handler)
   }
 
-  ready = @thread(id).ready()
+  thread = @thread(id)
+  ready = thread.ready()
   signal = ready.intersection(@uncatchable).lowest() else ready.lowest() else return :idle
-  source = @source(id, signal)
-  delivery = Delivery { signal, value: @first_value(id, source, signal) }
-  match @action(signal) {
-    :default => {
-      @remove_first(id, source, signal)
+  if not @actions.handled.has(signal) {
+    delivery = @take_first(id, signal)
+    return if @actions.ignored.has(signal) {
+      :discarded(delivery)
+    } else {
       :default_action(delivery)
     }
-    :ignore => {
-      @remove_first(id, source, signal)
-      :discarded(delivery)
-    }
-    :handle(handler) => {
-      // The frame comes first, as it's the only part that can fail. The mask comes last, so that
-      // only later sends of the signal are passed to another thread.
-      outcome = @thread(id).enter_handler(handler, delivery)
-      @remove_first(id, source, signal)
-      mask = @mask(id).union(handler.mask)
-      @set_mask(id, if handler.is_reentrant { mask } else { mask.plus(signal) })
-      :entered_handler(delivery, outcome)
-    }
   }
+
+  // Finding room comes first, as it's the only part that can fail. The mask comes last, so that
+  // only later sends of the signal are passed to another thread.
+  frame = frames.address_below(thread.stack, thread.registers.sp)
+    else fail NoRoomForFrame { signal }
+  handler = @actions.handler(signal)
+  delivery = @take_first(id, signal)
+  outcome = @threads[Int(id)].enter_handler(frame, handler, delivery)
+  mask = @mask(id).union(handler.mask)
+  @set_mask(id, if handler.is_reentrant { mask } else { mask.plus(signal) })
+  :entered_handler(delivery, outcome)
 }
 
 // Whom a signal was sent to.
@@ -366,37 +368,36 @@ fn Process.source(self, id: ThreadId, signal: Signal) -> Source {
   if @pending.was_sent_before(thread.pending, @pool, signal) { :process } else { :thread }
 }
 
-fn Process.first_value(self, id: ThreadId, source: Source, signal: Signal) -> u64 {
-  match source {
-    :thread => @thread(id).pending.first_value(@pool, signal)
-    :process => @pending.first_value(@pool, signal)
-  }
-}
-
-fn Process.remove_first(edit self, id: ThreadId, source: Source, signal: Signal) {
+inline fn Process.take_first(edit self, id: ThreadId, signal: Signal) -> Delivery {
+  source = @source(id, signal)
   edit thread = @threads[Int(id)]
   match source {
-    :thread => thread.pending.remove_first(edit @pool, signal)
+    :thread => Delivery { signal, value: thread.pending.remove_first(edit @pool, signal) }
     :process => {
-      @pending.remove_first(edit @pool, signal)
+      value = @pending.remove_first(edit @pool, signal)
       thread.assigned = thread.assigned.intersection(@pending.set)
+      Delivery { signal, value }
     }
   }
 }
 
 // Saves the thread's state in a frame, and sets its registers to run a handler. The outcome of a
 // call is saved as part of that state, so a nested handler can't decide it again.
-fn Thread.enter_handler(edit self, handler: Handler, delivery: Delivery) -> CallOutcome? {
+inline fn Thread.enter_handler(
+  edit self,
+  frame: u64,
+  handler: Handler,
+  delivery: Delivery,
+) -> CallOutcome? {
   Delivery { signal, value } = delivery
-  var resumed = @registers, outcome: CallOutcome? = none
+  var outcome: CallOutcome? = none
   if @call is some(call) {
     decided = calls.outcome(call.policy, handler.restarts_calls)
-    resumed = call.interrupt(resumed, decided)
+    @registers = call.interrupt(@registers, decided)
     outcome = decided
   }
 
-  frame = frames.push(edit @stack, resumed, @mask, signal, value)
-    else fail NoRoomForFrame { signal }
+  frames.save(edit @stack, frame, @registers, @mask, signal, value)
   @call = none
   @registers.pc = handler.entry
   @registers.sp = frame

@@ -39,31 +39,40 @@ pub data Registers {
 // `base` is the address of the first byte. The stack grows down, toward it.
 pub data Stack { base: u64, bytes: List<u8> }
 
-// Writes a frame just below the stack pointer, and returns its address. Returns none, and writes
-// nothing, if the stack has no room there.
-pub fn push(
+// Returns the address for a frame just below the stack pointer, or none if there's no room there.
+pub inline fn address_below(stack: Stack, sp: u64) -> u64? {
+  claim (result is not none) == stack.has_room_below(sp)
+  claim if result is some(address) {
+    address + size <= sp < address + size + 16 and fits(stack, address)
+  }
+
+  if sp < size { return none }
+  address = (sp - size) & ~(alignment - 1)
+  if address < stack.base or sp - stack.base > u64(stack.bytes.size) { return none }
+  address
+}
+
+pub fn fits(stack: Stack, address: u64) -> Bool {
+  address % alignment == 0
+    and address >= stack.base
+    and stack.bytes.size >= size
+    and address - stack.base <= u64(stack.bytes.size - size)
+}
+
+// Writes a frame at an address that `address_below` gave.
+pub inline fn save(
   edit stack: Stack,
+  address: u64,
   registers: Registers,
   mask: SignalSet,
   signal: Signal,
   value: u64,
-) -> u64? {
-  claim (result is not none) == (old stack).has_room_below(registers.sp)
-  claim if result is some(address) {
-    address + size <= registers.sp < address + size + 16
-      and stack.holds(address, registers, mask)
-      and stack.changed_only_frame(old stack, address)
-  } else {
-    identical(stack, old stack)
-  }
-
-  if registers.sp < size { return none }
-  address = (registers.sp - size) & ~(alignment - 1)
-  if address < stack.base or registers.sp - stack.base > u64(stack.bytes.size) { return none }
+) {
+  require fits(stack, address)
+  claim stack.holds(address, registers, mask) and stack.changed_only_frame(old stack, address)
 
   start = Int(address - stack.base)
   write(edit stack.bytes[start..start + size], registers, mask, signal, value)
-  address
 }
 
 inline fn write(
@@ -95,7 +104,7 @@ inline fn write(
 
 // Loads the registers from the frame at their stack pointer, and returns its mask. Returns none,
 // and changes nothing, if there's no frame there.
-pub fn restore(stack: Stack, edit registers: Registers) -> SignalSet? {
+pub inline fn restore(stack: Stack, edit registers: Registers) -> SignalSet? {
   claim (result is not none) == stack.has_frame(old registers.sp)
   claim if result is some(mask) {
     stack.holds(old registers.sp, registers, mask)

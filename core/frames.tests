@@ -2,6 +2,18 @@ fn stack_at(base: u64, byte_count: Size) -> Stack {
   Stack { base, bytes: List.filled(byte_count, u8(0xee)) }
 }
 
+fn push(
+  edit stack: Stack,
+  registers: Registers,
+  mask: SignalSet,
+  signal: Signal,
+  value: u64,
+) -> u64? {
+  address = try address_below(stack, registers.sp)
+  save(edit stack, address, registers, mask, signal, value)
+  address
+}
+
 data Context { registers: Registers, mask: SignalSet }
 
 fn load(stack: Stack, address: u64) -> Context? {

@@ -1,7 +1,11 @@
 // The signals that have been sent to a thread or a process, and that no thread has taken yet.
 //
-// An ordinary signal needs only a bit and a value, so there's always room for it. Each queued
-// signal has a linked list, whose nodes come from a pool that's allocated once.
+// Each pending signal has one word. For an ordinary signal that's its value, so there's always room
+// for it. For a queued one it's the last node of a circular list, whose nodes come from a pool
+// that's allocated once.
+//
+// There's seldom more than one signal pending in one place. So a Pending holds only one word
+// itself, and the others go in a row of the pool, which is otherwise never touched.
 
 import ./sets { Signal, SignalSet, first_queued, last_signal }
 
@@ -11,16 +15,27 @@ const queued_count = last_signal - ordinary_count
 // `ticket` counts the pool's earlier sends, so nodes in different lists can be put in order.
 type Node { value: u64 = 0, ticket: u64 = 0, next: u32 }
 
+type Row {
+  values: [u64; ordinary_count] = [0; ordinary_count],
+  last_nodes: [u32; queued_count] = [0; queued_count],
+}
+
 // The free nodes are a list too, which starts at `first_free` and has `room` nodes.
-pub type Pool { nodes: List<Node>, first_free: u32 = 0, pub readonly room: u32, tickets: u64 = 0 }
+pub type Pool {
+  nodes: List<Node>,
+  first_free: u32 = 0,
+  pub readonly room: u32,
+  tickets: u64 = 0,
+  rows: List<Row> = [],
+}
 
-type Queue { first: u32 = 0, last: u32 = 0 }
-
-// A signal's entry in `values` or `queues` means something only while the signal is in `set`.
+// `word` is that of the signal `held`, which is 0 if there's none. An entry in the row means
+// something only while its signal is in `set` and isn't the one that's held.
 pub type Pending {
   pub readonly set: SignalSet = SignalSet {},
-  values: [u64; ordinary_count] = [0; ordinary_count],
-  queues: [Queue; queued_count] = [Queue {}; queued_count],
+  word: u64 = 0,
+  row: u32,
+  held: u8 = 0,
 }
 
 pub data QueueFull {}
@@ -35,7 +50,22 @@ pub fn Pool.new(capacity: u32) -> Pool {
   Pool { nodes: List.filled_by(capacity, i => Node { next: u32(i + 1) }), room: capacity }
 }
 
-fn Pool.allocate(edit self, value: u64) -> u32 fails QueueFull {
+// Returns an empty Pending. No other that's in use may have the same row.
+pub fn Pool.new_pending(edit self, row: u32) -> Pending {
+  if row >= @rows.size {
+    // A large list of zeros takes no memory until it's written, so blank rows aren't copied.
+    var rows = List.filled(max(row + 1, 2 * @rows.size - 1), Row {})
+    for i, used in @rows {
+      if used != Row {} { rows[i] = used }
+    }
+
+    @rows = rows
+  }
+
+  Pending { row }
+}
+
+inline fn Pool.allocate(edit self, value: u64) -> u32 fails QueueFull {
   if @room == 0 { fail QueueFull {} }
   index = @first_free
   edit node = @nodes[index]
@@ -47,35 +77,56 @@ fn Pool.allocate(edit self, value: u64) -> u32 fails QueueFull {
   index
 }
 
-fn Pool.free(edit self, index: u32) {
+inline fn Pool.free(edit self, index: u32) {
   @nodes[index].next = @first_free
   @first_free = index
   @room += 1
 }
 
-pub fn Pending.new() -> Pending { Pending {} }
-
-// Returns false if the signal merged with an earlier one, whose value is the one that's kept.
-pub fn Pending.add(edit self, edit pool: Pool, signal: Signal, value: u64) -> Bool fails QueueFull {
-  if signal < first_queued {
-    if @set.has(signal) { return false }
-    @values[signal - 1] = value
-  } else {
-    index = pool.allocate(value)
-    edit queue = @queues[signal - first_queued]
-    if @set.has(signal) { pool.nodes[queue.last].next = index } else { queue.first = index }
-    queue.last = index
-  }
-
-  @set = @set.plus(signal)
-  true
+inline fn Pending.value(self, pool: Pool, signal: Signal) -> u64 {
+  if @held == signal { @word } else { pool.rows[@row].values[signal - 1] }
 }
 
-// Returns the value of a signal's oldest send.
-pub fn Pending.first_value(self, pool: Pool, signal: Signal) -> u64 {
-  require @set.has(signal)
+inline fn Pending.last_node(self, pool: Pool, signal: Signal) -> u32 {
+  if @held == signal { u32(@word) } else { pool.rows[@row].last_nodes[signal - first_queued] }
+}
 
-  if signal < first_queued { @values[signal - 1] } else { @first_node(pool, signal).value }
+inline fn Pending.mark(edit self, signal: Signal) {
+  if @held == 0 { @held = u8(signal) }
+  @set = @set.plus(signal)
+}
+
+inline fn Pending.unmark(edit self, signal: Signal) {
+  if @held == signal { @held = 0 }
+  @set = @set.minus(signal)
+}
+
+// Returns false if the signal merged with an earlier one, whose value is the one that's kept.
+pub inline fn Pending.add(edit self, edit pool: Pool, signal: Signal, value: u64) -> Bool
+    fails QueueFull {
+  if signal < first_queued {
+    if @set.has(signal) { return false }
+    @mark(signal)
+    if @held == signal { @word = value } else { pool.rows[@row].values[signal - 1] = value }
+    return true
+  }
+
+  index = pool.allocate(value)
+  if @set.has(signal) {
+    last = @last_node(pool, signal)
+    pool.nodes[index].next = replace(edit pool.nodes[last].next, index)
+  } else {
+    @mark(signal)
+    pool.nodes[index].next = index
+  }
+
+  if @held == signal {
+    @word = index
+  } else {
+    pool.rows[@row].last_nodes[signal - first_queued] = index
+  }
+
+  true
 }
 
 // Whether a signal's oldest send here came before its oldest in `other`. Ordinary signals have no
@@ -88,25 +139,29 @@ pub fn Pending.was_sent_before(self, other: Pending, pool: Pool, signal: Signal)
 }
 
 fn Pending.first_node(self, pool: Pool, signal: Signal) -> Node {
-  pool.nodes[@queues[signal - first_queued].first]
+  pool.nodes[pool.nodes[@last_node(pool, signal)].next]
 }
 
-// Removes a signal's oldest send.
-pub fn Pending.remove_first(edit self, edit pool: Pool, signal: Signal) {
+// Removes a signal's oldest send, and returns its value.
+pub inline fn Pending.remove_first(edit self, edit pool: Pool, signal: Signal) -> u64 {
   require @set.has(signal)
 
-  if signal >= first_queued {
-    edit queue = @queues[signal - first_queued]
-    index = queue.first
-    queue.first = pool.nodes[index].next
-    pool.free(index)
-    if index != queue.last { return }
+  if signal < first_queued {
+    value = @value(pool, signal)
+    @unmark(signal)
+    return value
   }
 
-  @set = @set.minus(signal)
+  last = @last_node(pool, signal)
+  first = pool.nodes[last].next
+  Node { value, next, .. } = pool.nodes[first]
+  pool.nodes[last].next = next
+  pool.free(first)
+  if first == last { @unmark(signal) }
+  value
 }
 
 // Removes every send of these signals.
 pub fn Pending.discard(edit self, edit pool: Pool, signals: SignalSet) {
-  while @set.intersection(signals).lowest() is some(signal) { @remove_first(edit pool, signal) }
+  while @set.intersection(signals).lowest() is some(signal) { _ = @remove_first(edit pool, signal) }
 }

@@ -1,15 +1,11 @@
 fn Pending.drain(edit self, edit pool: Pool, signal: Signal) -> List<u64> {
   var values = List<u64>()
-  while @set.has(signal) {
-    values.push(@first_value(pool, signal))
-    @remove_first(edit pool, signal)
-  }
-
+  while @set.has(signal) { values.push(@remove_first(edit pool, signal)) }
   values
 }
 
 test "repeats of an ordinary signal merge, keep the first value and need no room" {
-  var pool = Pool(0), pending = Pending()
+  var pool = Pool(0), pending = pool.new_pending(0)
   signal = each(1, 31)
   expect pending.add(edit pool, signal, 7)
   expect not pending.add(edit pool, signal, 8)
@@ -17,7 +13,7 @@ test "repeats of an ordinary signal merge, keep the first value and need no room
 }
 
 test "queues that share a pool each keep their values and order" (sends: List<(Bool, u64)>) {
-  var pool = Pool(u32(sends.size)), pending = Pending()
+  var pool = Pool(u32(sends.size)), pending = pool.new_pending(0)
 
   // The second round reuses nodes in whatever order the first one freed them.
   for _ in 0..2 {
@@ -31,26 +27,35 @@ test "queues that share a pool each keep their values and order" (sends: List<(B
 }
 
 test "a full pool refuses a send, until there's room again" {
-  var pool = Pool(2), pending = Pending()
+  var pool = Pool(2), pending = pool.new_pending(0)
   expect pending.add(edit pool, 40, 1) and pending.add(edit pool, 40, 2)
   expect pending.add(edit pool, 41, 3) fails QueueFull {}
   expect pending.set == SignalSet.of([40])
-  pending.remove_first(edit pool, 40)
+  expect pending.remove_first(edit pool, 40) == 1
   expect pending.add(edit pool, 40, 4)
   expect pending.drain(edit pool, 40) == [2, 4]
 }
 
 test "discarding frees every send of those signals, and no others" {
-  var pool = Pool(3), pending = Pending()
+  var pool = Pool(3), pending = pool.new_pending(0)
   for signal in [2, 40, 41, 40] { expect pending.add(edit pool, signal, 0) }
   pending.discard(edit pool, SignalSet.of([2, 3, 40]))
   expect pending.set == SignalSet.of([41]) and pool.room == 2
 }
 
 test "sends to two places can be put in order" {
-  var pool = Pool(3), a = Pending(), b = Pending()
+  var pool = Pool(3), a = pool.new_pending(0), b = pool.new_pending(1)
   expect a.add(edit pool, 40, 1) and b.add(edit pool, 40, 2) and a.add(edit pool, 40, 3)
   expect a.was_sent_before(b, pool, 40) and not b.was_sent_before(a, pool, 40)
-  a.remove_first(edit pool, 40)
+  expect a.remove_first(edit pool, 40) == 1
   expect b.was_sent_before(a, pool, 40) and not a.was_sent_before(b, pool, 40)
+}
+
+test "every signal can be pending at once, and keeps its value as the pool gets more rows" {
+  var pool = Pool(33), pending = pool.new_pending(each(u32(0), 3))
+  for signal in 1..=64 { expect pending.add(edit pool, signal, u64(100 + signal)) }
+  _ = pool.new_pending(50)
+  for signal in 1..=64 {
+    expect pending.drain(edit pool, signal) == [u64(100 + signal)]
+  }
 }
