@@ -12,6 +12,7 @@ import ./core/calls
 import ./core/frames
 import ./core/pending { Pending, Pool }
 import ./core/sets
+import ./core/statuses { Status }
 import ./core/wake_list { WakeList }
 
 pub type Signal = sets.Signal
@@ -81,39 +82,38 @@ BadFrame is Shown {
   fn text(self) -> Text { "there's no signal frame at 0x{@address.hex(1)}" }
 }
 
+// The rest of a thread is in its Status.
 type Thread {
-  // A removed thread keeps its slot, with everything blocked and nothing pending.
-  is_removed: Bool = false,
-  mask: SignalSet,
-
-  // The process's pending signals for which this thread is the recipient. Each of those has one
-  // recipient, which doesn't block it, unless every thread blocks it.
-  assigned: SignalSet = SignalSet {},
+  registers: Registers,
+  stack: Stack,
 
   // The signals that were sent to this thread in particular.
   pending: Pending,
 
-  // The call in which the thread is waiting.
-  call: Call? = none,
-  registers: Registers,
-  stack: Stack,
+  // The process's pending signals for which this thread is the recipient. Each of those has one
+  // recipient, which doesn't block it, unless every thread blocks it.
+  assigned: SignalSet = SignalSet {},
 }
 
-// The signals that the thread could take now.
-fn Thread.ready(self) -> SignalSet { @pending.set.union(@assigned).difference(@mask) }
-
+// The fields that an ordinary system call reads come first, so that they're near each other.
 pub type Process {
-  pub readonly uncatchable: SignalSet,
+  statuses: List<Status> = [],
   threads: List<Thread> = [],
-  free_ids: List<ThreadId> = [],
+  pub readonly uncatchable: SignalSet,
+
+  // The process's pending signals that have no recipient, since every thread blocks them.
+  unassigned: SignalSet = SignalSet {},
+  acceptors: Acceptors = Acceptors(),
   actions: Actions = Actions(),
 
   // The signals that were sent to the process as a whole.
   pending: Pending,
   pool: Pool,
-  acceptors: Acceptors = Acceptors(),
   to_wake: WakeList = WakeList(),
+  free_ids: List<ThreadId> = [],
 }
+  claim @statuses.size == @threads.size
+
   // The two that are left out lend a thread's registers and stack, which have no mask in them.
   claim every pub method except [registers, stack] {
     if (old self).masks_are_legal() { @masks_are_legal() }
@@ -139,14 +139,14 @@ pub fn Process.add_thread(
   mask: SignalSet = SignalSet {},
 ) -> ThreadId {
   id = @free_ids.pop() else ThreadId(@threads.size)
-  pending = @pool.new_pending(row: u32(id) + 1)
-  thread = Thread { mask: SignalSet.all(), pending, registers, stack }
+  thread = Thread { registers, stack, pending: @pool.new_pending(row: u32(id) + 1) }
   if Int(id) < @threads.size {
     @threads[Int(id)] = thread
+    @statuses[Int(id)].activity = :running
   } else {
     @threads.push(thread)
+    @statuses.push(Status {})
     @acceptors.grow_to(@threads.size)
-    @to_wake.grow_to(@threads.size)
   }
 
   @set_mask(id, mask)
@@ -159,12 +159,20 @@ pub fn Process.remove_thread(edit self, id: ThreadId) {
   edit thread = @threads[Int(id)]
   thread.pending.discard(edit @pool, SignalSet.all())
   thread.stack.bytes = []
-  thread.is_removed = true
+  edit status = @statuses[Int(id)]
+  status.marked = SignalSet {}
+  status.activity = :removed
   @free_ids.push(id)
 }
 
 pub fn Process.has_thread(self, id: ThreadId) -> Bool {
-  @threads.get(Int(id)) is some(thread) and not thread.is_removed
+  @statuses.get(Int(id)) is some(status) and status.activity is not :removed
+}
+
+fn Process.status(self, id: ThreadId) -> edit Status {
+  require @has_thread(id)
+
+  @statuses[Int(id)]
 }
 
 fn Process.thread(self, id: ThreadId) -> edit Thread {
@@ -192,38 +200,55 @@ pub fn Process.set_action(edit self, signal: Signal, action: Action) fails Uncat
 fn Process.discard(edit self, signal: Signal) {
   signals = SignalSet.of([signal])
   @pending.discard(edit @pool, signals)
-  for edit thread in @threads {
+  @unassigned = @unassigned.minus(signal)
+  for i in 0..@threads.size {
+    edit status = @statuses[i]
+    if not status.marked.has(signal) { continue }
+    status.marked = status.marked.minus(signal)
+    edit thread = @threads[i]
     thread.pending.discard(edit @pool, signals)
     thread.assigned = thread.assigned.minus(signal)
   }
 }
 
-pub fn Process.mask(self, id: ThreadId) -> SignalSet { @thread(id).mask }
+pub fn Process.mask(self, id: ThreadId) -> SignalSet { @status(id).mask }
 
 // The thread becomes the recipient of the process's signals that were waiting for someone to
 // unblock them, and those that it now blocks go to other threads.
-pub fn Process.set_mask(edit self, id: ThreadId, wanted: SignalSet) {
+pub inline fn Process.set_mask(edit self, id: ThreadId, wanted: SignalSet) {
   claim never allocates
   tested claim @mask(id) == wanted.difference(@uncatchable)
 
   @apply_mask(id, wanted.difference(@uncatchable))
 }
 
-fn Process.apply_mask(edit self, id: ThreadId, mask: SignalSet) {
-  unassigned = @pending.set.difference(@acceptors.accepted())
-  edit thread = @thread(id)
-  was_ready = thread.ready()
-  var released = thread.assigned.intersection(mask)
-  thread.assigned = thread.assigned.union(unassigned).difference(mask)
-  thread.mask = mask
-  if not thread.ready().difference(was_ready).is_empty() { @to_wake.add(u32(id)) }
+inline fn Process.apply_mask(edit self, id: ThreadId, mask: SignalSet) {
+  edit status = @status(id)
+  old_mask = replace(edit status.mask, mask)
+  is_involved = not status.marked.union(@unassigned).is_empty()
   @acceptors.set(Int(id), SignalSet.all().difference(mask))
+  if is_involved { @reassign(id, old_mask) }
+}
+
+// Moves signals to and from a thread whose mask has just changed.
+fn Process.reassign(edit self, id: ThreadId, old_mask: SignalSet) {
+  edit status = @statuses[Int(id)]
+  edit thread = @threads[Int(id)]
+  mask = status.mask
+  was_ready = status.marked.difference(old_mask)
+  var released = thread.assigned.intersection(mask)
+  thread.assigned = thread.assigned.union(@unassigned).difference(mask)
+  @unassigned = @unassigned.intersection(mask)
+  status.marked = thread.pending.set.union(thread.assigned)
+  if not status.ready().difference(was_ready).is_empty() { @wake(id) }
 
   while released.lowest() is some(signal) {
     @choose_recipient(signal)
     released = released.minus(signal)
   }
 }
+
+inline fn Process.wake(edit self, id: ThreadId) { @to_wake.add(edit @statuses, u32(id)) }
 
 // Sends a signal to the process. Its recipient is the lowest-numbered thread that doesn't block it,
 // or if they all do, the first to unblock it.
@@ -240,10 +265,16 @@ pub fn Process.send(edit self, signal: Signal, value: u64 = 0) -> Sent fails Que
 }
 
 fn Process.choose_recipient(edit self, signal: Signal) {
-  id = ThreadId(@acceptors.first(signal) else return)
-  edit thread = @thread(id)
+  number = @acceptors.first(signal) else {
+    @unassigned = @unassigned.plus(signal)
+    return
+  }
+
+  edit thread = @threads[number]
   thread.assigned = thread.assigned.plus(signal)
-  @to_wake.add(u32(id))
+  edit status = @statuses[number]
+  status.marked = status.marked.plus(signal)
+  @wake(ThreadId(number))
 }
 
 // Sends a signal that only this thread can take.
@@ -255,7 +286,9 @@ pub fn Process.send_to(edit self, id: ThreadId, signal: Signal, value: u64 = 0) 
   is_blocked = @mask(id).has(signal)
   if not is_blocked and @actions.ignored.has(signal) { return :ignored }
   if not @threads[Int(id)].pending.add(edit @pool, signal, value) { return :merged }
-  if not is_blocked { @to_wake.add(u32(id)) }
+  edit status = @statuses[Int(id)]
+  status.marked = status.marked.plus(signal)
+  if not is_blocked { @wake(id) }
   :added
 }
 
@@ -266,7 +299,7 @@ pub fn Process.next_to_wake(edit self) -> ThreadId? {
   claim never allocates
 
   loop {
-    id = ThreadId(try @to_wake.pop())
+    id = ThreadId(try @to_wake.pop(edit @statuses))
     if @has_pending(id) { return id }
   }
 }
@@ -274,36 +307,36 @@ pub fn Process.next_to_wake(edit self) -> ThreadId? {
 // Notes that a thread is waiting in a call that a handler may interrupt. Its registers should be as
 // they were when it made the call, with pc at the next instruction.
 pub fn Process.begin_call(edit self, id: ThreadId, call: Call) {
-  require @call(id) is none
+  require @statuses[Int(id)].activity is :running
   claim never allocates
 
-  @thread(id).call = call
+  @statuses[Int(id)].activity = :waiting(call)
 
   // A signal that came just before the wait mustn't be slept through.
-  if @has_pending(id) { @to_wake.add(u32(id)) }
+  if @has_pending(id) { @wake(id) }
 }
 
 // Ends a wait with the call's own result. A call that has done part of its work should end this way
 // before the thread is stepped, since a restart would do that part again.
 pub fn Process.finish_call(edit self, id: ThreadId, returned: u64) {
-  require @call(id) is not none
+  require @statuses[Int(id)].activity is :waiting(_)
   claim never allocates
 
-  edit thread = @thread(id)
-  thread.call = none
-  thread.registers.general[result_register] = returned
+  @statuses[Int(id)].activity = :running
+  @threads[Int(id)].registers.general[result_register] = returned
 }
 
 // The call in which a thread is waiting. Only `finish_call` or a handler ends the wait.
-pub fn Process.call(self, id: ThreadId) -> Call? { @thread(id).call }
+pub fn Process.call(self, id: ThreadId) -> Call? {
+  if @status(id).activity is :waiting(call) { call } else { none }
+}
 
 // Whether `step` has a signal to take. This is the check to make after every system call.
 pub fn Process.has_pending(self, id: ThreadId) -> Bool {
   claim never allocates
-  tested claim result == any signal in 1..=64 { @threads[Int(id)].can_take(signal) }
+  tested claim result == any signal in 1..=64 { @can_take(id, signal) }
 
-  thread = @threads[Int(id)]
-  not thread.ready().is_empty()
+  not @statuses[Int(id)].ready().is_empty()
 }
 
 // Takes one signal that's ready for a thread, and acts on it. Uncatchable signals come first, and
@@ -320,7 +353,7 @@ pub fn Process.step(edit self, id: ThreadId) -> Step fails NoRoomForFrame {
   }
 
   tested claim if succeeds and result is :entered_handler(_, outcome) {
-    @thread(id).has_saved((old self).thread(id), outcome)
+    @has_saved(old self, id, outcome)
   } else {
     @registers(id) == (old self).registers(id)
       and @stack(id) == (old self).stack(id)
@@ -332,8 +365,7 @@ pub fn Process.step(edit self, id: ThreadId) -> Step fails NoRoomForFrame {
       and outcome == expected_outcome((old self).call(id), handler)
   }
 
-  thread = @thread(id)
-  ready = thread.ready()
+  ready = @status(id).ready()
   signal = ready.intersection(@uncatchable).lowest() else ready.lowest() else return :idle
   if not @actions.handled.has(signal) {
     delivery = @take_first(id, signal)
@@ -346,12 +378,14 @@ pub fn Process.step(edit self, id: ThreadId) -> Step fails NoRoomForFrame {
 
   // Finding room comes first, as it's the only part that can fail. The mask comes last, so that
   // only later sends of the signal are passed to another thread.
+  thread = @threads[Int(id)]
   frame = frames.address_below(thread.stack, thread.registers.sp)
     else fail NoRoomForFrame { signal }
   handler = @actions.handler(signal)
   delivery = @take_first(id, signal)
-  outcome = @threads[Int(id)].enter_handler(frame, handler, delivery)
-  mask = @mask(id).union(handler.mask)
+  edit status = @statuses[Int(id)]
+  outcome = @threads[Int(id)].enter_handler(edit status, frame, handler, delivery)
+  mask = status.mask.union(handler.mask)
   @set_mask(id, if handler.is_reentrant { mask } else { mask.plus(signal) })
   :entered_handler(delivery, outcome)
 }
@@ -362,7 +396,7 @@ type Source = thread | process
 // Says where a signal that's ready for a thread should be taken from. If it's been sent to both,
 // queued signals still have to keep their order.
 fn Process.source(self, id: ThreadId, signal: Signal) -> Source {
-  thread = @thread(id)
+  thread = @threads[Int(id)]
   if not thread.assigned.has(signal) { return :thread }
   if not thread.pending.set.has(signal) { return :process }
   if @pending.was_sent_before(thread.pending, @pool, signal) { :process } else { :thread }
@@ -371,34 +405,35 @@ fn Process.source(self, id: ThreadId, signal: Signal) -> Source {
 inline fn Process.take_first(edit self, id: ThreadId, signal: Signal) -> Delivery {
   source = @source(id, signal)
   edit thread = @threads[Int(id)]
-  match source {
-    :thread => Delivery { signal, value: thread.pending.remove_first(edit @pool, signal) }
-    :process => {
-      value = @pending.remove_first(edit @pool, signal)
-      thread.assigned = thread.assigned.intersection(@pending.set)
-      Delivery { signal, value }
-    }
+  value = match source {
+    :thread => thread.pending.remove_first(edit @pool, signal)
+    :process => @pending.remove_first(edit @pool, signal)
   }
+
+  thread.assigned = thread.assigned.intersection(@pending.set)
+  @statuses[Int(id)].marked = thread.pending.set.union(thread.assigned)
+  Delivery { signal, value }
 }
 
 // Saves the thread's state in a frame, and sets its registers to run a handler. The outcome of a
 // call is saved as part of that state, so a nested handler can't decide it again.
 inline fn Thread.enter_handler(
   edit self,
+  edit status: Status,
   frame: u64,
   handler: Handler,
   delivery: Delivery,
 ) -> CallOutcome? {
   Delivery { signal, value } = delivery
   var outcome: CallOutcome? = none
-  if @call is some(call) {
+  if status.activity is :waiting(call) {
     decided = calls.outcome(call.policy, handler.restarts_calls)
     @registers = call.interrupt(@registers, decided)
     outcome = decided
   }
 
-  frames.save(edit @stack, frame, @registers, @mask, signal, value)
-  @call = none
+  frames.save(edit @stack, frame, @registers, status.mask, signal, value)
+  status.activity = :running
   @registers.pc = handler.entry
   @registers.sp = frame
   @registers.general[signal_register] = u64(signal)
@@ -411,7 +446,7 @@ inline fn Thread.enter_handler(
 // Restores the registers and the mask from the frame at the thread's stack pointer, with any
 // changes that the handler made to it. A failure changes nothing.
 pub fn Process.return_from_handler(edit self, id: ThreadId) fails BadFrame {
-  require @call(id) is none
+  require @statuses[Int(id)].activity is :running
   claim never allocates
   tested claim succeeds == (old self).stack(id).has_frame((old self).registers(id).sp)
   tested claim if fails { identical(self, old self) }
@@ -423,7 +458,7 @@ pub fn Process.return_from_handler(edit self, id: ThreadId) fails BadFrame {
     }
   }
 
-  edit thread = @thread(id)
+  edit thread = @threads[Int(id)]
   mask = frames.restore(thread.stack, edit thread.registers)
     else fail BadFrame { address: thread.registers.sp }
 
@@ -434,13 +469,13 @@ pub fn Process.return_from_handler(edit self, id: ThreadId) fails BadFrame {
 
 // No thread blocks an uncatchable signal.
 pub spec fn Process.masks_are_legal(self) -> Bool {
-  every thread in @threads {
-    thread.is_removed or thread.mask.intersection(@uncatchable).is_empty()
+  every status in @statuses {
+    status.activity is :removed or status.mask.intersection(@uncatchable).is_empty()
   }
 }
 
-spec fn Thread.can_take(self, signal: Signal) -> Bool {
-  (@pending.set.has(signal) or @assigned.has(signal)) and not @mask.has(signal)
+spec fn Process.can_take(self, id: ThreadId, signal: Signal) -> Bool {
+  @statuses[Int(id)].marked.has(signal) and not @statuses[Int(id)].mask.has(signal)
 }
 
 spec fn signal_taken(step: Step) -> Signal? {
@@ -460,17 +495,18 @@ spec fn expected_outcome(waiting_in: Call?, handler: Handler) -> CallOutcome? {
 }
 
 // The registers that a thread should go on with, after a handler that starts now has returned.
-spec fn Thread.resumed(self, outcome: CallOutcome?) -> Registers {
-  var registers = @registers
-  if outcome == :restarted and @call is some(call) { registers.pc = call.address }
+spec fn Process.resumed(self, id: ThreadId, outcome: CallOutcome?) -> Registers {
+  var registers = @registers(id)
+  if outcome == :restarted and @call(id) is some(call) { registers.pc = call.address }
   if outcome == :failed { registers.general[0] = 0xffff_ffff_ffff_fffc }
   registers
 }
 
 // Whether the thread is on a new frame that has its earlier state, below all that was on its stack.
-spec fn Thread.has_saved(self, before: Thread, outcome: CallOutcome?) -> Bool {
-  @call is none
-    and @registers.sp + frame_size <= before.registers.sp
-    and @stack.changed_only_frame(before.stack, @registers.sp)
-    and @stack.holds(@registers.sp, before.resumed(outcome), before.mask)
+spec fn Process.has_saved(self, before: Process, id: ThreadId, outcome: CallOutcome?) -> Bool {
+  sp = @registers(id).sp
+  @call(id) is none
+    and sp + frame_size <= before.registers(id).sp
+    and @stack(id).changed_only_frame(before.stack(id), sp)
+    and @stack(id).holds(sp, before.resumed(id, outcome), before.mask(id))
 }

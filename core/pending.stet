@@ -15,18 +15,16 @@ const queued_count = last_signal - ordinary_count
 // `ticket` counts the pool's earlier sends, so nodes in different lists can be put in order.
 type Node { value: u64 = 0, ticket: u64 = 0, next: u32 }
 
-type Row {
-  values: [u64; ordinary_count] = [0; ordinary_count],
-  last_nodes: [u32; queued_count] = [0; queued_count],
-}
-
 // The free nodes are a list too, which starts at `first_free` and has `room` nodes.
 pub type Pool {
   nodes: List<Node>,
   first_free: u32 = 0,
   pub readonly room: u32,
   tickets: u64 = 0,
-  rows: List<Row> = [],
+
+  // These have a row for each Pending, with an entry for each ordinary or each queued signal.
+  values: List<u64> = [],
+  last_nodes: List<u32> = [],
 }
 
 // `word` is that of the signal `held`, which is 0 if there's none. An entry in the row means
@@ -52,17 +50,24 @@ pub fn Pool.new(capacity: u32) -> Pool {
 
 // Returns an empty Pending. No other that's in use may have the same row.
 pub fn Pool.new_pending(edit self, row: u32) -> Pending {
-  if row >= @rows.size {
-    // A large list of zeros takes no memory until it's written, so blank rows aren't copied.
-    var rows = List.filled(max(row + 1, 2 * @rows.size - 1), Row {})
-    for i, used in @rows {
-      if used != Row {} { rows[i] = used }
-    }
-
-    @rows = rows
+  row_count = @values.size / ordinary_count
+  if row >= row_count {
+    wanted = max(row + 1, 2 * row_count - 1)
+    @values = padded(@values, wanted * ordinary_count, 0)
+    @last_nodes = padded(@last_nodes, wanted * queued_count, 0)
   }
 
   Pending { row }
+}
+
+// A large list of zeros takes no memory until it's written, so this writes only what it has to.
+inline fn padded<T: Equal + Copy>(items: [T], size: Size, zero: T) -> List<T> {
+  var longer = List.filled(size, zero)
+  for i, item in items {
+    if item != zero { longer[i] = item }
+  }
+
+  longer
 }
 
 inline fn Pool.allocate(edit self, value: u64) -> u32 fails QueueFull {
@@ -83,12 +88,18 @@ inline fn Pool.free(edit self, index: u32) {
   @room += 1
 }
 
+fn Pending.value_at(self, signal: Signal) -> Int { Int(@row) * ordinary_count + signal - 1 }
+
+fn Pending.last_node_at(self, signal: Signal) -> Int {
+  Int(@row) * queued_count + signal - first_queued
+}
+
 inline fn Pending.value(self, pool: Pool, signal: Signal) -> u64 {
-  if @held == signal { @word } else { pool.rows[@row].values[signal - 1] }
+  if @held == signal { @word } else { pool.values[@value_at(signal)] }
 }
 
 inline fn Pending.last_node(self, pool: Pool, signal: Signal) -> u32 {
-  if @held == signal { u32(@word) } else { pool.rows[@row].last_nodes[signal - first_queued] }
+  if @held == signal { u32(@word) } else { pool.last_nodes[@last_node_at(signal)] }
 }
 
 inline fn Pending.mark(edit self, signal: Signal) {
@@ -107,7 +118,7 @@ pub inline fn Pending.add(edit self, edit pool: Pool, signal: Signal, value: u64
   if signal < first_queued {
     if @set.has(signal) { return false }
     @mark(signal)
-    if @held == signal { @word = value } else { pool.rows[@row].values[signal - 1] = value }
+    if @held == signal { @word = value } else { pool.values[@value_at(signal)] = value }
     return true
   }
 
@@ -120,11 +131,7 @@ pub inline fn Pending.add(edit self, edit pool: Pool, signal: Signal, value: u64
     pool.nodes[index].next = index
   }
 
-  if @held == signal {
-    @word = index
-  } else {
-    pool.rows[@row].last_nodes[signal - first_queued] = index
-  }
+  if @held == signal { @word = index } else { pool.last_nodes[@last_node_at(signal)] = index }
 
   true
 }
