@@ -223,11 +223,12 @@ pub inline fn Process.set_mask(edit self, id: ThreadId, wanted: SignalSet) {
 }
 
 inline fn Process.apply_mask(edit self, id: ThreadId, mask: SignalSet) {
-  edit status = @status(id)
+  require @has_thread(id)
+
+  @acceptors.expect_change(@statuses, u32(id))
+  edit status = @statuses[Int(id)]
   old_mask = replace(edit status.mask, mask)
-  is_involved = not status.marked.union(@unassigned).is_empty()
-  @acceptors.set(Int(id), SignalSet.all().difference(mask))
-  if is_involved { @reassign(id, old_mask) }
+  if not status.marked.union(@unassigned).is_empty() { @reassign(id, old_mask) }
 }
 
 // Moves signals to and from a thread whose mask has just changed.
@@ -257,7 +258,7 @@ pub fn Process.send(edit self, signal: Signal, value: u64 = 0) -> Sent fails Que
   tested claim if fails { signal >= first_queued and identical(self, old self) }
 
   // A blocked signal is kept even if it's ignored, as it may have a handler by the time it's taken.
-  if @actions.ignored.has(signal) and @acceptors.accepted().has(signal) { return :ignored }
+  if @actions.ignored.has(signal) and @acceptors.has_any(@statuses, signal) { return :ignored }
   was_pending = @pending.set.has(signal)
   if not @pending.add(edit @pool, signal, value) { return :merged }
   if not was_pending { @choose_recipient(signal) }
@@ -265,7 +266,7 @@ pub fn Process.send(edit self, signal: Signal, value: u64 = 0) -> Sent fails Que
 }
 
 fn Process.choose_recipient(edit self, signal: Signal) {
-  number = @acceptors.first(signal) else {
+  number = @acceptors.first(@statuses, signal) else {
     @unassigned = @unassigned.plus(signal)
     return
   }
