@@ -10,6 +10,7 @@ import ./core/acceptors { Acceptors }
 import ./core/actions { Actions }
 import ./core/calls
 import ./core/frames
+import ./core/nodes
 import ./core/pending { Pending, Pool }
 import ./core/sets
 import ./core/statuses { Status }
@@ -24,7 +25,7 @@ pub type Stack = frames.Stack
 pub type Call = calls.Call
 pub type CallPolicy = calls.Policy
 pub type CallOutcome = calls.Outcome
-pub type QueueFull = pending.QueueFull
+pub type QueueFull = nodes.QueueFull
 
 pub const first_queued = sets.first_queued
 
@@ -287,10 +288,20 @@ pub fn Process.send_to(edit self, id: ThreadId, signal: Signal, value: u64 = 0) 
   is_blocked = @mask(id).has(signal)
   if not is_blocked and @actions.ignored.has(signal) { return :ignored }
   if not @threads[Int(id)].pending.add(edit @pool, signal, value) { return :merged }
+  if signal >= first_queued and @pending.set.has(signal) { @keep_order(id, signal) }
   edit status = @statuses[Int(id)]
   status.marked = status.marked.plus(signal)
   if not is_blocked { @wake(id) }
   :added
+}
+
+// Puts a thread's newest send of a queued signal behind those that are pending for the process.
+fn Process.keep_order(edit self, id: ThreadId, signal: Signal) {
+  has_run_out = @threads[Int(id)].pending.stamp_after(@pending, edit @pool, signal)
+  if not has_run_out { return }
+  ticks = @pool.turn_back_clock(@pending, signal)
+  @pending.turn_back_stamps(edit @pool, signal, ticks)
+  for thread in @threads { thread.pending.turn_back_stamps(edit @pool, signal, ticks) }
 }
 
 // Returns a thread that has been given a signal and has yet to take it, so that the kernel can wake

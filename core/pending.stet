@@ -6,25 +6,30 @@
 //
 // There's seldom more than one signal pending in one place. So a Pending holds only one word
 // itself, and the others go in a row of the pool, which is otherwise never touched.
+//
+// A thread that can take a queued signal from two lists has to know which send came first. Each
+// queued signal has a clock for that, which moves only when a send to a thread has to come after
+// one to the process that's still pending. The process's send is the earlier if its stamp is lower.
 
+import ./nodes { Nodes }
 import ./sets { Signal, SignalSet, first_queued, last_signal }
 
 const ordinary_count = first_queued - 1
 const queued_count = last_signal - ordinary_count
 
-// `ticket` counts the pool's earlier sends, so nodes in different lists can be put in order.
-type Node { value: u64 = 0, ticket: u64 = 0, next: u32 }
-
-// The free nodes are a list too, which starts at `first_free` and has `room` nodes.
 pub type Pool {
-  nodes: List<Node>,
-  first_free: u32 = 0,
-  pub readonly room: u32,
-  tickets: u64 = 0,
+  nodes: Nodes,
 
-  // These have a row for each Pending, with an entry for each ordinary or each queued signal.
+  // The signals whose clocks have moved since the pool was last empty. The other clocks are at 0.
+  clocked: SignalSet = SignalSet {},
+  tables: Box<Tables>,
+}
+
+// The lists have a row for each Pending, with an entry for each ordinary or each queued signal.
+type Tables {
   values: List<u64> = [],
   last_nodes: List<u32> = [],
+  clocks: [u32; queued_count] = [0; queued_count],
 }
 
 // `word` is that of the signal `held`, which is 0 if there's none. An entry in the row means
@@ -36,25 +41,18 @@ pub type Pending {
   held: u8 = 0,
 }
 
-pub data QueueFull {}
-
-pub QueueFull is Shown {
-  fn text(self) -> Text {
-    "the process already holds its queue_capacity of queued signals"
-  }
-}
-
 pub fn Pool.new(capacity: u32) -> Pool {
-  Pool { nodes: List.filled_by(capacity, i => Node { next: u32(i + 1) }), room: capacity }
+  Pool { nodes: Nodes(capacity), tables: Box.of(Tables {}) }
 }
 
 // Returns an empty Pending. No other that's in use may have the same row.
 pub fn Pool.new_pending(edit self, row: u32) -> Pending {
-  row_count = @values.size / ordinary_count
+  edit tables = @tables.value
+  row_count = tables.values.size / ordinary_count
   if row >= row_count {
     wanted = max(row + 1, 2 * row_count - 1)
-    @values = padded(@values, wanted * ordinary_count, 0)
-    @last_nodes = padded(@last_nodes, wanted * queued_count, 0)
+    tables.values = padded(tables.values, wanted * ordinary_count, 0)
+    tables.last_nodes = padded(tables.last_nodes, wanted * queued_count, 0)
   }
 
   Pending { row }
@@ -70,22 +68,8 @@ inline fn padded<T: Equal + Copy>(items: [T], size: Size, zero: T) -> List<T> {
   longer
 }
 
-inline fn Pool.allocate(edit self, value: u64) -> u32 fails QueueFull {
-  if @room == 0 { fail QueueFull {} }
-  index = @first_free
-  edit node = @nodes[index]
-  @first_free = node.next
-  node.value = value
-  node.ticket = @tickets
-  @tickets += 1
-  @room -= 1
-  index
-}
-
-inline fn Pool.free(edit self, index: u32) {
-  @nodes[index].next = @first_free
-  @first_free = index
-  @room += 1
+inline fn Pool.clock(self, signal: Signal) -> u32 {
+  if @clocked.has(signal) { @tables.clocks[signal - first_queued] } else { 0 }
 }
 
 fn Pending.value_at(self, signal: Signal) -> Int { Int(@row) * ordinary_count + signal - 1 }
@@ -95,11 +79,11 @@ fn Pending.last_node_at(self, signal: Signal) -> Int {
 }
 
 inline fn Pending.value(self, pool: Pool, signal: Signal) -> u64 {
-  if @held == signal { @word } else { pool.values[@value_at(signal)] }
+  if @held == signal { @word } else { pool.tables.values[@value_at(signal)] }
 }
 
 inline fn Pending.last_node(self, pool: Pool, signal: Signal) -> u32 {
-  if @held == signal { u32(@word) } else { pool.last_nodes[@last_node_at(signal)] }
+  if @held == signal { u32(@word) } else { pool.tables.last_nodes[@last_node_at(signal)] }
 }
 
 inline fn Pending.mark(edit self, signal: Signal) {
@@ -114,39 +98,78 @@ inline fn Pending.unmark(edit self, signal: Signal) {
 
 // Returns false if the signal merged with an earlier one, whose value is the one that's kept.
 pub inline fn Pending.add(edit self, edit pool: Pool, signal: Signal, value: u64) -> Bool
-    fails QueueFull {
+    fails nodes.QueueFull {
   if signal < first_queued {
     if @set.has(signal) { return false }
     @mark(signal)
-    if @held == signal { @word = value } else { pool.values[@value_at(signal)] = value }
+    if @held == signal { @word = value } else { pool.tables.values[@value_at(signal)] = value }
     return true
   }
 
-  index = pool.allocate(value)
+  index = pool.nodes.allocate(value)
+  if pool.nodes.used == 1 { pool.clocked = SignalSet {} }
+  pool.nodes.set_stamp(index, pool.clock(signal))
   if @set.has(signal) {
     last = @last_node(pool, signal)
-    pool.nodes[index].next = replace(edit pool.nodes[last].next, index)
+    pool.nodes.set_next(index, pool.nodes.next(last))
+    pool.nodes.set_next(last, index)
   } else {
     @mark(signal)
-    pool.nodes[index].next = index
+    pool.nodes.set_next(index, index)
   }
 
-  if @held == signal { @word = index } else { pool.last_nodes[@last_node_at(signal)] = index }
+  if @held == signal {
+    @word = index
+  } else {
+    pool.tables.last_nodes[@last_node_at(signal)] = index
+  }
 
   true
 }
 
-// Whether a signal's oldest send here came before its oldest in `other`. Ordinary signals have no
-// order, so for those it's false.
-pub fn Pending.was_sent_before(self, other: Pending, pool: Pool, signal: Signal) -> Bool {
-  require @set.has(signal), other.set.has(signal)
+// Stamps a thread's newest send of a signal as later than all of the process's. Returns true if the
+// signal's clock has run out, and then it has to be turned back before the next send.
+pub fn Pending.stamp_after(self, process: Pending, edit pool: Pool, signal: Signal) -> Bool {
+  require signal >= first_queued, @set.has(signal), process.set.has(signal)
 
-  signal >= first_queued
-    and @first_node(pool, signal).ticket < other.first_node(pool, signal).ticket
+  now = pool.nodes.stamp(process.last_node(pool, signal)) + 1
+  pool.tables.clocks[signal - first_queued] = now
+  pool.clocked = pool.clocked.plus(signal)
+  pool.nodes.set_stamp(@last_node(pool, signal), now)
+  now == pool.nodes.max_stamp()
 }
 
-fn Pending.first_node(self, pool: Pool, signal: Signal) -> Node {
-  pool.nodes[pool.nodes[@last_node(pool, signal)].next]
+// Turns a clock back to the process's oldest send, and returns by how much. Every Pending's stamps
+// then have to be turned back to match. Each of the process's stamps is at most one more than the
+// last, so the clock ends up below the pool's capacity.
+pub fn Pool.turn_back_clock(edit self, process: Pending, signal: Signal) -> u32 {
+  ticks = process.first_stamp(self, signal)
+  @tables.clocks[signal - first_queued] -= ticks
+  ticks
+}
+
+// A stamp that would go below 0 is earlier than all of the process's sends, which 0 says too.
+pub fn Pending.turn_back_stamps(self, edit pool: Pool, signal: Signal, ticks: u32) {
+  if not @set.has(signal) { return }
+  last = @last_node(pool, signal)
+  var index = last
+  loop {
+    index = pool.nodes.next(index)
+    pool.nodes.set_stamp(index, pool.nodes.stamp(index).saturating_sub(ticks))
+    if index == last { return }
+  }
+}
+
+// Whether the process's oldest send of a signal, which is here, came before a thread's. Ordinary
+// signals have no order, so for those it's false.
+pub fn Pending.was_sent_before(self, thread: Pending, pool: Pool, signal: Signal) -> Bool {
+  require @set.has(signal), thread.set.has(signal)
+
+  signal >= first_queued and @first_stamp(pool, signal) < thread.first_stamp(pool, signal)
+}
+
+fn Pending.first_stamp(self, pool: Pool, signal: Signal) -> u32 {
+  pool.nodes.stamp(pool.nodes.next(@last_node(pool, signal)))
 }
 
 // Removes a signal's oldest send, and returns its value.
@@ -160,10 +183,10 @@ pub inline fn Pending.remove_first(edit self, edit pool: Pool, signal: Signal) -
   }
 
   last = @last_node(pool, signal)
-  first = pool.nodes[last].next
-  Node { value, next, .. } = pool.nodes[first]
-  pool.nodes[last].next = next
-  pool.free(first)
+  first = pool.nodes.next(last)
+  value = pool.nodes.value(first)
+  pool.nodes.set_next(last, pool.nodes.next(first))
+  pool.nodes.free(first)
   if first == last { @unmark(signal) }
   value
 }

@@ -1,3 +1,5 @@
+import ./nodes { QueueFull }
+
 fn Pending.drain(edit self, edit pool: Pool, signal: Signal) -> List<u64> {
   var values = List<u64>()
   while @set.has(signal) { values.push(@remove_first(edit pool, signal)) }
@@ -40,15 +42,16 @@ test "discarding frees every send of those signals, and no others" {
   var pool = Pool(3), pending = pool.new_pending(0)
   for signal in [2, 40, 41, 40] { expect pending.add(edit pool, signal, 0) }
   pending.discard(edit pool, SignalSet.of([2, 3, 40]))
-  expect pending.set == SignalSet.of([41]) and pool.room == 2
+  expect pending.set == SignalSet.of([41]) and pool.nodes.used == 1
 }
 
-test "sends to two places can be put in order" {
-  var pool = Pool(3), a = pool.new_pending(0), b = pool.new_pending(1)
-  expect a.add(edit pool, 40, 1) and b.add(edit pool, 40, 2) and a.add(edit pool, 40, 3)
-  expect a.was_sent_before(b, pool, 40) and not b.was_sent_before(a, pool, 40)
-  expect a.remove_first(edit pool, 40) == 1
-  expect b.was_sent_before(a, pool, 40) and not a.was_sent_before(b, pool, 40)
+test "sends to the process and to a thread can be put in order" {
+  var pool = Pool(3), process = pool.new_pending(0), thread = pool.new_pending(1)
+  expect process.add(edit pool, 40, 1) and thread.add(edit pool, 40, 2)
+  expect not thread.stamp_after(process, edit pool, 40)
+  expect process.add(edit pool, 40, 3) and process.was_sent_before(thread, pool, 40)
+  expect process.remove_first(edit pool, 40) == 1
+  expect not process.was_sent_before(thread, pool, 40)
 }
 
 test "every signal can be pending at once, and keeps its value as the pool gets more rows" {

@@ -1,4 +1,4 @@
-import signals { Handler, Process, QueueFull, SignalSet }
+import signals { Delivery, Handler, Process, QueueFull, SignalSet }
 import ./helpers { plain_handler, run_handlers, spawn, woken }
 
 test "a long queue fills to its capacity, and drains in order" {
@@ -37,4 +37,29 @@ test "handlers nest until the stack is full, and then all unwind" {
   expect process.step(id) fails signals.NoRoomForFrame { signal: 10 }
   for _ in 0..1000 { process.return_from_handler(id) }
   expect process.registers(id) == before and process.has_pending(id)
+}
+
+// A small pool's stamps run out after 65,535 such pairs, and a large one's need their upper halves.
+test "sends to a thread and to the process keep their order, however long they alternate" {
+  set_time_limit(120s)
+  (capacity, backlog) = each((8, 2), (32_768, 16_000), (32_769, 2))
+  var process = Process(queue_capacity: u32(capacity))
+  (busy, idle) = (spawn(edit process), spawn(edit process, blocked: [40]))
+  rounds = 66_000 + backlog
+  for round in 0..rounds {
+    _ = process.send(40, u64(2 * round))
+    _ = process.send_to(busy, 40, u64(2 * round + 1))
+    if round == 1 or round == rounds - 1 { _ = process.send_to(idle, 40, u64(round)) }
+    if round < backlog { continue }
+    for value in 2 * (round - backlog)..2 * (round - backlog + 1) {
+      expect process.step(busy) == :default_action(Delivery { signal: 40, value: u64(value) })
+    }
+  }
+
+  // The other thread's first send is now older than all of the process's, and its second is newer.
+  process.remove_thread(busy)
+  process.set_mask(idle, SignalSet {})
+  process.set_action(40, :handle(plain_handler))
+  values = [1] + List.filled_by(backlog, i => 2 * (rounds - backlog + i)) + [rounds - 1]
+  expect run_handlers(edit process, idle) == values.map(value => (40, u64(value)))
 }
