@@ -6,6 +6,7 @@
 
 pub module
 
+import hint
 import ./core/acceptors { Acceptors }
 import ./core/actions { Actions }
 import ./core/calls
@@ -258,11 +259,27 @@ pub fn Process.send(edit self, signal: Signal, value: u64 = 0) -> Sent fails Que
   claim never allocates
   tested claim if fails { signal >= first_queued and identical(self, old self) }
 
+  // This is rare, and would crowd the loop of a kernel that it was inlined in.
+  hint.no_inline()
+
+  // In a kernel with many processes, little of what a signal needs is in the cache. Asking for it
+  // all at the start lets the misses overlap.
+  was_pending = @pending.set.has(signal)
+  likely_count = min(@threads.size, acceptors.group_size)
+  if not was_pending {
+    @actions.prefetch()
+    @pool.prefetch()
+    for number in 0..likely_count { @threads.prefetch(number) }
+  }
+
   // A blocked signal is kept even if it's ignored, as it may have a handler by the time it's taken.
   if @actions.ignored.has(signal) and @acceptors.has_any(@statuses, signal) { return :ignored }
-  was_pending = @pending.set.has(signal)
   if not @pending.add(edit @pool, signal, value) { return :merged }
-  if not was_pending { @choose_recipient(signal) }
+  if not was_pending {
+    @choose_recipient(signal)
+    for likely in @threads[..likely_count] { frames.prefetch(likely.stack, likely.registers.sp) }
+  }
+
   :added
 }
 
@@ -285,13 +302,21 @@ pub fn Process.send_to(edit self, id: ThreadId, signal: Signal, value: u64 = 0) 
   claim never allocates
   tested claim if fails { signal >= first_queued and identical(self, old self) }
 
+  hint.no_inline()
+  @actions.prefetch()
+  @pool.prefetch()
+  @threads.prefetch(Int(id))
+
   is_blocked = @mask(id).has(signal)
   if not is_blocked and @actions.ignored.has(signal) { return :ignored }
-  if not @threads[Int(id)].pending.add(edit @pool, signal, value) { return :merged }
+  edit thread = @threads[Int(id)]
+  if not thread.pending.add(edit @pool, signal, value) { return :merged }
+  frames.prefetch(thread.stack, thread.registers.sp)
   if signal >= first_queued and @pending.set.has(signal) { @keep_order(id, signal) }
   edit status = @statuses[Int(id)]
   status.marked = status.marked.plus(signal)
   if not is_blocked { @wake(id) }
+
   :added
 }
 

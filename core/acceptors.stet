@@ -13,7 +13,7 @@ import ./sets { Signal, SignalSet }
 import ./statuses { Status }
 
 const root = 1
-const group_size = 4
+pub const group_size = 4
 
 // The tree is right but for the thread `latest`, whose mask it takes to be `known_mask`. The leaf
 // of the first group is always empty.

@@ -1,9 +1,8 @@
 // What each signal does when it's taken.
 //
 // The yes-or-no parts are sets, so a send can tell whether its signal is ignored without reading
-// the table of handlers. That table is boxed, to keep a Process small.
-
-must not panic
+// the table of handlers. That table has only the signals that are handled, in order. Few processes
+// handle many, so its start is in the process itself, and the rest is boxed.
 
 import ./sets { Signal, SignalSet, last_signal }
 
@@ -26,18 +25,32 @@ pub data Handler {
 // What `default` means for each signal, such as ending the process, is up to the kernel.
 pub type Action = default | ignore | handle(Handler)
 
+const near_count = 8
+
 type Words { entry: u64 = 0, return_address: u64 = 0, mask: SignalSet = SignalSet {} }
 
-// The last three fields mean something only for the signals in `handled`.
+// `reentrant` and `restarting` mean something only for the signals in `handled`.
 pub type Actions {
   pub readonly ignored: SignalSet = SignalSet {},
   pub readonly handled: SignalSet = SignalSet {},
   reentrant: SignalSet = SignalSet {},
   restarting: SignalSet = SignalSet {},
-  handlers: Box<[Words; last_signal]>,
+  near: [Words; near_count] = [Words {}; near_count],
+  far: Box<[Words; last_signal - near_count]>,
 }
 
-pub fn Actions.new() -> Actions { Actions { handlers: Box.of([Words {}; last_signal]) } }
+pub fn Actions.new() -> Actions {
+  Actions { far: Box.of([Words {}; last_signal - near_count]) }
+}
+
+// How many lower signals are handled.
+inline fn Actions.position(self, signal: Signal) -> Int {
+  (@handled.bits & ((u64(1) << (signal - 1)) - 1)).count_ones()
+}
+
+inline fn Actions.words(self, position: Int) -> edit Words {
+  if position < near_count { @near[position] } else { @far.value[position - near_count] }
+}
 
 pub fn Actions.get(self, signal: Signal) -> Action {
   if @handled.has(signal) { return :handle(@handler(signal)) }
@@ -45,16 +58,31 @@ pub fn Actions.get(self, signal: Signal) -> Action {
 }
 
 pub inline fn Actions.handler(self, signal: Signal) -> Handler {
-  Words { entry, return_address, mask } = @handlers.value[signal - 1]
+  require @handled.has(signal)
+
+  Words { entry, return_address, mask } = @words(@position(signal))
   is_reentrant = @reentrant.has(signal)
   Handler { entry, return_address, mask, is_reentrant, restarts_calls: @restarting.has(signal) }
 }
 
+// Starts to load the first handlers, for a step that's likely to come soon.
+pub inline fn Actions.prefetch(self) {
+  for at in 0..near_count by 2 { @near.prefetch(at + 1) }
+}
+
 pub fn Actions.set(edit self, signal: Signal, action: Action) {
+  position = @position(signal)
+  count = @handled.bits.count_ones()
+  if @handled.has(signal) and action is not :handle(_) {
+    for at in position..count - 1 { @words(at) = @words(at + 1) }
+  } else if not @handled.has(signal) and action is :handle(_) {
+    for at in reverse position..count { @words(at + 1) = @words(at) }
+  }
+
   @ignored = marked(@ignored, signal, action is :ignore)
   @handled = marked(@handled, signal, action is :handle(_))
   if action is :handle(Handler { entry, return_address, mask, is_reentrant, restarts_calls }) {
-    @handlers.value[signal - 1] = Words { entry, return_address, mask }
+    @words(position) = Words { entry, return_address, mask }
     @reentrant = marked(@reentrant, signal, is_reentrant)
     @restarting = marked(@restarting, signal, restarts_calls)
   }

@@ -52,6 +52,12 @@ pub inline fn address_below(stack: Stack, sp: u64) -> u64? {
   address
 }
 
+// Starts to load the bytes that the next frame would cover. A wild sp only wastes the hint.
+pub inline fn prefetch(stack: Stack, sp: u64) {
+  top = Int.wrap(sp -% stack.base)
+  for below in [1, 65, 129, 193] { stack.bytes.prefetch(top -% below) }
+}
+
 pub fn fits(stack: Stack, address: u64) -> Bool {
   address % alignment == 0
     and address >= stack.base

@@ -6,6 +6,10 @@
 // This leaves a small pool's stamps at least as much again to count through before they run out.
 const max_small_capacity = 1 << 15
 
+// Most queues are short, so this many nodes are in the process itself, where they're more likely to
+// be in the cache.
+const near_count = 8
+
 // The value is in bytes so that a node needs no padding.
 type Node { value: [u8; 8] = [0; 8], next: u16 = 0, stamp: u16 = 0 }
 type UpperHalves { next: u16 = 0, stamp: u16 = 0 }
@@ -17,7 +21,8 @@ pub type Nodes {
   pub readonly used: u32 = 0,
   reached: u32 = 0,
   first_free: u32 = 0,
-  nodes: List<Node>,
+  near: [Node; near_count] = [Node {}; near_count],
+  far: List<Node>,
   upper: List<UpperHalves>,
 }
 
@@ -31,7 +36,7 @@ pub QueueFull is Shown {
 
 pub fn Nodes.new(capacity: u32) -> Nodes {
   upper = List.filled(if capacity > max_small_capacity { capacity } else { 0 }, UpperHalves {})
-  Nodes { capacity, nodes: List.filled(capacity, Node {}), upper }
+  Nodes { capacity, far: List.filled(max(Int(capacity) - near_count, 0), Node {}), upper }
 }
 
 fn Nodes.is_large(self) -> Bool { @capacity > max_small_capacity }
@@ -40,7 +45,9 @@ pub fn Nodes.max_stamp(self) -> u32 {
   if @is_large() { u32.max_value() } else { u16.max_value() }
 }
 
-inline fn Nodes.node(self, index: u32) -> edit Node { @nodes[index] }
+inline fn Nodes.node(self, index: u32) -> edit Node {
+  if index < near_count { @near[index] } else { @far[index - near_count] }
+}
 
 pub inline fn Nodes.value(self, index: u32) -> u64 { @node(index).value.load_le64(0) }
 
@@ -86,4 +93,9 @@ pub inline fn Nodes.free(edit self, index: u32) {
   @set_next(index, @first_free)
   @first_free = index
   @used -= 1
+}
+
+// Starts to load the nodes of a short queue.
+pub inline fn Nodes.prefetch(self) {
+  for at in [0, near_count / 2, near_count - 1] { @near.prefetch(at) }
 }

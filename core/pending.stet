@@ -45,6 +45,8 @@ pub fn Pool.new(capacity: u32) -> Pool {
   Pool { nodes: Nodes(capacity), tables: Box.of(Tables {}) }
 }
 
+pub inline fn Pool.prefetch(self) { @nodes.prefetch() }
+
 // Returns an empty Pending. No other that's in use may have the same row.
 pub fn Pool.new_pending(edit self, row: u32) -> Pending {
   edit tables = @tables.value
