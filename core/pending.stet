@@ -16,6 +16,7 @@ import ./sets { Signal, SignalSet, first_queued, last_signal }
 
 const ordinary_count = first_queued - 1
 const queued_count = last_signal - ordinary_count
+const block_size = 512
 
 pub type Pool {
   nodes: Nodes,
@@ -60,11 +61,13 @@ pub fn Pool.new_pending(edit self, row: u32) -> Pending {
   Pending { row }
 }
 
-// A large list of zeros takes no memory until it's written, so this writes only what it has to.
-inline fn padded<T: Equal + Copy>(items: [T], size: Size, zero: T) -> List<T> {
+// A large list of zeros takes no memory until it's written, so this copies only the blocks that
+// have something in them. A test of each item would be vectorized into a write of them all.
+inline fn padded<T: Equal + Plain>(items: [T], size: Size, zero: T) -> List<T> {
   var longer = List.filled(size, zero)
-  for i, item in items {
-    if item != zero { longer[i] = item }
+  for at in 0..items.size by block_size {
+    block = items[at..].first_items(block_size)
+    if block.any(item => item != zero) { longer[at..at + block.size].copy_from(block) }
   }
 
   longer

@@ -55,9 +55,9 @@ test "sends to the process and to a thread can be put in order" {
 }
 
 test "every signal can be pending at once, and keeps its value as the pool gets more rows" {
-  var pool = Pool(33), pending = pool.new_pending(each(u32(0), 3))
+  var pool = Pool(33), pending = pool.new_pending(each(u32(0), 3, 16, 40))
   for signal in 1..=64 { expect pending.add(edit pool, signal, u64(100 + signal)) }
-  _ = pool.new_pending(50)
+  _ = pool.new_pending(100)
   for signal in 1..=64 {
     expect pending.drain(edit pool, signal) == [u64(100 + signal)]
   }
