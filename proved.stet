@@ -8,7 +8,7 @@ import ./signals { Process, ThreadId }
 pub fn enter_and_return(edit process: Process, edit later: Process, id: ThreadId) -> Bool {
   require process.has_thread(id), later.has_thread(id)
   require process.call(id) is none, later.call(id) is none
-  tested claim if (old process).masks_are_legal() { result }
+  claim if (old process).masks_are_legal() { result }
 
   (registers, mask) = (process.registers(id), process.mask(id))
   step = process.step(id) catch _ { return true }

@@ -127,7 +127,7 @@ pub type Process {
 // The `uncatchable` signals can't be blocked, ignored or handled, and are taken ahead of all
 // others.
 pub fn Process.new(queue_capacity: u32, uncatchable: SignalSet = kill_and_stop) -> Process {
-  tested claim result.masks_are_legal()
+  claim result.masks_are_legal()
 
   var pool = Pool(queue_capacity)
   pending = pool.new_pending(row: 0)
@@ -219,7 +219,7 @@ pub fn Process.mask(self, id: ThreadId) -> SignalSet { @status(id).mask }
 // unblock them, and those that it now blocks go to other threads.
 pub inline fn Process.set_mask(edit self, id: ThreadId, wanted: SignalSet) {
   claim never allocates
-  tested claim @mask(id) == wanted.difference(@uncatchable)
+  claim @mask(id) == wanted.difference(@uncatchable)
 
   @apply_mask(id, wanted.difference(@uncatchable))
 }
@@ -257,7 +257,7 @@ inline fn Process.wake(edit self, id: ThreadId) { @to_wake.add(edit @statuses, u
 // or if they all do, the first to unblock it.
 pub fn Process.send(edit self, signal: Signal, value: u64 = 0) -> Sent fails QueueFull {
   claim never allocates
-  tested claim if fails { signal >= first_queued and identical(self, old self) }
+  claim if fails { signal >= first_queued and identical(self, old self) }
 
   // This is rare, and would crowd the loop of a kernel that it was inlined in.
   hint.no_inline()
@@ -300,7 +300,7 @@ fn Process.choose_recipient(edit self, signal: Signal) {
 pub fn Process.send_to(edit self, id: ThreadId, signal: Signal, value: u64 = 0) -> Sent
     fails QueueFull {
   claim never allocates
-  tested claim if fails { signal >= first_queued and identical(self, old self) }
+  claim if fails { signal >= first_queued and identical(self, old self) }
 
   hint.no_inline()
   @actions.prefetch()
@@ -371,7 +371,7 @@ pub fn Process.call(self, id: ThreadId) -> Call? {
 // Whether `step` has a signal to take. This is the check to make after every system call.
 pub fn Process.has_pending(self, id: ThreadId) -> Bool {
   claim never allocates
-  tested claim result == any signal in 1..=64 { @can_take(id, signal) }
+  claim result == any signal in 1..=64 { @can_take(id, signal) }
 
   not @statuses[Int(id)].ready().is_empty()
 }
@@ -380,16 +380,14 @@ pub fn Process.has_pending(self, id: ThreadId) -> Bool {
 // then the lowest. A failure changes nothing, so the signal is still pending.
 pub fn Process.step(edit self, id: ThreadId) -> Step fails NoRoomForFrame {
   claim never allocates
-  tested claim (succeeds and result == :idle) == (not (old self).has_pending(id))
-  tested claim if succeeds and signal_taken(result) is some(signal) {
-    not (old self).mask(id).has(signal)
-  }
+  claim (succeeds and result == :idle) == (not (old self).has_pending(id))
+  claim if succeeds and signal_taken(result) is some(signal) { not (old self).mask(id).has(signal) }
 
-  tested claim if fails {
+  claim if fails {
     identical(self, old self) and not @stack(id).has_room_below(@registers(id).sp)
   }
 
-  tested claim if succeeds and result is :entered_handler(_, outcome) {
+  claim if succeeds and result is :entered_handler(_, outcome) {
     @has_saved(old self, id, outcome)
   } else {
     @registers(id) == (old self).registers(id)
@@ -397,7 +395,7 @@ pub fn Process.step(edit self, id: ThreadId) -> Step fails NoRoomForFrame {
       and @call(id) == (old self).call(id)
   }
 
-  tested claim if succeeds and result is :entered_handler(delivery, outcome) {
+  claim if succeeds and result is :entered_handler(delivery, outcome) {
     (old self).action(delivery.signal) is :handle(handler)
       and outcome == expected_outcome((old self).call(id), handler)
   }
@@ -485,9 +483,9 @@ inline fn Thread.enter_handler(
 pub fn Process.return_from_handler(edit self, id: ThreadId) fails BadFrame {
   require @statuses[Int(id)].activity is :running
   claim never allocates
-  tested claim succeeds == (old self).stack(id).has_frame((old self).registers(id).sp)
-  tested claim if fails { identical(self, old self) }
-  tested claim every registers: Registers {
+  claim succeeds == (old self).stack(id).has_frame((old self).registers(id).sp)
+  claim if fails { identical(self, old self) }
+  claim every registers: Registers {
     every mask: SignalSet {
       if (old self).stack(id).holds((old self).registers(id).sp, registers, mask) {
         @registers(id) == registers and @mask(id) == mask.difference(@uncatchable)
