@@ -70,13 +70,25 @@ When a handler interrupts a call, the call's `policy` decides. A restart puts pc
 There are no alternate stacks, job control, `sigsuspend` or `sigwait`.
 
 ## Speed
-bench/main.stet measured about these times on one x86-64 core, with only the last thread accepting signals. `has_pending` combines three words of one thread, with no loop. A send or a change of mask takes time that's logarithmic in the number of threads. Setting a signal to `:ignore` visits every thread.
+`has_pending` combines two words of one thread, with no loop. A send or a change of mask takes at most time that's logarithmic in the number of threads, with one exception. When a queued signal is sent to threads while it's also pending for the process, those sends are numbered, and at most one in 32,768 of them renumbers the rest and visits every thread. Setting a signal to `:ignore` visits every thread too.
 
-| Threads | `has_pending` | Send, wake, enter a handler and return |
-|-:|-:|-:|
-| 1 | 1 ns | 25 to 50 ns |
-| 64 | 1 ns | 50 to 60 ns |
-| 100,000 | 1 ns | 120 to 140 ns |
+bench/kernel.stet is a kernel's ordinary run of 200 million system calls, each followed by a check. One in ten waits, one in fifty changes its mask, and one in a hundred is sent signals. Build it with `stet build bench/kernel.stet -o tmp/kernel`, and run `tmp/kernel 2000 4 200000000`. These times are from one noisy x86-64 core, and about 1.0 s of each is the benchmark's own random choices.
+
+| Processes | Threads in each | Time | Memory | Of that, stacks |
+|-:|-:|-:|-:|-:|
+| 1 | 4 | 1.5 s | 0.5 MB | 8 KB |
+| 2,000 | 4 | 2.1 s | 51 MB | 16 MB |
+| 1 | 10,000 | 1.8 s | 24 MB | 20 MB |
+
+So that a send never allocates, a process sets aside 12 bytes for each of its `queue_capacity`, or 16 if that's over 32,768.
+
+bench/main.stet times the slowest cases, in which only the last thread accepts signals.
+
+| Threads | `has_pending` | Send, wake, enter a handler and return | Queue one of four million, and handle it |
+|-:|-:|-:|-:|
+| 1 | 0.6 ns | 25 to 40 ns | 35 to 60 ns |
+| 64 | 0.6 ns | 40 to 55 ns | 40 to 55 ns |
+| 100,000 | 0.6 ns | 75 to 95 ns | 45 to 65 ns |
 
 ## What's proved
 - A step never gives a thread a signal that it blocks, and takes one exactly when `has_pending` says so, unless the stack has no room for a frame.
@@ -90,4 +102,4 @@ bench/main.stet measured about these times on one x86-64 core, with only the las
 - Checking, sending, waking, stepping, returning, beginning or finishing a call, and setting a mask or an action never allocate.
 
 ## What's only tested
-The choice of a recipient, waking, that no signal is lost or stranded, merging, the order and values of queued signals, and the registers and mask that a handler starts with. These are compared with a plain model over random histories of several threads (tests/histories.tests). Indexes into the queues and the thread tables are checked at run time. Speed is only measured.
+That a signal keeps the action it was given, the choice of a recipient, waking and its order, that no signal is lost or stranded, merging, the order and values of queued signals, and the registers and mask that a handler starts with. These are compared with a plain model over random histories of up to 20 threads (tests/histories.tests). Indexes into the queues and the tables of threads and handlers are checked at run time. Speed is only measured.

@@ -16,6 +16,8 @@ import ./sets { Signal, SignalSet, first_queued, last_signal }
 
 const ordinary_count = first_queued - 1
 const queued_count = last_signal - ordinary_count
+
+// A table that grows is copied in blocks of this many items.
 const block_size = 512
 
 pub type Pool {
