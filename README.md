@@ -76,9 +76,9 @@ bench/kernel.stet is a kernel's ordinary run of 200 million system calls, each f
 
 | Processes | Threads in each | Time | Memory | Of that, stacks |
 |-:|-:|-:|-:|-:|
-| 1 | 4 | 1.5 s | 0.5 MB | 8 KB |
-| 2,000 | 4 | 2.1 s | 51 MB | 16 MB |
-| 1 | 10,000 | 1.8 s | 24 MB | 20 MB |
+| 1 | 4 | 1.4 s | 0.5 MB | 8 KB |
+| 2,000 | 4 | 2.0 s | 51 MB | 16 MB |
+| 1 | 10,000 | 1.7 s | 24 MB | 20 MB |
 
 So that a send never allocates, a process sets aside 12 bytes for each of its `queue_capacity`, or 16 if that's over 32,768.
 
@@ -86,9 +86,9 @@ bench/main.stet times the slowest cases, in which only the last thread accepts s
 
 | Threads | `has_pending` | Send, wake, enter a handler and return | Queue one of four million, and handle it |
 |-:|-:|-:|-:|
-| 1 | 0.6 ns | 25 to 40 ns | 35 to 60 ns |
-| 64 | 0.6 ns | 40 to 55 ns | 40 to 55 ns |
-| 100,000 | 0.6 ns | 75 to 95 ns | 45 to 65 ns |
+| 1 | 0.6 ns | 30 ns | 35 to 55 ns |
+| 64 | 0.6 ns | 40 ns | 40 to 50 ns |
+| 100,000 | 0.6 ns | 80 ns | 40 to 50 ns |
 
 ## What's proved
 - A step never gives a thread a signal that it blocks, and takes one exactly when `has_pending` says so, unless the stack has no room for a frame.

@@ -3,10 +3,12 @@
 // The kernel runs the threads' code. Before it lets a thread go on, it asks `has_pending`, and if
 // so it calls `step`, which may point the thread at a handler. When that handler is done, the
 // kernel calls `return_from_handler`.
+//
+// Sending, stepping and returning are `simd`. That gives them the newer instructions for bits and
+// copies, and keeps them from being inlined, where they would crowd the kernel's own loop.
 
 pub module
 
-import hint
 import ./core/acceptors { Acceptors }
 import ./core/actions { Actions }
 import ./core/calls
@@ -255,12 +257,9 @@ inline fn Process.wake(edit self, id: ThreadId) { @to_wake.add(edit @statuses, u
 
 // Sends a signal to the process. Its recipient is the lowest-numbered thread that doesn't block it,
 // or if they all do, the first to unblock it.
-pub fn Process.send(edit self, signal: Signal, value: u64 = 0) -> Sent fails QueueFull {
+pub simd fn Process.send(edit self, signal: Signal, value: u64 = 0) -> Sent fails QueueFull {
   claim never allocates
   claim if fails { signal >= first_queued and identical(self, old self) }
-
-  // This is rare, and would crowd the loop of a kernel that it was inlined in.
-  hint.no_inline()
 
   // In a kernel with many processes, little of what a signal needs is in the cache. Asking for it
   // all at the start lets the misses overlap.
@@ -297,12 +296,11 @@ fn Process.choose_recipient(edit self, signal: Signal) {
 }
 
 // Sends a signal that only this thread can take.
-pub fn Process.send_to(edit self, id: ThreadId, signal: Signal, value: u64 = 0) -> Sent
+pub simd fn Process.send_to(edit self, id: ThreadId, signal: Signal, value: u64 = 0) -> Sent
     fails QueueFull {
   claim never allocates
   claim if fails { signal >= first_queued and identical(self, old self) }
 
-  hint.no_inline()
   @actions.prefetch()
   @pool.prefetch()
   @threads.prefetch(Int(id))
@@ -378,7 +376,7 @@ pub fn Process.has_pending(self, id: ThreadId) -> Bool {
 
 // Takes one signal that's ready for a thread, and acts on it. Uncatchable signals come first, and
 // then the lowest. A failure changes nothing, so the signal is still pending.
-pub fn Process.step(edit self, id: ThreadId) -> Step fails NoRoomForFrame {
+pub simd fn Process.step(edit self, id: ThreadId) -> Step fails NoRoomForFrame {
   claim never allocates
   claim (succeeds and result == :idle) == (not (old self).has_pending(id))
   claim if succeeds and signal_taken(result) is some(signal) { not (old self).mask(id).has(signal) }
@@ -480,7 +478,7 @@ inline fn Thread.enter_handler(
 
 // Restores the registers and the mask from the frame at the thread's stack pointer, with any
 // changes that the handler made to it. A failure changes nothing.
-pub fn Process.return_from_handler(edit self, id: ThreadId) fails BadFrame {
+pub simd fn Process.return_from_handler(edit self, id: ThreadId) fails BadFrame {
   require @statuses[Int(id)].activity is :running
   claim never allocates
   claim succeeds == (old self).stack(id).has_frame((old self).registers(id).sp)

@@ -8,7 +8,6 @@
 // A thread often restores its mask before any other thread changes one. So the tree isn't told of
 // the latest thread's changes until it has to be, and by then there's usually nothing to tell.
 
-import hint
 import ./sets { Signal, SignalSet }
 import ./statuses { Status }
 
@@ -56,7 +55,6 @@ inline fn Acceptors.is_behind(self, statuses: [Status]) -> Bool {
 }
 
 fn Acceptors.update(edit self, statuses: [Status]) {
-  hint.no_inline()
   @known_mask = statuses[@latest].mask
   group = Int(@latest) / group_size
   var n = @leaf_count() + group, union = accepted_by(statuses, group)
@@ -114,7 +112,6 @@ inline fn first_in(group: [Status], signal: Signal) -> Size {
 }
 
 fn Acceptors.search_tree(edit self, statuses: [Status], signal: Signal) -> Size? {
-  hint.no_inline()
   if @nodes.is_empty() { return none }
   @catch_up(statuses)
   if not @nodes[root].has(signal) { return none }
