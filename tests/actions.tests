@@ -77,3 +77,12 @@ test "a kernel can choose its own uncatchable signals" {
   expect process.mask(id) == SignalSet.of([9])
   expect process.set_action(9, :ignore) succeeds
 }
+
+test "it's the kernel's own uncatchable signals that are taken first" {
+  var process = Process(queue_capacity: 0, uncatchable: SignalSet.of([30]))
+  id = spawn(edit process)
+  for signal in [2, 9, 19, 30] { _ = process.send(signal) }
+  for signal in [30, 2, 9, 19] {
+    expect process.step(id) == :default_action(Delivery { signal, value: 0 })
+  }
+}

@@ -63,3 +63,21 @@ test "sends to a thread and to the process keep their order, however long they a
   values = [1] + List.filled_by(backlog, i => 2 * (rounds - backlog + i)) + [rounds - 1]
   expect run_handlers(edit process, idle) == values.map(value => (40, u64(value)))
 }
+
+test "turning back one signal's clock leaves the order of the others alone" {
+  set_time_limit(120s)
+  var process = Process(queue_capacity: 8)
+  process.set_action(41, :handle(plain_handler))
+  id = spawn(edit process, blocked: [41])
+  expect process.send(41, 1) == :added and process.send_to(id, 41, 2) == :added
+  for _ in 0..66_000 {
+    expect process.send(40, 1) == :added and process.send_to(id, 40, 2) == :added
+    for value in u64(1)..=2 {
+      expect process.step(id) == :default_action(Delivery { signal: 40, value })
+    }
+  }
+
+  expect process.send(41, 3) == :added and process.send_to(id, 41, 4) == :added
+  process.set_mask(id, SignalSet {})
+  expect run_handlers(edit process, id) == [(41, 1), (41, 2), (41, 3), (41, 4)]
+}
