@@ -1,20 +1,29 @@
 // Plays long random histories, in which several threads act in any order, on both the package and
 // its model, and compares the two after every move.
 import random { Rng }
-import signals { Action, Call, CallPolicy, Handler, Process, Signal, SignalSet, ThreadId }
-import ./helpers { spawn, stack_base, woken }
+import signals {
+  Action, Call, CallPolicy, Handler, Process, Registers, Signal, SignalSet, Stack, ThreadId,
+}
+import ./helpers { woken }
 import ./model { Model, PlainThread, Waiting }
 
 // There are few, so that they meet often. They include the ends of both kinds, and a kill.
-const signals_in_play: List<Signal> = [1, 9, 31, 32, 40, 64]
+const usual_signals: List<Signal> = [1, 9, 31, 32, 40, 64]
 
-type World { rng: Rng, process: Process, model: Model, max_threads: Int }
+type World {
+  rng: Rng,
+  process: Process,
+  model: Model,
+  signals_in_play: List<Signal>,
+  max_threads: Int,
+  is_hostile: Bool,
+}
 
 fn World.one_in(edit self, n: Int) -> Bool { @rng.below(n) == 0 }
 
 fn World.word(edit self) -> u64 { u64(@rng.below(1 << 62)) *% 0x9e37_79b9_7f4a_7c15 }
 
-fn World.signal(edit self) -> Signal { signals_in_play[@rng.below(signals_in_play.size)] }
+fn World.signal(edit self) -> Signal { @signals_in_play[@rng.below(@signals_in_play.size)] }
 
 fn World.some_signals(edit self) -> List<Signal> { List.filled_by(@rng.below(8), _ => @signal()) }
 
@@ -23,11 +32,20 @@ fn World.mask(edit self) -> List<Signal> {
   List.filled_by(@rng.below(8) * (@max_threads / 5), _ => @signal())
 }
 
+// A stack may be misaligned, or at either end of the address space.
+fn World.stack(edit self) -> Stack {
+  size = 200 + @rng.below(1000)
+  bases = [0, 0x7000, @word() / 2, u64.max_value() - u64(size)]
+  Stack { base: bases[@rng.below(4)], bytes: List.filled(size, u8(0xee)) }
+}
+
 fn World.add_thread(edit self) {
-  blocked = @mask()
-  id = spawn(edit @process, blocked, stack_size: 200 + @rng.below(1000))
+  (blocked, stack) = (@mask(), @stack())
+  sp = stack.base + u64(stack.bytes.size)
+  registers = Registers { general: [@word(); 16], pc: @word(), sp, flags: @word() }
+  id = @process.add_thread(registers, stack, SignalSet.of(blocked))
   expect not @model.threads.has(Int(id))
-  @model.threads[Int(id)] = PlainThread { registers: @process.registers(id), stack_base }
+  @model.threads[Int(id)] = PlainThread { registers, stack }
   @model.set_mask(Int(id), blocked.map(signal => Int(signal)))
 }
 
@@ -72,12 +90,47 @@ fn World.compute(edit self, id: ThreadId) {
   var registers = @process.registers(id)
   for i in 0..16 { registers.general[i] = @word() }
   (registers.pc, registers.flags) = (@word(), @word())
-  top = Int(registers.sp - stack_base)
-  pushed = min(@rng.below(12), top)
-  @process.stack(id).bytes[top - pushed..top].fill(0xff)
-  registers.sp -= u64(pushed)
+  pushed = u64(@rng.below(12))
+  if @store(id, registers.sp -% pushed, List.filled(Int(pushed), u8(0xff))) {
+    registers.sp -%= pushed
+  }
+
   @process.registers(id) = registers
   @model.thread(Int(id)).registers = registers
+}
+
+// Returns false, and writes nothing, unless all of the bytes are in the thread's stack.
+fn World.store(edit self, id: ThreadId, address: u64, bytes: [u8]) -> Bool {
+  edit stack = @process.stack(id)
+  start = Size.of(address -% stack.base) else return false
+  if start + bytes.size > stack.bytes.size { return false }
+  stack.bytes[start..start + bytes.size].copy_from(bytes)
+  @model.thread(Int(id)).stack.bytes[start..start + bytes.size].copy_from(bytes)
+  true
+}
+
+fn World.set_sp(edit self, id: ThreadId, sp: u64) {
+  @process.registers(id).sp = sp
+  @model.thread(Int(id)).registers.sp = sp
+}
+
+// The thread edits a word of its frame, forges a frame, or points sp wherever it likes.
+fn World.misbehave(edit self, id: ThreadId) {
+  PlainThread { stack, saved, .. } = @model.thread(Int(id))
+  near_stack = stack.base +% u64.wrap(@rng.below(stack.bytes.size + 64) - 32)
+  match @rng.below(8) {
+    0..=3 if saved.last() is some(newest) => {
+      _ = @store(id, newest.frame + u64(8 * @rng.below(23)), @word().le_bytes())
+    }
+    4 => {
+      _ = @store(id, near_stack / 16 * 16, "SIGFRAME")
+      @set_sp(id, near_stack / 16 * 16)
+    }
+    5 => @set_sp(id, [0, @word(), u64.max_value()][@rng.below(3)])
+    else => @set_sp(id, near_stack)
+  }
+
+  if @one_in(2) { @return_at_sp(id) }
 }
 
 fn World.begin_or_finish_call(edit self, id: ThreadId) {
@@ -94,9 +147,17 @@ fn World.begin_or_finish_call(edit self, id: ThreadId) {
 }
 
 fn World.return_from_handler(edit self, id: ThreadId) {
-  @process.registers(id).sp = @model.thread(Int(id)).saved.last()?.frame else return
-  @process.return_from_handler(id)
-  @model.return_from_handler(Int(id))
+  @set_sp(id, @model.thread(Int(id)).saved.last()?.frame else return)
+  @return_at_sp(id)
+}
+
+fn World.return_at_sp(edit self, id: ThreadId) {
+  address = @process.registers(id).sp
+  if @model.return_from_handler(Int(id)) {
+    expect @process.return_from_handler(id) succeeds
+  } else {
+    expect @process.return_from_handler(id) fails signals.BadFrame { address }
+  }
 }
 
 fn World.move(edit self) {
@@ -121,6 +182,7 @@ fn World.move(edit self) {
     19..=22 => @begin_or_finish_call(id)
     23..=25 if is_running => @compute(id)
     26..=35 if is_running => @return_from_handler(id)
+    36..=39 if is_running and @is_hostile => @misbehave(id)
     else => expect (some(@process.step(id)) catch _ { none }) == @model.step(number)
   }
 }
@@ -142,6 +204,7 @@ fn World.compare(edit self, before: Model) {
     expect @process.has_thread(id) == @model.threads.has(number)
     thread = @model.threads.get(number) else continue
     expect @process.registers(id) == thread.registers and @process.call(id) == thread.call
+    expect @process.stack(id) == thread.stack
     expect @process.mask(id) == SignalSet.of(thread.blocked.map(signal => Signal(signal)))
 
     (ready, was_ready) = (@model.ready(number), before.ready(number))
@@ -159,13 +222,24 @@ fn World.compare(edit self, before: Model) {
   }
 }
 
-fn play(seed: u32, starting_threads: Int, max_threads: Int, moves: Int) {
+data Setup {
+  signals_in_play: List<Signal> = usual_signals,
+  uncatchable: List<Signal> = [9, 19],
+  starting_threads: Int = 0,
+  max_threads: Int = 5,
+  max_capacity: Int = 11,
+  is_hostile: Bool = false,
+}
+
+fn play(seed: u32, setup: Setup, moves: Int) {
+  Setup { signals_in_play, uncatchable, max_threads, is_hostile, .. } = setup
   var rng = random.new(seed)
-  queue_capacity = rng.below(12)
-  process = Process(u32(queue_capacity))
-  var world = World { rng, process, model: Model { queue_capacity }, max_threads }
+  queue_capacity = rng.below(setup.max_capacity + 1)
+  process = Process(u32(queue_capacity), SignalSet.of(uncatchable))
+  model = Model { queue_capacity, uncatchable: Set.of(uncatchable.map(signal => Int(signal))) }
+  var world = World { rng, process, model, signals_in_play, max_threads, is_hostile }
   for signal in signals_in_play { world.set_action(signal) }
-  for _ in 0..starting_threads { world.add_thread() }
+  for _ in 0..setup.starting_threads { world.add_thread() }
   for _ in 0..moves {
     before = copy world.model
     world.move()
@@ -174,10 +248,23 @@ fn play(seed: u32, starting_threads: Int, max_threads: Int, moves: Int) {
   }
 }
 
-test "the package agrees with its model" (seed: u32) {
-  play(seed, starting_threads: 0, max_threads: 5, moves: 500)
-}
+test "the package agrees with its model" (seed: u32) { play(seed, Setup {}, moves: 500) }
 
 test "it agrees in a crowd, where few threads accept each signal" (seed: u32) {
-  play(seed, starting_threads: 14, max_threads: 20, moves: 200)
+  play(seed, Setup { starting_threads: 14, max_threads: 20 }, moves: 200)
+}
+
+test "it agrees on any signals, whichever are uncatchable" (seed: u32) {
+  var rng = random.new(seed)
+  signals_in_play = List.filled_by(3 + rng.below(40), _ => Signal(1 + rng.below(64)))
+  uncatchable = copy signals_in_play[..rng.below(4)]
+  play(
+    seed,
+    Setup { signals_in_play, uncatchable, starting_threads: 2, max_capacity: 40 },
+    moves: 400,
+  )
+}
+
+test "it agrees when threads edit or forge their frames, and set sp to anything" (seed: u32) {
+  play(seed, Setup { starting_threads: 2, is_hostile: true }, moves: 400)
 }

@@ -1,12 +1,16 @@
 // A slow, plain version of the package, written from its rules. It keeps every waiting signal in
-// one list, searches for everything, and saves a thread's state beside its stack and not in it.
-import signals { Action, Call, CallOutcome, Delivery, Handler, Registers, Sent, Signal, Step }
+// one list, and searches for everything.
+import signals {
+  Action, Call, CallOutcome, Delivery, Handler, Registers, Sent, Signal, Stack, Step,
+}
 
-pub data Saved { registers: Registers, blocked: Set<Int>, frame: u64 }
+// A thread's state is saved beside its stack as well as in it, so that a return through an
+// untouched frame can be judged without reading the frame.
+pub data Saved { registers: Registers, blocked: Set<Int>, frame: u64, bytes: List<u8> }
 
 pub data PlainThread {
   registers: Registers,
-  stack_base: u64,
+  stack: Stack,
   blocked: Set<Int> = Set(),
   call: Call? = none,
   saved: List<Saved> = [],
@@ -17,14 +21,13 @@ pub data Waiting { target: Int?, signal: Signal, value: u64 }
 
 pub data Model {
   queue_capacity: Int,
+  uncatchable: Set<Int>,
   threads: Map<Int, PlainThread> = Map(),
   actions: Map<Int, Action> = Map(),
   waiting: List<Waiting> = [],
   recipients: Map<Int, Int> = Map(),
   to_wake: List<Int> = [],
 }
-
-fn is_uncatchable(signal: Int) -> Bool { signal == 9 or signal == 19 }
 
 pub fn Model.thread(self, id: Int) -> edit PlainThread { @threads.get(id) else panic("no thread") }
 
@@ -61,7 +64,7 @@ pub fn Model.ready(self, id: Int) -> List<Int> {
 
 pub fn Model.set_mask(edit self, id: Int, blocked: [Int]) {
   was_ready = @ready(id)
-  @thread(id).blocked = Set.of(blocked.filter(signal => not is_uncatchable(signal)))
+  @thread(id).blocked = Set.of(blocked.filter(signal => not @uncatchable.has(signal)))
 
   // A thread that unblocks a signal is woken ahead of those that it passes others to.
   gains = @waiting.any(sent => {
@@ -95,7 +98,7 @@ pub fn Model.remove_thread(edit self, id: Int) {
 
 // Returns false if it's refused.
 pub fn Model.set_action(edit self, signal: Int, action: Action) -> Bool {
-  if is_uncatchable(signal) { return action == :default }
+  if @uncatchable.has(signal) { return action == :default }
   @actions[signal] = action
   if action == :ignore { @waiting.retain(sent => sent.signal != signal) }
   @settle()
@@ -126,14 +129,14 @@ pub fn Model.step(edit self, id: Int) -> Step? {
   takeable = List.filled_by(@waiting.size, at => at).filter(at => @can_take(id, @waiting[at]))
   position = takeable.min_by(at => {
     Waiting { target, signal, .. } = @waiting[at]
-    (not is_uncatchable(signal), Int(signal), signal < 32 and target is none, at)
+    (not @uncatchable.has(signal), Int(signal), signal < 32 and target is none, at)
   }) else return :idle
 
   delivery = Delivery { signal: @waiting[position].signal, value: @waiting[position].value }
   step: Step = match @action(delivery.signal) {
     :default => :default_action(delivery)
     :ignore => :discarded(delivery)
-    :handle(handler) => try @thread(id).enter(handler, delivery)
+    :handle(handler) => try @thread(id).enter(handler, delivery, @uncatchable)
   }
 
   _ = @waiting.remove(position)
@@ -141,9 +144,14 @@ pub fn Model.step(edit self, id: Int) -> Step? {
   step
 }
 
-fn PlainThread.enter(edit self, handler: Handler, delivery: Delivery) -> Step? {
-  frame = (@registers.sp - 184) / 16 * 16
-  if frame < @stack_base { return none }
+fn PlainThread.enter(
+  edit self,
+  handler: Handler,
+  delivery: Delivery,
+  uncatchable: Set<Int>,
+) -> Step? {
+  frame = (try @registers.sp.checked_sub(184)) / 16 * 16
+  if frame < @stack.base or @registers.sp - @stack.base > u64(@stack.bytes.size) { return none }
 
   var resumed = @registers, outcome: CallOutcome? = none
   if @call.take() is some(call) {
@@ -156,22 +164,50 @@ fn PlainThread.enter(edit self, handler: Handler, delivery: Delivery) -> Step? {
     }
   }
 
-  @saved.push(Saved { registers: resumed, blocked: @blocked, frame })
+  bytes = frame_bytes(delivery, resumed, @blocked)
+  start = Int(frame - @stack.base)
+  @stack.bytes[start..start + 184].copy_from(bytes)
+  @saved.push(Saved { registers: resumed, blocked: @blocked, frame, bytes })
   @registers.general[..3].copy_from([u64(delivery.signal), delivery.value, frame])
   @registers.general[15] = handler.return_address
   @registers.pc = handler.entry
   @registers.sp = frame
   for signal in 1..=64 {
     is_own = signal == delivery.signal and not handler.is_reentrant
-    if (is_own or handler.mask.has(signal)) and not is_uncatchable(signal) { @blocked.add(signal) }
+    if (is_own or handler.mask.has(signal)) and not uncatchable.has(signal) { @blocked.add(signal) }
   }
 
   :entered_handler(delivery, outcome)
 }
 
-pub fn Model.return_from_handler(edit self, id: Int) {
+fn frame_bytes(delivery: Delivery, registers: Registers, blocked: Set<Int>) -> List<u8> {
+  var bytes = copy "SIGFRAME".bytes, mask: u64 = 0
+  for signal in blocked { mask += u64(1) << (signal - 1) }
+  for word in [u64(delivery.signal), delivery.value, mask] { bytes.put_le64(word) }
+  for word in [registers.pc, registers.sp, registers.flags] { bytes.put_le64(word) }
+  for word in registers.general { bytes.put_le64(word) }
+  bytes
+}
+
+fn PlainThread.frame_at_sp(self) -> [u8]? {
+  start = try Size.of(try @registers.sp.checked_sub(@stack.base))
+  bytes = try @stack.bytes.slice(start, start + 184)
+  if @registers.sp % 16 == 0 and bytes.starts_with("SIGFRAME") { bytes } else { none }
+}
+
+// Returns false if there's no frame at sp.
+pub fn Model.return_from_handler(edit self, id: Int) -> Bool {
   edit thread = @thread(id)
-  saved = thread.saved.pop() else panic("no handler is running")
-  thread.registers = saved.registers
-  @set_mask(id, saved.blocked.keys())
+  bytes = copy thread.frame_at_sp() else return false
+  if thread.saved.pop() is some(saved) and saved.bytes == bytes {
+    thread.registers = saved.registers
+    @set_mask(id, saved.blocked.keys())
+  } else {
+    words = List.filled_by(23, n => bytes.load_le64(8 * n))
+    thread.registers = Registers { pc: words[4], sp: words[5], flags: words[6] }
+    thread.registers.general.copy_from(words[7..23])
+    @set_mask(id, List.filled_by(64, n => n + 1).filter(n => (words[3] >> (n - 1)) % 2 == 1))
+  }
+
+  true
 }
