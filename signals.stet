@@ -380,6 +380,7 @@ pub simd fn Process.step(edit self, id: ThreadId) -> Step fails NoRoomForFrame {
   claim never allocates
   claim (succeeds and result == :idle) == (not (old self).has_pending(id))
   claim if succeeds and signal_taken(result) is some(signal) { not (old self).mask(id).has(signal) }
+  claim if succeeds and signal_taken(result) is some(signal) { (old self).is_next(id, signal) }
 
   claim if fails {
     identical(self, old self) and not @stack(id).has_room_below(@registers(id).sp)
@@ -396,6 +397,12 @@ pub simd fn Process.step(edit self, id: ThreadId) -> Step fails NoRoomForFrame {
   claim if succeeds and result is :entered_handler(delivery, outcome) {
     (old self).action(delivery.signal) is :handle(handler)
       and outcome == expected_outcome((old self).call(id), handler)
+      and @has_started(old self, id, handler, delivery)
+  }
+
+  claim if succeeds and result is :discarded(taken) { (old self).action(taken.signal) is :ignore }
+  claim if succeeds and result is :default_action(taken) {
+    (old self).action(taken.signal) is :default
   }
 
   ready = @status(id).ready()
@@ -511,6 +518,19 @@ spec fn Process.can_take(self, id: ThreadId, signal: Signal) -> Bool {
   @statuses[Int(id)].marked.has(signal) and not @statuses[Int(id)].mask.has(signal)
 }
 
+// Whether this is the signal for a thread to take now: uncatchable ones first, and then the lowest.
+spec fn Process.is_next(self, id: ThreadId, signal: Signal) -> Bool {
+  @can_take(id, signal) and every other in 1..=64 {
+    if @can_take(id, other) {
+      if @uncatchable.has(other) == @uncatchable.has(signal) {
+        signal <= other
+      } else {
+        @uncatchable.has(signal)
+      }
+    }
+  }
+}
+
 spec fn signal_taken(step: Step) -> Signal? {
   match step {
     :idle => none
@@ -542,4 +562,26 @@ spec fn Process.has_saved(self, before: Process, id: ThreadId, outcome: CallOutc
     and sp + frame_size <= before.registers(id).sp
     and @stack(id).changed_only_frame(before.stack(id), sp)
     and @stack(id).holds(sp, before.resumed(id, outcome), before.mask(id))
+}
+
+// Whether the thread has the registers and the mask that a handler should start with.
+spec fn Process.has_started(
+  self,
+  before: Process,
+  id: ThreadId,
+  handler: Handler,
+  delivery: Delivery,
+) -> Bool {
+  var registers = before.registers(id)
+  registers.pc = handler.entry
+  registers.sp = @registers(id).sp
+  registers.general[0] = u64(delivery.signal)
+  registers.general[1] = delivery.value
+  registers.general[2] = registers.sp
+  registers.general[15] = handler.return_address
+  @registers(id) == registers and every signal in 1..=64 {
+    is_own = signal == delivery.signal and not handler.is_reentrant
+    is_named = before.mask(id).has(signal) or handler.mask.has(signal) or is_own
+    @mask(id).has(signal) == (is_named and not @uncatchable.has(signal))
+  }
 }
