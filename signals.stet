@@ -123,6 +123,9 @@ pub type Process {
     if (old self).masks_are_legal() { @masks_are_legal() }
   }
 
+  // A signal keeps its action until it's given another.
+  claim every pub method except [registers, stack, set_action] { identical(@actions, old @actions) }
+
 // The process and its threads can hold `queue_capacity` queued signals between them. The memory for
 // those is allocated here, so that a send never has to.
 //
@@ -130,6 +133,8 @@ pub type Process {
 // others.
 pub fn Process.new(queue_capacity: u32, uncatchable: SignalSet = kill_and_stop) -> Process {
   claim result.masks_are_legal()
+  claim result.uncatchable == uncatchable
+  claim every signal: Signal { result.action(signal) is :default }
 
   var pool = Pool(queue_capacity)
   pending = pool.new_pending(row: 0)
@@ -195,6 +200,11 @@ pub fn Process.action(self, signal: Signal) -> Action { @actions.get(signal) }
 // Ignoring a signal discards whatever is pending of it, even where it's blocked.
 pub fn Process.set_action(edit self, signal: Signal, action: Action) fails Uncatchable {
   claim never allocates
+  claim fails == (@uncatchable.has(signal) and action != :default)
+  claim if fails { identical(self, old self) } else { @action(signal) == action }
+  claim every other: Signal {
+    other == signal or @action(other) == (old self).action(other)
+  }
 
   if @uncatchable.has(signal) and action is not :default { fail Uncatchable { signal } }
   @actions.set(signal, action)

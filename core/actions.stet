@@ -4,6 +4,8 @@
 // the table of handlers. That table has only the signals that are handled, in order. Few processes
 // handle many, so its start is in the process itself, and the rest is boxed.
 
+part proofs/actions
+
 import ./sets { Signal, SignalSet, last_signal }
 
 pub data Handler {
@@ -40,6 +42,8 @@ pub type Actions {
 }
 
 pub fn Actions.new() -> Actions {
+  claim every signal in 1..=64 { result.get(signal) is :default }
+
   Actions { far: Box.of([Words {}; last_signal - near_count]) }
 }
 
@@ -71,12 +75,28 @@ pub inline fn Actions.prefetch(self) {
 }
 
 pub fn Actions.set(edit self, signal: Signal, action: Action) {
+  claim @get(signal) == action
+  claim every other: Signal { other == signal or @get(other) == (old self).get(other) }
+
+  spec before = self
   position = @position(signal)
   count = @handled.bits.count_ones()
   if @handled.has(signal) and action is not :handle(_) {
-    for at in position..count - 1 { @words(at) = @words(at + 1) }
+    for at in position..count - 1 {
+      invariant every i in 0..64 {
+        @words(i) == before.words(if position <= i < at { i + 1 } else { i })
+      }
+
+      @words(at) = @words(at + 1)
+    }
   } else if not @handled.has(signal) and action is :handle(_) {
-    for at in reverse position..count { @words(at + 1) = @words(at) }
+    for at in reverse position..count {
+      invariant every i in 0..64 {
+        @words(i) == before.words(if at < i <= count { i - 1 } else { i })
+      }
+
+      @words(at + 1) = @words(at)
+    }
   }
 
   @ignored = marked(@ignored, signal, action is :ignore)
@@ -85,6 +105,14 @@ pub fn Actions.set(edit self, signal: Signal, action: Action) {
     @words(position) = Words { entry, return_address, mask }
     @reentrant = marked(@reentrant, signal, is_reentrant)
     @restarting = marked(@restarting, signal, restarts_calls)
+  }
+
+  prove every other: Signal {
+    if other != signal and before.handled.has(other) {
+      @words(@position(other)) == before.words(before.position(other))
+    }
+  } by {
+    positions_shift(before.handled, @handled, signal, other)
   }
 }
 
