@@ -155,7 +155,7 @@ pub fn Process.add_thread(
   } else {
     @threads.push(thread)
     @statuses.push(Status {})
-    @acceptors.grow_to(@threads.size)
+    @acceptors.add_thread(@statuses)
   }
 
   @set_mask(id, mask)

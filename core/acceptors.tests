@@ -2,8 +2,11 @@ type FewThreads = Int where 0 <= it < 40
 type FewSignals = Int where 1 <= it <= 3
 
 fn Acceptors.set(edit self, edit statuses: List<Status>, thread: Size, accepted: SignalSet) {
-  statuses.grow_to(max(statuses.size, thread + 1), Status {})
-  @grow_to(statuses.size)
+  while statuses.size <= thread {
+    statuses.push(Status {})
+    @add_thread(statuses)
+  }
+
   @expect_change(statuses, u32(thread))
   statuses[thread].mask = SignalSet.all().difference(accepted)
 }
