@@ -11,7 +11,7 @@
 // queued signal has a clock for that, which moves only when a send to a thread has to come after
 // one to the process that's still pending. The process's send is the earlier if its stamp is lower.
 
-import ./nodes { Nodes }
+import ./nodes { Nodes, Owner }
 import ./sets { Signal, SignalSet, first_queued, last_signal }
 
 const ordinary_count = first_queued - 1
@@ -113,7 +113,7 @@ pub inline fn Pending.add(edit self, edit pool: Pool, signal: Signal, value: u64
     return true
   }
 
-  index = pool.nodes.allocate(value)
+  index = pool.nodes.allocate(value, proof_only(Owner { row: @row, signal }))
   if pool.nodes.used == 1 { pool.clocked = SignalSet {} }
   pool.nodes.set_stamp(index, pool.clock(signal))
   if @set.has(signal) {
