@@ -334,7 +334,7 @@ fn Process.keep_order(edit self, id: ThreadId, signal: Signal) {
   if not has_run_out { return }
   ticks = @pool.turn_back_clock(@pending, signal)
   @pending.turn_back_stamps(edit @pool, signal, ticks)
-  for thread in @threads { thread.pending.turn_back_stamps(edit @pool, signal, ticks) }
+  for edit thread in @threads { thread.pending.turn_back_stamps(edit @pool, signal, ticks) }
 }
 
 // Returns a thread that has been given a signal and has yet to take it, so that the kernel can wake

@@ -11,7 +11,10 @@
 // queued signal has a clock for that, which moves only when a send to a thread has to come after
 // one to the process that's still pending. The process's send is the earlier if its stamp is lower.
 
-import ./nodes { Nodes, Owner }
+part proofs/pending
+
+import ./nodes { Cell, Nodes, Owner }
+import ./queues { Queue, Send, are_in_order }
 import ./sets { Signal, SignalSet, first_queued, last_signal }
 
 const ordinary_count = first_queued - 1
@@ -26,7 +29,10 @@ pub type Pool {
   // The signals whose clocks have moved since the pool was last empty. The other clocks are at 0.
   clocked: SignalSet = SignalSet {},
   tables: Box<Tables>,
+  sent: ProofOnly<Count> = proof_only(Count {}),
 }
+
+spec data Count { count: Int = 0 }
 
 // The lists have a row for each Pending, with an entry for each ordinary or each queued signal.
 type Tables {
@@ -40,11 +46,15 @@ type Tables {
 pub type Pending {
   pub readonly set: SignalSet = SignalSet {},
   word: u64 = 0,
-  row: u32,
+  pub readonly row: u32,
   held: u8 = 0,
+  queues: ProofOnly<List<Queue>> = proof_only(range_list(0, last_signal).map(_ => Queue {})),
 }
+  claim @queues.size == last_signal
 
 pub fn Pool.new(capacity: u32) -> Pool {
+  claim result.is_valid() and result.capacity() == capacity and result.used() == 0
+
   Pool { nodes: Nodes(capacity), tables: Box.of(Tables {}) }
 }
 
@@ -52,6 +62,11 @@ pub inline fn Pool.prefetch(self) { @nodes.prefetch() }
 
 // Returns an empty Pending. No other that's in use may have the same row.
 pub fn Pool.new_pending(edit self, row: u32) -> Pending {
+  spec before = old self
+  claim result.row == row and result.set.is_empty() and result.queued_count() == 0
+  claim @used() == before.used() and @next_number() == before.next_number()
+  claim if before.is_valid() { result.is_in(self) and @keeps_other_rows(before, row) }
+
   edit tables = @tables.value
   row_count = tables.values.size / ordinary_count
   if row >= row_count {
@@ -60,14 +75,21 @@ pub fn Pool.new_pending(edit self, row: u32) -> Pending {
     tables.last_nodes = padded(tables.last_nodes, wanted * queued_count, 0)
   }
 
+  proof if before.is_valid() { other_rows_stay(before, self, Owner { row, signal: 0 }) }
   Pending { row }
 }
 
 // A large list of zeros takes no memory until it's written, so this copies only the blocks that
 // have something in them. A test of each item would be vectorized into a write of them all.
 inline fn padded<T: Equal + Plain>(items: [T], size: Size, zero: T) -> List<T> {
+  claim result.size == size and every i in 0..min(items.size, size) { result[i] == items[i] }
+
   var longer = List.filled(size, zero)
   for at in 0..items.size by block_size {
+    invariant longer.size == size and every i in 0..size {
+      longer[i] == if i < min(at, items.size) { items[i] } else { zero }
+    }
+
     block = items[at..].first_items(block_size)
     if block.any(item => item != zero) { longer[at..at + block.size].copy_from(block) }
   }
@@ -75,7 +97,7 @@ inline fn padded<T: Equal + Plain>(items: [T], size: Size, zero: T) -> List<T> {
   longer
 }
 
-inline fn Pool.clock(self, signal: Signal) -> u32 {
+pub inline fn Pool.clock(self, signal: Signal) -> u32 {
   if @clocked.has(signal) { @tables.clocks[signal - first_queued] } else { 0 }
 }
 
@@ -106,10 +128,37 @@ inline fn Pending.unmark(edit self, signal: Signal) {
 // Returns false if the signal merged with an earlier one, whose value is the one that's kept.
 pub inline fn Pending.add(edit self, edit pool: Pool, signal: Signal, value: u64) -> Bool
     fails nodes.QueueFull {
+  spec was = old self
+  spec before = old pool
+  claim fails == (signal >= first_queued and before.used() == before.capacity())
+  claim if succeeds {
+    result == (signal >= first_queued or not was.set.has(signal))
+  }
+
+  claim if fails or not result { identical(self, was) and identical(pool, before) }
+  claim if succeeds and result and was.is_in(before) {
+    queue = @queue(signal)
+    send = Send { value, number: before.next_number() }
+    @changed_one(was, pool, before, signal)
+      and pool.next_number() == before.next_number() + 1
+      and queue.size() > 0
+      and identical(
+        queue,
+        was.queue(signal).plus(send, queue.nodes[queue.size() - 1], queue.stamps[queue.size() - 1]),
+      )
+      and (signal < first_queued or queue.stamps[queue.size() - 1] == pool.clock(signal))
+  }
+
   if signal < first_queued {
     if @set.has(signal) { return false }
     @mark(signal)
     if @held == signal { @word = value } else { pool.tables.values[@value_at(signal)] = value }
+    @note_send(edit pool, signal, value, node: 0)
+    proof if was.is_in(before) {
+      prove was.holds(before, signal)
+      only_one_changed(was, self, before, pool, signal)
+    }
+
     return true
   }
 
@@ -131,18 +180,37 @@ pub inline fn Pending.add(edit self, edit pool: Pool, signal: Signal, value: u64
     pool.tables.last_nodes[@last_node_at(signal)] = index
   }
 
+  @note_send(edit pool, signal, value, index)
+  proof if was.is_in(before) { only_one_changed(was, self, before, pool, signal) }
   true
+}
+
+// This does nothing in a build.
+inline fn Pending.note_send(edit self, edit pool: Pool, signal: Signal, value: u64, node: u32) {
+  spec send = Send { value, number: pool.sent.count }
+  spec stamp = if signal < first_queued { 0 } else { pool.clock(signal) }
+  @queues = proof_only(@queues.with_item_at(signal - 1, @queue(signal).plus(send, node, stamp)))
+  pool.sent = proof_only(Count { count: send.number + 1 })
 }
 
 // Stamps a thread's newest send of a signal as later than all of the process's. Returns true if the
 // signal's clock has run out, and then it has to be turned back before the next send.
-pub fn Pending.stamp_after(self, process: Pending, edit pool: Pool, signal: Signal) -> Bool {
+pub fn Pending.stamp_after(edit self, process: Pending, edit pool: Pool, signal: Signal) -> Bool {
   require signal >= first_queued, @set.has(signal), process.set.has(signal)
+  spec was = old self
+  spec before = old pool
+  claim if was.is_in(before) and process.is_in(before) {
+    @changed_one(was, pool, before, signal)
+      and pool.next_number() == before.next_number()
+      and identical(@queue(signal), was.queue(signal).with_last_stamp(pool.clock(signal)))
+  }
 
   now = pool.nodes.stamp(process.last_node(pool, signal)) + 1
   pool.tables.clocks[signal - first_queued] = now
   pool.clocked = pool.clocked.plus(signal)
   pool.nodes.set_stamp(@last_node(pool, signal), now)
+  @queues = proof_only(@queues.with_item_at(signal - 1, @queue(signal).with_last_stamp(now)))
+  proof if was.is_in(before) { only_one_changed(was, self, before, pool, signal) }
   now == pool.nodes.max_stamp()
 }
 
@@ -150,20 +218,85 @@ pub fn Pending.stamp_after(self, process: Pending, edit pool: Pool, signal: Sign
 // then have to be turned back to match. Each of the process's stamps is at most one more than the
 // last, so the clock ends up below the pool's capacity.
 pub fn Pool.turn_back_clock(edit self, process: Pending, signal: Signal) -> u32 {
+  spec before = old self
+  claim @used() == before.used() and @next_number() == before.next_number()
+  claim if process.is_in(before) {
+    process.is_in(self) and @keeps_other_rows(before, process.row)
+  }
+
   ticks = process.first_stamp(self, signal)
   @tables.clocks[signal - first_queued] -= ticks
+  proof if process.is_in(before) { only_one_changed(process, process, before, self, signal) }
   ticks
 }
 
 // A stamp that would go below 0 is earlier than all of the process's sends, which 0 says too.
-pub fn Pending.turn_back_stamps(self, edit pool: Pool, signal: Signal, ticks: u32) {
+pub fn Pending.turn_back_stamps(edit self, edit pool: Pool, signal: Signal, ticks: u32) {
+  spec was = old self
+  spec before = old pool
+  spec is_sound = was.is_in(before) and signal >= first_queued
+  claim if is_sound {
+    @changed_one(was, pool, before, signal)
+      and pool.next_number() == before.next_number()
+      and identical(@queue(signal), was.queue(signal).turned_back(ticks))
+  }
+
+  prove if is_sound { was.holds(before, signal) }
   if not @set.has(signal) { return }
   last = @last_node(pool, signal)
+  turn_back_ring(
+    edit pool.nodes,
+    last,
+    ticks,
+    proof_only(@queue(signal)),
+    proof_only(Owner { row: @row, signal }),
+  )
+  @queues = proof_only(@queues.with_item_at(signal - 1, @queue(signal).turned_back(ticks)))
+  proof if is_sound { only_one_changed(was, self, before, pool, signal) }
+}
+
+inline fn turn_back_ring(
+  edit ring: Nodes,
+  last: u32,
+  ticks: u32,
+  queue: ProofOnly<Queue>,
+  owner: ProofOnly<Owner>,
+) {
+  spec was = old ring
+  spec is_sound =
+    was.is_valid() and is_linked(queue, was.cells, owner) and queue.nodes.last() == last
+  claim ring.capacity == was.capacity and ring.used == was.used
+  claim if is_sound {
+    ring.is_valid()
+      and is_linked(queue.turned_back(ticks), ring.cells, owner)
+      and every i in 0..ring.cells.size {
+        was.cells[i].owner == owner or ring.cells[i] == was.cells[i]
+      }
+  }
+
   var index = last
+  spec var done = 0
   loop {
-    index = pool.nodes.next(index)
-    pool.nodes.set_stamp(index, pool.nodes.stamp(index).saturating_sub(ticks))
+    invariant ring.capacity == was.capacity and ring.used == was.used
+    invariant if is_sound {
+      ring.is_valid()
+        and 0 <= done < queue.size()
+        and index == (if done == 0 { last } else { queue.nodes[done - 1] })
+        and (every j in 0..queue.size() {
+          cell = was.cells[queue.nodes[j]]
+          stamp = if j < done { cell.stamp.saturating_sub(ticks) } else { cell.stamp }
+          ring.cells[queue.nodes[j]] == Cell { ..cell, stamp }
+        })
+        and every i in 0..ring.cells.size {
+          was.cells[i].owner == owner or ring.cells[i] == was.cells[i]
+        }
+    }
+
+    index = ring.next(index)
+    prove if is_sound { index == queue.nodes[done] }
+    ring.set_stamp(index, ring.stamp(index).saturating_sub(ticks))
     if index == last { return }
+    spec done += 1
   }
 }
 
@@ -176,16 +309,33 @@ pub fn Pending.was_sent_before(self, thread: Pending, pool: Pool, signal: Signal
 }
 
 fn Pending.first_stamp(self, pool: Pool, signal: Signal) -> u32 {
+  claim if @is_in(pool) and signal >= first_queued and @set.has(signal) {
+    @queue(signal).stamps.first() == result
+  }
+
+  prove if @is_in(pool) { @holds(pool, signal) }
   pool.nodes.stamp(pool.nodes.next(@last_node(pool, signal)))
 }
 
 // Removes a signal's oldest send, and returns its value.
 pub inline fn Pending.remove_first(edit self, edit pool: Pool, signal: Signal) -> u64 {
   require @set.has(signal)
+  spec was = old self
+  spec before = old pool
+  claim if was.is_in(before) {
+    @changed_one(was, pool, before, signal)
+      and pool.next_number() == before.next_number()
+      and identical(@queue(signal), was.queue(signal).rest())
+      and was.queue(signal).size() > 0
+      and result == was.queue(signal).sends[0].value
+  }
 
+  prove if was.is_in(before) { was.holds(before, signal) }
+  @queues = proof_only(@queues.with_item_at(signal - 1, @queue(signal).rest()))
   if signal < first_queued {
     value = @value(pool, signal)
     @unmark(signal)
+    proof if was.is_in(before) { only_one_changed(was, self, before, pool, signal) }
     return value
   }
 
@@ -195,10 +345,96 @@ pub inline fn Pending.remove_first(edit self, edit pool: Pool, signal: Signal) -
   pool.nodes.set_next(last, pool.nodes.next(first))
   pool.nodes.free(first)
   if first == last { @unmark(signal) }
+  proof if was.is_in(before) { only_one_changed(was, self, before, pool, signal) }
   value
 }
 
 // Removes every send of these signals.
 pub fn Pending.discard(edit self, edit pool: Pool, signals: SignalSet) {
-  while @set.intersection(signals).lowest() is some(signal) { _ = @remove_first(edit pool, signal) }
+  spec was = old self
+  spec before = old pool
+  claim if was.is_in(before) {
+    @changed_alone(was, pool, before)
+      and pool.next_number() == before.next_number()
+      and every signal: Signal {
+        if signals.has(signal) {
+          @queue(signal).size() == 0
+        } else {
+          identical(@queue(signal), was.queue(signal))
+        }
+      }
+  }
+
+  while @set.intersection(signals).lowest() is some(signal) {
+    invariant if was.is_in(before) {
+      @changed_alone(was, pool, before)
+        and pool.next_number() == before.next_number()
+        and every other: Signal {
+          signals.has(other) or identical(@queue(other), was.queue(other))
+        }
+    }
+
+    _ = @remove_first(edit pool, signal)
+  }
+}
+
+// The claims are written in terms of these definitions, which are never compiled.
+
+pub spec fn Pool.capacity(self) -> Int { @nodes.capacity }
+
+pub spec fn Pool.used(self) -> Int { @nodes.used }
+
+pub spec fn Pool.next_number(self) -> Int { @sent.count }
+
+pub spec fn Pool.is_valid(self) -> Bool {
+  @nodes.is_valid()
+    and @tables.values.size % ordinary_count == 0
+    and @tables.last_nodes.size == @tables.values.size / ordinary_count * queued_count
+}
+
+pub spec fn Pending.queue(self, signal: Signal) -> Queue { @queues[signal - 1] }
+
+pub spec fn Pending.queued_count(self) -> Int {
+  @queues[ordinary_count..].sum(queue => queue.sends.size)
+}
+
+// Whether this and the pool together hold what `queue` says.
+pub spec fn Pending.is_in(self, pool: Pool) -> Bool {
+  opaque
+
+  claim if result {
+    pool.is_valid() and every signal: Signal { @set.has(signal) == (@queue(signal).size() > 0) }
+  }
+
+  pool.is_valid()
+    and pool.has_row(@row)
+    and (@held == 0 or (@held <= last_signal and @set.has(@held)))
+    and every signal: Signal { @holds(pool, signal) }
+}
+
+pub spec fn Pool.keeps_other_rows(self, before: Pool, row: u32) -> Bool {
+  @capacity() == before.capacity() and every other: Pending {
+    if other.row != row and other.is_in(before) { other.is_in(self) }
+  }
+}
+
+// Whether a change has left this Pending right and the others alone, and has lost no node.
+pub spec fn Pending.changed_alone(self, was: Pending, pool: Pool, before: Pool) -> Bool {
+  @is_in(pool)
+    and @row == was.row
+    and pool.keeps_other_rows(before, @row)
+    and pool.used() - @queued_count() == before.used() - was.queued_count()
+}
+
+// The same, for a change to the queue of just one signal.
+pub spec fn Pending.changed_one(
+  self,
+  was: Pending,
+  pool: Pool,
+  before: Pool,
+  signal: Signal,
+) -> Bool {
+  @changed_alone(was, pool, before) and every other: Signal {
+    other == signal or identical(@queue(other), was.queue(other))
+  }
 }
