@@ -9,6 +9,8 @@
 
 pub module
 
+part proofs/signals
+
 import ./core/acceptors { Acceptors }
 import ./core/actions { Actions }
 import ./core/calls
@@ -123,6 +125,10 @@ pub type Process {
     if (old self).masks_are_legal() { @masks_are_legal() }
   }
 
+  claim every pub method except [registers, stack] {
+    if (old self).is_sound() { @is_sound() }
+  }
+
   // A signal keeps its action until it's given another.
   claim every pub method except [registers, stack, set_action] { identical(@actions, old @actions) }
 
@@ -132,6 +138,7 @@ pub type Process {
 // The `uncatchable` signals can't be blocked, ignored or handled, and are taken ahead of all
 // others.
 pub fn Process.new(queue_capacity: u32, uncatchable: SignalSet = kill_and_stop) -> Process {
+  claim result.is_sound()
   claim result.masks_are_legal()
   claim result.uncatchable == uncatchable
   claim every signal: Signal { result.action(signal) is :default }
@@ -212,10 +219,20 @@ pub fn Process.set_action(edit self, signal: Signal, action: Action) fails Uncat
 }
 
 fn Process.discard(edit self, signal: Signal) {
+  spec before = old self
+  claim if before.is_sound() { @is_sound() }
+
   signals = SignalSet.of([signal])
   @pending.discard(edit @pool, signals)
   @unassigned = @unassigned.minus(signal)
   for i in 0..@threads.size {
+    invariant @threads.size == before.threads.size and @statuses.size == before.statuses.size
+    invariant if before.is_sound() { @has_sound_marks() and @has_sound_ids() }
+    invariant every other: Signal { other == signal or @places(other) == before.places(other) }
+    invariant if before.is_sound() {
+      every done in 0..i { not @statuses[done].marked.has(signal) }
+    }
+
     edit status = @statuses[i]
     if not status.marked.has(signal) { continue }
     status.marked = status.marked.minus(signal)
@@ -238,6 +255,11 @@ pub inline fn Process.set_mask(edit self, id: ThreadId, wanted: SignalSet) {
 
 inline fn Process.apply_mask(edit self, id: ThreadId, mask: SignalSet) {
   require @has_thread(id)
+  spec before = old self
+  claim @only_moved(before)
+    and @has_masks_of(before, but: Int(id))
+    and @statuses[Int(id)].mask == mask
+  claim if before.is_sound() { @is_sound() }
 
   @acceptors.expect_change(@statuses, u32(id))
   edit status = @statuses[Int(id)]
@@ -247,6 +269,22 @@ inline fn Process.apply_mask(edit self, id: ThreadId, mask: SignalSet) {
 
 // Moves signals to and from a thread whose mask has just changed.
 fn Process.reassign(edit self, id: ThreadId, old_mask: SignalSet) {
+  spec before = old self
+  spec was_right = before.acceptors.knows(before.statuses)
+    and before.has_each_placed()
+    and every i in 0..before.threads.size {
+      was = before.statuses[i]
+      is_marked_right(
+        before.threads[i],
+        was.marked,
+        if i == Int(id) { old_mask } else { was.mask },
+        before.unassigned,
+      )
+    }
+
+  claim @only_moved(before) and @has_masks_of(before, but: -1)
+  claim if was_right { @has_sound_marks() and @has_each_placed() }
+
   edit status = @statuses[Int(id)]
   edit thread = @threads[Int(id)]
   mask = status.mask
@@ -258,6 +296,13 @@ fn Process.reassign(edit self, id: ThreadId, old_mask: SignalSet) {
   if not status.ready().difference(was_ready).is_empty() { @wake(id) }
 
   while released.lowest() is some(signal) {
+    invariant @only_moved(before) and @has_masks_of(before, but: -1)
+    invariant if was_right {
+      @has_sound_marks() and every other: Signal {
+        @places(other) + Int(released.has(other)) == Int(@pending.set.has(other))
+      }
+    }
+
     @choose_recipient(signal)
     released = released.minus(signal)
   }
@@ -293,6 +338,15 @@ pub simd fn Process.send(edit self, signal: Signal, value: u64 = 0) -> Sent fail
 }
 
 fn Process.choose_recipient(edit self, signal: Signal) {
+  spec before = old self
+  claim @only_moved(before) and @has_masks_of(before, but: -1)
+  claim if before.has_sound_marks() { @has_sound_marks() }
+  claim if before.places(signal) == 0 {
+    every other: Signal {
+      @places(other) == before.places(other) + Int(other == signal)
+    }
+  }
+
   number = @acceptors.first(@statuses, signal) else {
     @unassigned = @unassigned.plus(signal)
     return
@@ -453,6 +507,8 @@ fn Process.source(self, id: ThreadId, signal: Signal) -> Source {
 }
 
 inline fn Process.take_first(edit self, id: ThreadId, signal: Signal) -> Delivery {
+  claim if (old self).is_sound() { @is_sound() }
+
   source = @source(id, signal)
   edit thread = @threads[Int(id)]
   value = match source {
@@ -516,6 +572,11 @@ pub simd fn Process.return_from_handler(edit self, id: ThreadId) fails BadFrame 
 }
 
 // The claims are written in terms of these definitions, which are never compiled.
+
+// A new process is sound, and every call keeps it so.
+pub spec fn Process.is_sound(self) -> Bool {
+  @has_sound_ids() and @has_sound_marks() and @has_each_placed()
+}
 
 // No thread blocks an uncatchable signal.
 pub spec fn Process.masks_are_legal(self) -> Bool {

@@ -135,6 +135,7 @@ pub inline fn Pending.add(edit self, edit pool: Pool, signal: Signal, value: u64
     result == (signal >= first_queued or not was.set.has(signal))
   }
 
+  claim if succeeds and result { @set == was.set.plus(signal) }
   claim if fails or not result { identical(self, was) and identical(pool, before) }
   claim if succeeds and result and was.is_in(before) {
     queue = @queue(signal)
@@ -322,6 +323,7 @@ pub inline fn Pending.remove_first(edit self, edit pool: Pool, signal: Signal) -
   require @set.has(signal)
   spec was = old self
   spec before = old pool
+  claim @set == was.set or @set == was.set.minus(signal)
   claim if was.is_in(before) {
     @changed_one(was, pool, before, signal)
       and pool.next_number() == before.next_number()
@@ -353,6 +355,10 @@ pub inline fn Pending.remove_first(edit self, edit pool: Pool, signal: Signal) -
 pub fn Pending.discard(edit self, edit pool: Pool, signals: SignalSet) {
   spec was = old self
   spec before = old pool
+  claim every signal: Signal {
+    @set.has(signal) == (was.set.has(signal) and not signals.has(signal))
+  }
+
   claim if was.is_in(before) {
     @changed_alone(was, pool, before)
       and pool.next_number() == before.next_number()
@@ -366,6 +372,7 @@ pub fn Pending.discard(edit self, edit pool: Pool, signals: SignalSet) {
   }
 
   while @set.intersection(signals).lowest() is some(signal) {
+    invariant every other: Signal { signals.has(other) or @set.has(other) == was.set.has(other) }
     invariant if was.is_in(before) {
       @changed_alone(was, pool, before)
         and pool.next_number() == before.next_number()

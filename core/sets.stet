@@ -19,6 +19,8 @@ pub fn SignalSet.all() -> SignalSet {
 }
 
 pub fn SignalSet.of(signals: [Signal]) -> SignalSet {
+  claim every signal: Signal { result.has(signal) == signals.has(signal) }
+
   var set = SignalSet {}
   for signal in signals { set = set.plus(signal) }
   set

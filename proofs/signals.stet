@@ -1,0 +1,61 @@
+// What every call keeps true of a process, so that the claims on the next one hold.
+
+part of signals
+
+spec fn Process.has_sound_ids(self) -> Bool {
+  (every j in 0..@free_ids.size {
+    Int(@free_ids[j]) < @statuses.size
+      and @statuses[Int(@free_ids[j])].activity is :removed
+      and every i in 0..j { @free_ids[i] != @free_ids[j] }
+  })
+    and every i in 0..@threads.size {
+      if @statuses[i].activity is :removed {
+        @statuses[i].mask == SignalSet.all() and @threads[i].pending.set.is_empty()
+      }
+    }
+}
+
+spec fn is_marked_right(
+  thread: Thread,
+  marked: SignalSet,
+  mask: SignalSet,
+  unassigned: SignalSet,
+) -> Bool {
+  every signal: Signal {
+    marked.has(signal) == (thread.pending.set.has(signal) or thread.assigned.has(signal))
+      and not (thread.assigned.has(signal) and mask.has(signal))
+      and (mask.has(signal) or not unassigned.has(signal))
+  }
+}
+
+spec fn Process.has_sound_marks(self) -> Bool {
+  @acceptors.knows(@statuses) and every i in 0..@threads.size {
+    is_marked_right(@threads[i], @statuses[i].marked, @statuses[i].mask, @unassigned)
+  }
+}
+
+// In how many places a signal of the process is waiting.
+spec fn Process.places(self, signal: Signal) -> Int {
+  @threads.count(thread => thread.assigned.has(signal)) + Int(@unassigned.has(signal))
+}
+
+spec fn Process.has_each_placed(self) -> Bool {
+  every signal: Signal { @places(signal) == Int(@pending.set.has(signal)) }
+}
+
+// Whether nothing has changed but who is to take what, and the masks.
+spec fn Process.only_moved(self, before: Process) -> Bool {
+  identical(@pool, before.pool)
+    and identical(@pending, before.pending)
+    and @free_ids == before.free_ids
+    and @threads.size == before.threads.size
+    and every i in 0..@threads.size {
+      identical(@threads[i], Thread { ..before.threads[i], assigned: @threads[i].assigned })
+        and @statuses[i].activity == before.statuses[i].activity
+    }
+}
+
+spec fn Process.has_masks_of(self, before: Process, but: Int) -> Bool {
+  @statuses.size == before.statuses.size
+    and every i in 0..@statuses.size { i == but or @statuses[i].mask == before.statuses[i].mask }
+}
