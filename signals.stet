@@ -129,6 +129,10 @@ pub type Process {
     if (old self).is_sound() { @is_sound() }
   }
 
+  claim every pub method except [registers, stack] {
+    if (old self).is_sound() { @chose_recipients(old self) }
+  }
+
   // A signal keeps its action until it's given another.
   claim every pub method except [registers, stack, set_action] { identical(@actions, old @actions) }
 
@@ -220,7 +224,7 @@ pub fn Process.set_action(edit self, signal: Signal, action: Action) fails Uncat
 
 fn Process.discard(edit self, signal: Signal) {
   spec before = old self
-  claim if before.is_sound() { @is_sound() }
+  claim if before.is_sound() { @is_sound() and @chose_recipients(before) }
 
   signals = SignalSet.of([signal])
   @pending.discard(edit @pool, signals)
@@ -229,6 +233,7 @@ fn Process.discard(edit self, signal: Signal) {
     invariant @threads.size == before.threads.size and @statuses.size == before.statuses.size
     invariant if before.is_sound() { @has_sound_marks() and @has_sound_ids() }
     invariant every other: Signal { other == signal or @places(other) == before.places(other) }
+    invariant @chose_recipients(before)
     invariant if before.is_sound() {
       every done in 0..i { not @statuses[done].marked.has(signal) }
     }
@@ -259,7 +264,7 @@ inline fn Process.apply_mask(edit self, id: ThreadId, mask: SignalSet) {
   claim @only_moved(before)
     and @has_masks_of(before, but: Int(id))
     and @statuses[Int(id)].mask == mask
-  claim if before.is_sound() { @is_sound() }
+  claim if before.is_sound() { @is_sound() and @chose_recipients(before) }
 
   @acceptors.expect_change(@statuses, u32(id))
   edit status = @statuses[Int(id)]
@@ -283,7 +288,9 @@ fn Process.reassign(edit self, id: ThreadId, old_mask: SignalSet) {
     }
 
   claim @only_moved(before) and @has_masks_of(before, but: -1)
-  claim if was_right { @has_sound_marks() and @has_each_placed() }
+  claim if was_right {
+    @has_sound_marks() and @has_each_placed() and @chose_recipients(before)
+  }
 
   edit status = @statuses[Int(id)]
   edit thread = @threads[Int(id)]
@@ -298,7 +305,7 @@ fn Process.reassign(edit self, id: ThreadId, old_mask: SignalSet) {
   while released.lowest() is some(signal) {
     invariant @only_moved(before) and @has_masks_of(before, but: -1)
     invariant if was_right {
-      @has_sound_marks() and every other: Signal {
+      @has_sound_marks() and @chose_recipients(before) and every other: Signal {
         @places(other) + Int(released.has(other)) == Int(@pending.set.has(other))
       }
     }
@@ -340,7 +347,13 @@ pub simd fn Process.send(edit self, signal: Signal, value: u64 = 0) -> Sent fail
 fn Process.choose_recipient(edit self, signal: Signal) {
   spec before = old self
   claim @only_moved(before) and @has_masks_of(before, but: -1)
-  claim if before.has_sound_marks() { @has_sound_marks() }
+  claim if before.has_sound_marks() { @has_sound_marks() and @chose_recipients(before) }
+  claim every i in 0..@threads.size {
+    every other: Signal {
+      if before.threads[i].assigned.has(other) { @threads[i].assigned.has(other) }
+    }
+  }
+
   claim if before.places(signal) == 0 {
     every other: Signal {
       @places(other) == before.places(other) + Int(other == signal)
@@ -441,6 +454,7 @@ pub fn Process.has_pending(self, id: ThreadId) -> Bool {
 // Takes one signal that's ready for a thread, and acts on it. Uncatchable signals come first, and
 // then the lowest. A failure changes nothing, so the signal is still pending.
 pub simd fn Process.step(edit self, id: ThreadId) -> Step fails NoRoomForFrame {
+  spec before = old self
   claim never allocates
   claim (succeeds and result == :idle) == (not (old self).has_pending(id))
   claim if succeeds and signal_taken(result) is some(signal) { not (old self).mask(id).has(signal) }
@@ -487,11 +501,29 @@ pub simd fn Process.step(edit self, id: ThreadId) -> Step fails NoRoomForFrame {
     else fail NoRoomForFrame { signal }
   handler = @actions.handler(signal)
   delivery = @take_first(id, signal)
+  spec taken = self
+  outcome = @start_handler(id, frame, handler, delivery)
+  proof if before.is_sound() { recipients_carry_over(before, taken, self) }
+  :entered_handler(delivery, outcome)
+}
+
+inline fn Process.start_handler(
+  edit self,
+  id: ThreadId,
+  frame: u64,
+  handler: Handler,
+  delivery: Delivery,
+) -> CallOutcome? {
+  spec before = old self
+  proved require before.has_thread(id) and frames.fits(before.threads[Int(id)].stack, frame)
+  claim if before.is_sound() { @is_sound() and @chose_recipients(before) }
+  claim identical(@pending, before.pending)
+
   edit status = @statuses[Int(id)]
   outcome = @threads[Int(id)].enter_handler(edit status, frame, handler, delivery)
   mask = status.mask.union(handler.mask)
-  @set_mask(id, if handler.is_reentrant { mask } else { mask.plus(signal) })
-  :entered_handler(delivery, outcome)
+  @set_mask(id, if handler.is_reentrant { mask } else { mask.plus(delivery.signal) })
+  outcome
 }
 
 // Whom a signal was sent to.
@@ -507,7 +539,9 @@ fn Process.source(self, id: ThreadId, signal: Signal) -> Source {
 }
 
 inline fn Process.take_first(edit self, id: ThreadId, signal: Signal) -> Delivery {
-  claim if (old self).is_sound() { @is_sound() }
+  spec before = old self
+  claim @has_masks_of(before, but: -1)
+  claim if before.is_sound() { @is_sound() and @kept_recipients(before) }
 
   source = @source(id, signal)
   edit thread = @threads[Int(id)]
@@ -576,6 +610,29 @@ pub simd fn Process.return_from_handler(edit self, id: ThreadId) fails BadFrame 
 // A new process is sound, and every call keeps it so.
 pub spec fn Process.is_sound(self) -> Bool {
   @has_sound_ids() and @has_sound_marks() and @has_each_placed()
+}
+
+// Whether this is the thread that's to take the process's pending sends of a signal.
+pub spec fn Process.is_recipient(self, thread: Int, signal: Signal) -> Bool {
+  0 <= thread < @threads.size and @threads[thread].assigned.has(signal)
+}
+
+// An id that isn't a thread's blocks everything.
+pub spec fn Process.blocks(self, thread: Int, signal: Signal) -> Bool {
+  not (0 <= thread < @statuses.size) or @statuses[thread].mask.has(signal)
+}
+
+// A signal stays with its recipient until that blocks it, and a new one is the lowest there is.
+spec fn Process.chose_recipients(self, before: Process) -> Bool {
+  every thread in 0..@threads.size {
+    every signal: Signal {
+      if before.is_recipient(thread, signal) {
+        @is_recipient(thread, signal) or @blocks(thread, signal) or not @pending.set.has(signal)
+      } else {
+        not @is_recipient(thread, signal) or every lower in 0..thread { @blocks(lower, signal) }
+      }
+    }
+  }
 }
 
 // No thread blocks an uncatchable signal.

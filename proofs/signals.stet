@@ -59,3 +59,19 @@ spec fn Process.has_masks_of(self, before: Process, but: Int) -> Bool {
   @statuses.size == before.statuses.size
     and every i in 0..@statuses.size { i == but or @statuses[i].mask == before.statuses[i].mask }
 }
+
+// Whether each signal that's still pending has the recipient that it had.
+spec fn Process.kept_recipients(self, before: Process) -> Bool {
+  @threads.size == before.threads.size and every thread in 0..@threads.size {
+    every signal: Signal {
+      @is_recipient(thread, signal)
+        == (before.is_recipient(thread, signal) and @pending.set.has(signal))
+    }
+  }
+}
+
+proof fn recipients_carry_over(first: Process, second: Process, third: Process) {
+  require second.kept_recipients(first), third.chose_recipients(second)
+  require third.pending.set == second.pending.set, third.threads.size == second.threads.size
+  claim third.chose_recipients(first)
+}
