@@ -13,6 +13,7 @@ part proofs/signals
 
 import ./core/acceptors { Acceptors }
 import ./core/actions { Actions }
+import ./core/backlogs { Backlog }
 import ./core/calls
 import ./core/frames
 import ./core/nodes
@@ -133,6 +134,11 @@ pub type Process {
     if (old self).is_sound() { @chose_recipients(old self) }
   }
 
+  // No other call loses a pending send, or makes one up. These five say what they do to them.
+  claim every pub method except [registers, stack, send, send_to, step, set_action, remove_thread] {
+    if (old self).is_sound() { @backlog().has_sends_of((old self).backlog()) }
+  }
+
   // A signal keeps its action until it's given another.
   claim every pub method except [registers, stack, set_action] { identical(@actions, old @actions) }
 
@@ -143,6 +149,8 @@ pub type Process {
 // others.
 pub fn Process.new(queue_capacity: u32, uncatchable: SignalSet = kill_and_stop) -> Process {
   claim result.is_sound()
+  claim result.pool.capacity() == queue_capacity
+  claim every signal: Signal { result.backlog().sends(process_row, signal).is_empty() }
   claim result.masks_are_legal()
   claim result.uncatchable == uncatchable
   claim every signal: Signal { result.action(signal) is :default }
@@ -158,6 +166,29 @@ pub fn Process.add_thread(
   take stack: Stack,
   mask: SignalSet = SignalSet {},
 ) -> ThreadId {
+  id = @add_blocked_thread(registers, stack)
+  @set_mask(id, mask)
+  id
+}
+
+inline fn Process.add_blocked_thread(
+  edit self,
+  registers: Registers,
+  take stack: Stack,
+) -> ThreadId {
+  spec before = old self
+  claim if before.is_sound() {
+    @is_sound()
+      and not before.has_thread(result)
+      and @backlog().has_sends_of(before.backlog())
+      and @pending.set == before.pending.set
+      and every thread in 0..@threads.size {
+        every signal: Signal {
+          @is_recipient(thread, signal) == before.is_recipient(thread, signal)
+        }
+      }
+  }
+
   id = @free_ids.pop() else ThreadId(@threads.size)
   thread = Thread { registers, stack, pending: @pool.new_pending(row: u32(id) + 1) }
   if Int(id) < @threads.size {
@@ -169,12 +200,18 @@ pub fn Process.add_thread(
     @acceptors.add_thread(@statuses)
   }
 
-  @set_mask(id, mask)
+  proof if before.is_sound() { backlogs.adds_row(before.backlog(), @backlog(), row_of(id)) }
   id
 }
 
 // The signals that were sent to this thread are discarded, and those of the process go to others.
 pub fn Process.remove_thread(edit self, id: ThreadId) {
+  spec before = old self
+  claim not @has_thread(id)
+  claim if before.is_sound() {
+    @backlog().has_discarded(before.backlog(), row_of(id), row_of(id) + 1, SignalSet.all())
+  }
+
   @apply_mask(id, SignalSet.all())
   edit thread = @threads[Int(id)]
   thread.pending.discard(edit @pool, SignalSet.all())
@@ -183,6 +220,10 @@ pub fn Process.remove_thread(edit self, id: ThreadId) {
   status.marked = SignalSet {}
   status.activity = :removed
   @free_ids.push(id)
+  proof if before.is_sound() {
+    spec start = before.backlog()
+    backlogs.discards(start, start, @backlog(), row_of(id), row_of(id), SignalSet.all())
+  }
 }
 
 pub fn Process.has_thread(self, id: ThreadId) -> Bool {
@@ -217,6 +258,14 @@ pub fn Process.set_action(edit self, signal: Signal, action: Action) fails Uncat
     other == signal or @action(other) == (old self).action(other)
   }
 
+  claim if (old self).is_sound() {
+    if succeeds and action is :ignore {
+      @has_discarded(old self, signal)
+    } else {
+      @backlog().has_sends_of((old self).backlog())
+    }
+  }
+
   if @uncatchable.has(signal) and action is not :default { fail Uncatchable { signal } }
   @actions.set(signal, action)
   if action is :ignore { @discard(signal) }
@@ -224,27 +273,50 @@ pub fn Process.set_action(edit self, signal: Signal, action: Action) fails Uncat
 
 fn Process.discard(edit self, signal: Signal) {
   spec before = old self
-  claim if before.is_sound() { @is_sound() and @chose_recipients(before) }
+  claim if before.is_sound() {
+    @is_sound() and @chose_recipients(before) and @has_discarded(before, signal)
+  }
 
-  signals = SignalSet.of([signal])
+  signals = SignalSet {}.plus(signal)
   @pending.discard(edit @pool, signals)
   @unassigned = @unassigned.minus(signal)
+  proof if before.is_sound() {
+    backlogs.discards(before.backlog(), before.backlog(), @backlog(), 0, process_row, signals)
+  }
+
   for i in 0..@threads.size {
     invariant @threads.size == before.threads.size and @statuses.size == before.statuses.size
     invariant if before.is_sound() { @has_sound_marks() and @has_sound_ids() }
     invariant every other: Signal { other == signal or @places(other) == before.places(other) }
     invariant @chose_recipients(before)
     invariant if before.is_sound() {
-      every done in 0..i { not @statuses[done].marked.has(signal) }
+      every done in 0..i { not @threads[done].assigned.has(signal) }
     }
 
+    invariant if before.is_sound() {
+      @backlog().is_sound() and @backlog().has_discarded(before.backlog(), 0, i + 1, signals)
+    }
+
+    spec earlier = @backlog()
     edit status = @statuses[i]
-    if not status.marked.has(signal) { continue }
+    if not status.marked.has(signal) {
+      proof if before.is_sound() {
+        backlogs.has_none_to_discard(before.backlog(), earlier, i + 1, signals)
+      }
+
+      continue
+    }
+
     status.marked = status.marked.minus(signal)
     edit thread = @threads[i]
     thread.pending.discard(edit @pool, signals)
     thread.assigned = thread.assigned.minus(signal)
+    proof if before.is_sound() {
+      backlogs.discards(before.backlog(), earlier, @backlog(), 0, i + 1, signals)
+    }
   }
+
+  prove if before.is_sound() { @places(signal) == 0 }
 }
 
 pub fn Process.mask(self, id: ThreadId) -> SignalSet { @status(id).mask }
@@ -280,7 +352,8 @@ fn Process.reassign(edit self, id: ThreadId, old_mask: SignalSet) {
     and every i in 0..before.threads.size {
       was = before.statuses[i]
       is_marked_right(
-        before.threads[i],
+        before.threads[i].pending.set,
+        before.threads[i].assigned,
         was.marked,
         if i == Int(id) { old_mask } else { was.mask },
         before.unassigned,
@@ -315,13 +388,28 @@ fn Process.reassign(edit self, id: ThreadId, old_mask: SignalSet) {
   }
 }
 
-inline fn Process.wake(edit self, id: ThreadId) { @to_wake.add(edit @statuses, u32(id)) }
+inline fn Process.wake(edit self, id: ThreadId) {
+  spec before = old self
+  claim if before.has_sound_marks() { @has_sound_marks() }
+  claim if before.has_sound_ids() { @has_sound_ids() }
+
+  @to_wake.add(edit @statuses, u32(id))
+}
 
 // Sends a signal to the process. Its recipient is the lowest-numbered thread that doesn't block it,
 // or if they all do, the first to unblock it.
 pub simd fn Process.send(edit self, signal: Signal, value: u64 = 0) -> Sent fails QueueFull {
+  spec before = old self
   claim never allocates
   claim if fails { signal >= first_queued and identical(self, old self) }
+  claim if before.is_sound() {
+    (if succeeds { result } else { none }) == before.expected_of_send(none, signal)
+  }
+
+  claim if succeeds and result != :added { identical(self, before) }
+  claim if succeeds and result == :added and before.is_sound() {
+    @backlog().has_added(before.backlog(), process_row, signal, value)
+  }
 
   // In a kernel with many processes, little of what a signal needs is in the cache. Asking for it
   // all at the start lets the misses overlap.
@@ -336,6 +424,10 @@ pub simd fn Process.send(edit self, signal: Signal, value: u64 = 0) -> Sent fail
   // A blocked signal is kept even if it's ignored, as it may have a handler by the time it's taken.
   if @actions.ignored.has(signal) and @acceptors.has_any(@statuses, signal) { return :ignored }
   if not @pending.add(edit @pool, signal, value) { return :merged }
+  proof if before.is_sound() {
+    backlogs.adds(before.backlog(), @backlog(), process_row, signal, value)
+  }
+
   if not was_pending {
     @choose_recipient(signal)
     for likely in @threads[..likely_count] { frames.prefetch(likely.stack, likely.registers.sp) }
@@ -375,8 +467,17 @@ fn Process.choose_recipient(edit self, signal: Signal) {
 // Sends a signal that only this thread can take.
 pub simd fn Process.send_to(edit self, id: ThreadId, signal: Signal, value: u64 = 0) -> Sent
     fails QueueFull {
+  spec before = old self
   claim never allocates
   claim if fails { signal >= first_queued and identical(self, old self) }
+  claim if before.is_sound() {
+    (if succeeds { result } else { none }) == before.expected_of_send(id, signal)
+  }
+
+  claim if succeeds and result != :added { identical(self, before) }
+  claim if succeeds and result == :added and before.is_sound() {
+    @backlog().has_added(before.backlog(), row_of(id), signal, value)
+  }
 
   @actions.prefetch()
   @pool.prefetch()
@@ -384,24 +485,71 @@ pub simd fn Process.send_to(edit self, id: ThreadId, signal: Signal, value: u64 
 
   is_blocked = @mask(id).has(signal)
   if not is_blocked and @actions.ignored.has(signal) { return :ignored }
-  edit thread = @threads[Int(id)]
-  if not thread.pending.add(edit @pool, signal, value) { return :merged }
-  frames.prefetch(thread.stack, thread.registers.sp)
-  if signal >= first_queued and @pending.set.has(signal) { @keep_order(id, signal) }
+  if not @add_for_thread(id, signal, value) { return :merged }
   edit status = @statuses[Int(id)]
   status.marked = status.marked.plus(signal)
+  prove if before.is_sound() { @has_sound_marks() }
   if not is_blocked { @wake(id) }
 
   :added
 }
 
+// Returns false if the signal merged with an earlier one.
+inline fn Process.add_for_thread(edit self, id: ThreadId, signal: Signal, value: u64) -> Bool
+    fails QueueFull {
+  spec before = old self
+  claim if fails or not result { identical(self, before) }
+  claim if succeeds and result {
+    @has_sets_of(before, but: Int(id))
+      and @threads[Int(id)].pending.set == before.threads[Int(id)].pending.set.plus(signal)
+  }
+
+  claim if succeeds and result and before.backlog().is_sound() {
+    @backlog().is_sound() and @backlog().has_added(before.backlog(), row_of(id), signal, value)
+  }
+
+  edit thread = @threads[Int(id)]
+  if not thread.pending.add(edit @pool, signal, value) { return false }
+  frames.prefetch(thread.stack, thread.registers.sp)
+  spec added = @backlog()
+  proof if before.backlog().is_sound() {
+    backlogs.adds(before.backlog(), added, row_of(id), signal, value)
+  }
+
+  if signal >= first_queued and @pending.set.has(signal) {
+    @keep_order(id, signal)
+    proof if before.backlog().is_sound() {
+      backlogs.still_has_added(before.backlog(), added, @backlog(), row_of(id), signal, value)
+    }
+  }
+
+  true
+}
+
 // Puts a thread's newest send of a queued signal behind those that are pending for the process.
 fn Process.keep_order(edit self, id: ThreadId, signal: Signal) {
+  spec before = old self
+  spec start = before.backlog()
+  claim @has_sets_of(before, but: -1)
+  claim if start.is_sound() { @backlog().is_sound() and @backlog().has_sends_of(start) }
+
   has_run_out = @threads[Int(id)].pending.stamp_after(@pending, edit @pool, signal)
+  spec stamped = @backlog()
+  proof if start.is_sound() { backlogs.restamps(start, start, stamped, row_of(id)) }
   if not has_run_out { return }
   ticks = @pool.turn_back_clock(@pending, signal)
+  spec turned = @backlog()
+  proof if start.is_sound() { backlogs.restamps(start, stamped, turned, process_row) }
   @pending.turn_back_stamps(edit @pool, signal, ticks)
-  for edit thread in @threads { thread.pending.turn_back_stamps(edit @pool, signal, ticks) }
+  proof if start.is_sound() { backlogs.restamps(start, turned, @backlog(), process_row) }
+  for i in 0..@threads.size {
+    invariant @has_sets_of(before, but: -1)
+    invariant if start.is_sound() { @backlog().is_sound() and @backlog().has_sends_of(start) }
+
+    spec earlier = @backlog()
+    @threads[i].pending.turn_back_stamps(edit @pool, signal, ticks)
+    proof if start.is_sound() { backlogs.restamps(start, earlier, @backlog(), i + 1) }
+  }
 }
 
 // Returns a thread that has been given a signal and has yet to take it, so that the kernel can wake
@@ -457,8 +605,12 @@ pub simd fn Process.step(edit self, id: ThreadId) -> Step fails NoRoomForFrame {
   spec before = old self
   claim never allocates
   claim (succeeds and result == :idle) == (not (old self).has_pending(id))
-  claim if succeeds and signal_taken(result) is some(signal) { not (old self).mask(id).has(signal) }
-  claim if succeeds and signal_taken(result) is some(signal) { (old self).is_next(id, signal) }
+  claim if succeeds and delivery_of(result) is some(taken) { not before.mask(id).has(taken.signal) }
+  claim if succeeds and delivery_of(result) is some(taken) { before.is_next(id, taken.signal) }
+  claim if succeeds and result == :idle { identical(self, before) }
+  claim if succeeds and delivery_of(result) is some(taken) and before.is_sound() {
+    @has_taken(before, id, taken)
+  }
 
   claim if fails {
     identical(self, old self) and not @stack(id).has_room_below(@registers(id).sp)
@@ -517,7 +669,7 @@ inline fn Process.start_handler(
   spec before = old self
   proved require before.has_thread(id) and frames.fits(before.threads[Int(id)].stack, frame)
   claim if before.is_sound() { @is_sound() and @chose_recipients(before) }
-  claim identical(@pending, before.pending)
+  claim identical(@pending, before.pending) and identical(@backlog(), before.backlog())
 
   edit status = @statuses[Int(id)]
   outcome = @threads[Int(id)].enter_handler(edit status, frame, handler, delivery)
@@ -541,7 +693,10 @@ fn Process.source(self, id: ThreadId, signal: Signal) -> Source {
 inline fn Process.take_first(edit self, id: ThreadId, signal: Signal) -> Delivery {
   spec before = old self
   claim @has_masks_of(before, but: -1)
-  claim if before.is_sound() { @is_sound() and @kept_recipients(before) }
+  claim result.signal == signal
+  claim if before.is_sound() {
+    @is_sound() and @kept_recipients(before) and @has_taken(before, id, result)
+  }
 
   source = @source(id, signal)
   edit thread = @threads[Int(id)]
@@ -552,6 +707,12 @@ inline fn Process.take_first(edit self, id: ThreadId, signal: Signal) -> Deliver
 
   thread.assigned = thread.assigned.intersection(@pending.set)
   @statuses[Int(id)].marked = thread.pending.set.union(thread.assigned)
+  proof if before.is_sound() {
+    spec row = if source == :thread { row_of(id) } else { process_row }
+    backlogs.removes(before.backlog(), @backlog(), row, signal, value)
+    recipients_are_alone(before)
+  }
+
   Delivery { signal, value }
 }
 
@@ -587,6 +748,7 @@ inline fn Thread.enter_handler(
 // changes that the handler made to it. A failure changes nothing.
 pub simd fn Process.return_from_handler(edit self, id: ThreadId) fails BadFrame {
   require @statuses[Int(id)].activity is :running
+  spec before = old self
   claim never allocates
   claim succeeds == (old self).stack(id).has_frame((old self).registers(id).sp)
   claim if fails { identical(self, old self) }
@@ -602,14 +764,56 @@ pub simd fn Process.return_from_handler(edit self, id: ThreadId) fails BadFrame 
   mask = frames.restore(thread.stack, edit thread.registers)
     else fail BadFrame { address: thread.registers.sp }
 
+  spec restored = self
   @set_mask(id, mask)
+  proof if before.is_sound() { recipients_carry_over(before, restored, self) }
 }
 
 // The claims are written in terms of these definitions, which are never compiled.
 
 // A new process is sound, and every call keeps it so.
 pub spec fn Process.is_sound(self) -> Bool {
-  @has_sound_ids() and @has_sound_marks() and @has_each_placed()
+  @has_sound_ids()
+    and @has_sound_marks()
+    and @has_each_placed()
+    and @backlog().is_sound()
+    and @actions.is_valid()
+}
+
+// All that has been sent, and is yet to be taken.
+spec fn Process.backlog(self) -> Backlog {
+  Backlog { pool: @pool, rows: [@pending] + @threads.map(thread => thread.pending) }
+}
+
+const process_row = 0
+
+spec fn row_of(id: ThreadId) -> Int { Int(id) + 1 }
+
+// This is none if the send should fail.
+spec fn Process.expected_of_send(self, target: ThreadId?, signal: Signal) -> Sent? {
+  (row, is_accepted) = match target {
+    some(id) => (row_of(id), not @blocks(Int(id), signal))
+    none => (process_row, any thread in 0..@threads.size { not @blocks(thread, signal) })
+  }
+
+  if @action(signal) is :ignore and is_accepted { return :ignored }
+  if signal < 32 {
+    return if @backlog().sends(row, signal).is_empty() { :added } else { :merged }
+  }
+
+  if @backlog().queued_count() == @pool.capacity() { none } else { :added }
+}
+
+// Whether the oldest send to the thread has gone, or the oldest to the process.
+spec fn Process.has_taken(self, before: Process, id: ThreadId, taken: Delivery) -> Bool {
+  Delivery { signal, value } = taken
+  @backlog().has_removed(before.backlog(), row_of(id), signal, value)
+    or (before.is_recipient(Int(id), signal)
+      and @backlog().has_removed(before.backlog(), process_row, signal, value))
+}
+
+spec fn Process.has_discarded(self, before: Process, signal: Signal) -> Bool {
+  @backlog().has_discarded(before.backlog(), 0, @threads.size + 1, SignalSet {}.plus(signal))
 }
 
 // Whether this is the thread that's to take the process's pending sends of a signal.
@@ -659,10 +863,10 @@ spec fn Process.is_next(self, id: ThreadId, signal: Signal) -> Bool {
   }
 }
 
-spec fn signal_taken(step: Step) -> Signal? {
+spec fn delivery_of(step: Step) -> Delivery? {
   match step {
     :idle => none
-    :entered_handler(taken, _) | :default_action(taken) | :discarded(taken) => taken.signal
+    :entered_handler(taken, _) | :default_action(taken) | :discarded(taken) => taken
   }
 }
 

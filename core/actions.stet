@@ -41,7 +41,14 @@ pub type Actions {
   far: Box<[Words; last_signal - near_count]>,
 }
 
+// No signal is both ignored and handled.
+pub spec fn Actions.is_valid(self) -> Bool {
+  opaque
+  every signal: Signal { not (@ignored.has(signal) and @handled.has(signal)) }
+}
+
 pub fn Actions.new() -> Actions {
+  claim result.is_valid()
   claim every signal in 1..=64 { result.get(signal) is :default }
 
   Actions { far: Box.of([Words {}; last_signal - near_count]) }
@@ -75,6 +82,7 @@ pub inline fn Actions.prefetch(self) {
 }
 
 pub fn Actions.set(edit self, signal: Signal, action: Action) {
+  claim if (old self).is_valid() { @is_valid() }
   claim @get(signal) == action
   claim every other: Signal { other == signal or @get(other) == (old self).get(other) }
 

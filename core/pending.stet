@@ -63,9 +63,8 @@ pub inline fn Pool.prefetch(self) { @nodes.prefetch() }
 // Returns an empty Pending. No other that's in use may have the same row.
 pub fn Pool.new_pending(edit self, row: u32) -> Pending {
   spec before = old self
-  claim result.row == row and result.set.is_empty() and result.queued_count() == 0
-  claim @used() == before.used() and @next_number() == before.next_number()
-  claim if before.is_valid() { result.is_in(self) and @keeps_other_rows(before, row) }
+  claim result.row == row and result.set.is_empty()
+  claim if before.is_valid() { result.is_new(self, before) }
 
   edit tables = @tables.value
   row_count = tables.values.size / ordinary_count
@@ -97,7 +96,7 @@ inline fn padded<T: Equal + Plain>(items: [T], size: Size, zero: T) -> List<T> {
   longer
 }
 
-pub inline fn Pool.clock(self, signal: Signal) -> u32 {
+inline fn Pool.clock(self, signal: Signal) -> u32 {
   if @clocked.has(signal) { @tables.clocks[signal - first_queued] } else { 0 }
 }
 
@@ -138,16 +137,7 @@ pub inline fn Pending.add(edit self, edit pool: Pool, signal: Signal, value: u64
   claim if succeeds and result { @set == was.set.plus(signal) }
   claim if fails or not result { identical(self, was) and identical(pool, before) }
   claim if succeeds and result and was.is_in(before) {
-    queue = @queue(signal)
-    send = Send { value, number: before.next_number() }
-    @changed_one(was, pool, before, signal)
-      and pool.next_number() == before.next_number() + 1
-      and queue.size() > 0
-      and identical(
-        queue,
-        was.queue(signal).plus(send, queue.nodes[queue.size() - 1], queue.stamps[queue.size() - 1]),
-      )
-      and (signal < first_queued or queue.stamps[queue.size() - 1] == pool.clock(signal))
+    @has_added(was, pool, before, signal, value)
   }
 
   if signal < first_queued {
@@ -189,7 +179,7 @@ pub inline fn Pending.add(edit self, edit pool: Pool, signal: Signal, value: u64
 // This does nothing in a build.
 inline fn Pending.note_send(edit self, edit pool: Pool, signal: Signal, value: u64, node: u32) {
   spec send = Send { value, number: pool.sent.count }
-  spec stamp = if signal < first_queued { 0 } else { pool.clock(signal) }
+  spec stamp = pool.time(signal)
   @queues = proof_only(@queues.with_item_at(signal - 1, @queue(signal).plus(send, node, stamp)))
   pool.sent = proof_only(Count { count: send.number + 1 })
 }
@@ -200,11 +190,7 @@ pub fn Pending.stamp_after(edit self, process: Pending, edit pool: Pool, signal:
   require signal >= first_queued, @set.has(signal), process.set.has(signal)
   spec was = old self
   spec before = old pool
-  claim if was.is_in(before) and process.is_in(before) {
-    @changed_one(was, pool, before, signal)
-      and pool.next_number() == before.next_number()
-      and identical(@queue(signal), was.queue(signal).with_last_stamp(pool.clock(signal)))
-  }
+  claim if was.is_in(before) and process.is_in(before) { @has_restamped(was, pool, before) }
 
   now = pool.nodes.stamp(process.last_node(pool, signal)) + 1
   pool.tables.clocks[signal - first_queued] = now
@@ -220,10 +206,7 @@ pub fn Pending.stamp_after(edit self, process: Pending, edit pool: Pool, signal:
 // last, so the clock ends up below the pool's capacity.
 pub fn Pool.turn_back_clock(edit self, process: Pending, signal: Signal) -> u32 {
   spec before = old self
-  claim @used() == before.used() and @next_number() == before.next_number()
-  claim if process.is_in(before) {
-    process.is_in(self) and @keeps_other_rows(before, process.row)
-  }
+  claim if process.is_in(before) { process.has_restamped(process, self, before) }
 
   ticks = process.first_stamp(self, signal)
   @tables.clocks[signal - first_queued] -= ticks
@@ -236,11 +219,7 @@ pub fn Pending.turn_back_stamps(edit self, edit pool: Pool, signal: Signal, tick
   spec was = old self
   spec before = old pool
   spec is_sound = was.is_in(before) and signal >= first_queued
-  claim if is_sound {
-    @changed_one(was, pool, before, signal)
-      and pool.next_number() == before.next_number()
-      and identical(@queue(signal), was.queue(signal).turned_back(ticks))
-  }
+  claim if is_sound { @has_restamped(was, pool, before) }
 
   prove if is_sound { was.holds(before, signal) }
   if not @set.has(signal) { return }
@@ -323,14 +302,8 @@ pub inline fn Pending.remove_first(edit self, edit pool: Pool, signal: Signal) -
   require @set.has(signal)
   spec was = old self
   spec before = old pool
-  claim @set == was.set or @set == was.set.minus(signal)
-  claim if was.is_in(before) {
-    @changed_one(was, pool, before, signal)
-      and pool.next_number() == before.next_number()
-      and identical(@queue(signal), was.queue(signal).rest())
-      and was.queue(signal).size() > 0
-      and result == was.queue(signal).sends[0].value
-  }
+  claim every other: Signal { other == signal or @set.has(other) == was.set.has(other) }
+  claim if was.is_in(before) { @has_removed(was, pool, before, signal, result) }
 
   prove if was.is_in(before) { was.holds(before, signal) }
   @queues = proof_only(@queues.with_item_at(signal - 1, @queue(signal).rest()))
@@ -359,17 +332,7 @@ pub fn Pending.discard(edit self, edit pool: Pool, signals: SignalSet) {
     @set.has(signal) == (was.set.has(signal) and not signals.has(signal))
   }
 
-  claim if was.is_in(before) {
-    @changed_alone(was, pool, before)
-      and pool.next_number() == before.next_number()
-      and every signal: Signal {
-        if signals.has(signal) {
-          @queue(signal).size() == 0
-        } else {
-          identical(@queue(signal), was.queue(signal))
-        }
-      }
-  }
+  claim if was.is_in(before) { @has_discarded(was, pool, before, signals) }
 
   while @set.intersection(signals).lowest() is some(signal) {
     invariant every other: Signal { signals.has(other) or @set.has(other) == was.set.has(other) }
@@ -392,6 +355,15 @@ pub spec fn Pool.capacity(self) -> Int { @nodes.capacity }
 pub spec fn Pool.used(self) -> Int { @nodes.used }
 
 pub spec fn Pool.next_number(self) -> Int { @sent.count }
+
+// What a signal's clock says. An ordinary signal has none.
+pub spec fn Pool.time(self, signal: Signal) -> Int {
+  if signal >= first_queued and @clocked.has(signal) {
+    @tables.clocks[signal - first_queued]
+  } else {
+    0
+  }
+}
 
 pub spec fn Pool.is_valid(self) -> Bool {
   @nodes.is_valid()
@@ -444,4 +416,74 @@ pub spec fn Pending.changed_one(
   @changed_alone(was, pool, before) and every other: Signal {
     other == signal or identical(@queue(other), was.queue(other))
   }
+}
+
+// The rest say what each change does. `was` is this Pending before it, and `before` is the pool.
+
+pub spec fn Pending.is_new(self, pool: Pool, before: Pool) -> Bool {
+  opaque
+  @is_in(pool)
+    and pool.keeps_other_rows(before, @row)
+    and pool.used() == before.used()
+    and pool.next_number() == before.next_number()
+    and @queued_count() == 0
+    and every signal: Signal { @queue(signal).size() == 0 }
+}
+
+pub spec fn Pending.has_added(
+  self,
+  was: Pending,
+  pool: Pool,
+  before: Pool,
+  signal: Signal,
+  value: u64,
+) -> Bool {
+  opaque
+  send = Send { value, number: before.next_number() }
+  node = @queue(signal).nodes.last() else return false
+  @changed_one(was, pool, before, signal)
+    and pool.next_number() == before.next_number() + 1
+    and identical(@queue(signal), was.queue(signal).plus(send, node, pool.time(signal)))
+}
+
+pub spec fn Pending.has_removed(
+  self,
+  was: Pending,
+  pool: Pool,
+  before: Pool,
+  signal: Signal,
+  value: u64,
+) -> Bool {
+  opaque
+  @changed_one(was, pool, before, signal)
+    and pool.next_number() == before.next_number()
+    and identical(@queue(signal), was.queue(signal).rest())
+    and was.queue(signal).size() > 0
+    and was.queue(signal).sends[0].value == value
+}
+
+pub spec fn Pending.has_discarded(
+  self,
+  was: Pending,
+  pool: Pool,
+  before: Pool,
+  signals: SignalSet,
+) -> Bool {
+  opaque
+  @changed_alone(was, pool, before)
+    and pool.next_number() == before.next_number()
+    and every signal: Signal {
+      if signals.has(signal) {
+        @queue(signal).size() == 0
+      } else {
+        identical(@queue(signal), was.queue(signal))
+      }
+    }
+}
+
+pub spec fn Pending.has_restamped(self, was: Pending, pool: Pool, before: Pool) -> Bool {
+  opaque
+  @changed_alone(was, pool, before)
+    and pool.next_number() == before.next_number()
+    and every signal: Signal { @queue(signal).sends == was.queue(signal).sends }
 }

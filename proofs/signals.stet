@@ -16,21 +16,28 @@ spec fn Process.has_sound_ids(self) -> Bool {
 }
 
 spec fn is_marked_right(
-  thread: Thread,
+  own: SignalSet,
+  assigned: SignalSet,
   marked: SignalSet,
   mask: SignalSet,
   unassigned: SignalSet,
 ) -> Bool {
   every signal: Signal {
-    marked.has(signal) == (thread.pending.set.has(signal) or thread.assigned.has(signal))
-      and not (thread.assigned.has(signal) and mask.has(signal))
+    marked.has(signal) == (own.has(signal) or assigned.has(signal))
+      and not (assigned.has(signal) and mask.has(signal))
       and (mask.has(signal) or not unassigned.has(signal))
   }
 }
 
 spec fn Process.has_sound_marks(self) -> Bool {
   @acceptors.knows(@statuses) and every i in 0..@threads.size {
-    is_marked_right(@threads[i], @statuses[i].marked, @statuses[i].mask, @unassigned)
+    is_marked_right(
+      @threads[i].pending.set,
+      @threads[i].assigned,
+      @statuses[i].marked,
+      @statuses[i].mask,
+      @unassigned,
+    )
   }
 }
 
@@ -43,9 +50,21 @@ spec fn Process.has_each_placed(self) -> Bool {
   every signal: Signal { @places(signal) == Int(@pending.set.has(signal)) }
 }
 
+// Whether the same signals are pending and assigned, whatever has happened to their sends.
+spec fn Process.has_sets_of(self, before: Process, but: Int) -> Bool {
+  @pending.set == before.pending.set
+    and @threads.size == before.threads.size
+    and (every signal: Signal { @places(signal) == before.places(signal) })
+    and every i in 0..@threads.size {
+      @threads[i].assigned == before.threads[i].assigned
+        and (i == but or @threads[i].pending.set == before.threads[i].pending.set)
+    }
+}
+
 // Whether nothing has changed but who is to take what, and the masks.
 spec fn Process.only_moved(self, before: Process) -> Bool {
-  identical(@pool, before.pool)
+  identical(@backlog(), before.backlog())
+    and identical(@pool, before.pool)
     and identical(@pending, before.pending)
     and @free_ids == before.free_ids
     and @threads.size == before.threads.size
@@ -71,7 +90,21 @@ spec fn Process.kept_recipients(self, before: Process) -> Bool {
 }
 
 proof fn recipients_carry_over(first: Process, second: Process, third: Process) {
-  require second.kept_recipients(first), third.chose_recipients(second)
+  require second.kept_recipients(first) or second.has_sets_of(first, but: -1)
+  require third.chose_recipients(second)
   require third.pending.set == second.pending.set, third.threads.size == second.threads.size
   claim third.chose_recipients(first)
+}
+
+proof fn recipients_are_alone(process: Process) {
+  require process.has_each_placed()
+  claim every thread in 0..process.threads.size {
+    every signal: Signal {
+      if process.is_recipient(thread, signal) {
+        process.pending.set.has(signal) and every other in 0..process.threads.size {
+          other == thread or not process.is_recipient(other, signal)
+        }
+      }
+    }
+  }
 }

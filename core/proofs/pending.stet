@@ -106,3 +106,12 @@ proof fn only_one_changed(was: Pending, now: Pending, before: Pool, after: Pool,
     queue_stays(was, other, before, after, Owner { row: was.row, signal })
   }
 }
+
+pub proof fn counts_nothing(pending: Pending, pool: Pool) {
+  require pending.is_in(pool), pending.set.is_empty()
+  claim pending.queued_count() == 0
+
+  prove every i in 0..last_signal { pending.queues[i].size() == 0 } by {
+    prove pending.holds(pool, i + 1)
+  }
+}

@@ -1,0 +1,78 @@
+// Every pending send in a process, as the claims see them. None of this is compiled.
+
+part proofs/backlogs
+
+import ./pending { Pending, Pool }
+import ./queues { Queue, Send }
+import ./sets { Signal, SignalSet }
+
+// Row 0 has the sends to the process as a whole, and row n + 1 has those to thread n.
+pub spec data Backlog { pool: Pool, rows: List<Pending> }
+
+// A signal's pending sends in one row, with the oldest first.
+pub spec fn Backlog.sends(self, row: Int, signal: Signal) -> [Send] { @queue(row, signal).sends }
+
+// How many sends of queued signals are pending, in all the rows.
+pub spec fn Backlog.queued_count(self) -> Int { @rows.sum(pending => pending.queued_count()) }
+
+pub spec fn Backlog.is_sound(self) -> Bool { @is_stored() }
+
+pub spec fn Backlog.has_sends_of(self, before: Backlog) -> Bool {
+  opaque
+  @pool.next_number() == before.pool.next_number() and every row in 0..@row_count(before) {
+    every signal: Signal { @sends(row, signal) == before.sends(row, signal) }
+  }
+}
+
+pub spec fn Backlog.has_added(self, before: Backlog, row: Int, signal: Signal, value: u64) -> Bool {
+  opaque
+  number = before.pool.next_number()
+  @pool.next_number() == number + 1
+    and @has_just(before, row, signal, before.sends(row, signal) + [Send { value, number }])
+}
+
+// Whether the oldest send of a signal has gone from a row, and had this value.
+pub spec fn Backlog.has_removed(
+  self,
+  before: Backlog,
+  row: Int,
+  signal: Signal,
+  value: u64,
+) -> Bool {
+  opaque
+  sends = before.sends(row, signal)
+  sends.size > 0 and sends[0].value == value and @has_just(before, row, signal, sends[1..])
+}
+
+// Whether these signals have gone from the rows `from..to`, and all other sends are as they were.
+pub spec fn Backlog.has_discarded(
+  self,
+  before: Backlog,
+  from: Int,
+  to: Int,
+  signals: SignalSet,
+) -> Bool {
+  opaque
+  every row in 0..@row_count(before) {
+    every signal: Signal {
+      is_gone = from <= row < to and signals.has(signal)
+      @sends(row, signal) == if is_gone { [] } else { before.sends(row, signal) }
+    }
+  }
+}
+
+// Whether a signal now has these sends in one row, and all other sends are as they were.
+spec fn Backlog.has_just(self, before: Backlog, row: Int, signal: Signal, sends: [Send]) -> Bool {
+  @sends(row, signal) == sends and every other_row in 0..@row_count(before) {
+    every other: Signal {
+      (other_row == row and other == signal)
+        or @sends(other_row, other) == before.sends(other_row, other)
+    }
+  }
+}
+
+spec fn Backlog.row_count(self, other: Backlog) -> Int { max(@rows.size, other.rows.size) }
+
+spec fn Backlog.queue(self, row: Int, signal: Signal) -> Queue {
+  if 0 <= row < @rows.size { @rows[row].queue(signal) } else { Queue {} }
+}
