@@ -157,7 +157,9 @@ pub fn Process.new(queue_capacity: u32, uncatchable: SignalSet = kill_and_stop) 
 
   var pool = Pool(queue_capacity)
   pending = pool.new_pending(row: 0)
-  Process { uncatchable, pending, pool }
+  process = Process { uncatchable, pending, pool }
+  proof backlogs.starts_sound(process.backlog())
+  process
 }
 
 pub fn Process.add_thread(
@@ -529,26 +531,43 @@ inline fn Process.add_for_thread(edit self, id: ThreadId, signal: Signal, value:
 // Puts a thread's newest send of a queued signal behind those that are pending for the process.
 fn Process.keep_order(edit self, id: ThreadId, signal: Signal) {
   spec before = old self
-  spec start = before.backlog()
+  spec is_ready = before.backlog().needs_stamp(row_of(id), signal)
   claim @has_sets_of(before, but: -1)
-  claim if start.is_sound() { @backlog().is_sound() and @backlog().has_sends_of(start) }
+  claim if is_ready {
+    @backlog().is_sound() and @backlog().has_sends_of(before.backlog())
+  }
 
   has_run_out = @threads[Int(id)].pending.stamp_after(@pending, edit @pool, signal)
   spec stamped = @backlog()
-  proof if start.is_sound() { backlogs.restamps(start, start, stamped, row_of(id)) }
+  proof if is_ready {
+    backlogs.stamps(before.backlog(), stamped, row_of(id), signal)
+  }
+
   if not has_run_out { return }
   ticks = @pool.turn_back_clock(@pending, signal)
   spec turned = @backlog()
-  proof if start.is_sound() { backlogs.restamps(start, stamped, turned, process_row) }
   @pending.turn_back_stamps(edit @pool, signal, ticks)
-  proof if start.is_sound() { backlogs.restamps(start, turned, @backlog(), process_row) }
+  proof if is_ready {
+    backlogs.turns_back_clock(stamped, turned, signal, ticks)
+    backlogs.turns_back_row(stamped, turned, @backlog(), signal, ticks, process_row)
+  }
+
   for i in 0..@threads.size {
     invariant @has_sets_of(before, but: -1)
-    invariant if start.is_sound() { @backlog().is_sound() and @backlog().has_sends_of(start) }
+    invariant if is_ready {
+      @backlog().has_turned_back(stamped, signal, ticks, end: i + 1)
+    }
 
     spec earlier = @backlog()
     @threads[i].pending.turn_back_stamps(edit @pool, signal, ticks)
-    proof if start.is_sound() { backlogs.restamps(start, earlier, @backlog(), i + 1) }
+    proof if is_ready {
+      backlogs.turns_back_row(stamped, earlier, @backlog(), signal, ticks, i + 1)
+    }
+  }
+
+  proof if is_ready {
+    backlogs.all_are_turned_back(stamped, @backlog(), signal, ticks, row_of(id))
+    backlogs.still_has_sends(before.backlog(), stamped, @backlog())
   }
 }
 
@@ -684,6 +703,14 @@ type Source = thread | process
 // Says where a signal that's ready for a thread should be taken from. If it's been sent to both,
 // queued signals still have to keep their order.
 fn Process.source(self, id: ThreadId, signal: Signal) -> Source {
+  claim if @is_sound() {
+    (result == :process) == (@row_to_take(id, signal) == process_row)
+  }
+
+  proof if @is_sound() and signal >= first_queued and Int(id) < @threads.size {
+    backlogs.stamps_tell_order(@backlog(), row_of(id), signal)
+  }
+
   thread = @threads[Int(id)]
   if not thread.assigned.has(signal) { return :thread }
   if not thread.pending.set.has(signal) { return :process }
@@ -804,12 +831,18 @@ spec fn Process.expected_of_send(self, target: ThreadId?, signal: Signal) -> Sen
   if @backlog().queued_count() == @pool.capacity() { none } else { :added }
 }
 
-// Whether the oldest send to the thread has gone, or the oldest to the process.
+// Of the sends of a signal that a thread could take, it has to take the oldest. If the signal is
+// ordinary, its own comes first.
+spec fn Process.row_to_take(self, id: ThreadId, signal: Signal) -> Int {
+  if not @is_recipient(Int(id), signal) { return row_of(id) }
+  own = @backlog().sends(row_of(id), signal).first() else return process_row
+  common = @backlog().sends(process_row, signal).first() else return row_of(id)
+  if signal >= 32 and common.number < own.number { process_row } else { row_of(id) }
+}
+
 spec fn Process.has_taken(self, before: Process, id: ThreadId, taken: Delivery) -> Bool {
-  Delivery { signal, value } = taken
-  @backlog().has_removed(before.backlog(), row_of(id), signal, value)
-    or (before.is_recipient(Int(id), signal)
-      and @backlog().has_removed(before.backlog(), process_row, signal, value))
+  row = before.row_to_take(id, taken.signal)
+  @backlog().has_removed(before.backlog(), row, taken.signal, taken.value)
 }
 
 spec fn Process.has_discarded(self, before: Process, signal: Signal) -> Bool {

@@ -1,10 +1,10 @@
 // Every pending send in a process, as the claims see them. None of this is compiled.
 
-part proofs/backlogs
+part proofs/backlogs, proofs/stamps
 
 import ./pending { Pending, Pool }
-import ./queues { Queue, Send }
-import ./sets { Signal, SignalSet }
+import ./queues { Queue, Send, are_in_order }
+import ./sets { Signal, SignalSet, first_queued }
 
 // Row 0 has the sends to the process as a whole, and row n + 1 has those to thread n.
 pub spec data Backlog { pool: Pool, rows: List<Pending> }
@@ -15,7 +15,7 @@ pub spec fn Backlog.sends(self, row: Int, signal: Signal) -> [Send] { @queue(row
 // How many sends of queued signals are pending, in all the rows.
 pub spec fn Backlog.queued_count(self) -> Int { @rows.sum(pending => pending.queued_count()) }
 
-pub spec fn Backlog.is_sound(self) -> Bool { @is_stored() }
+pub spec fn Backlog.is_sound(self) -> Bool { @is_stored() and @orders_all_but(0) }
 
 pub spec fn Backlog.has_sends_of(self, before: Backlog) -> Bool {
   opaque
@@ -41,7 +41,10 @@ pub spec fn Backlog.has_removed(
 ) -> Bool {
   opaque
   sends = before.sends(row, signal)
-  sends.size > 0 and sends[0].value == value and @has_just(before, row, signal, sends[1..])
+  @pool.next_number() == before.pool.next_number()
+    and sends.size > 0
+    and sends[0].value == value
+    and @has_just(before, row, signal, sends[1..])
 }
 
 // Whether these signals have gone from the rows `from..to`, and all other sends are as they were.
@@ -53,7 +56,7 @@ pub spec fn Backlog.has_discarded(
   signals: SignalSet,
 ) -> Bool {
   opaque
-  every row in 0..@row_count(before) {
+  @pool.next_number() == before.pool.next_number() and every row in 0..@row_count(before) {
     every signal: Signal {
       is_gone = from <= row < to and signals.has(signal)
       @sends(row, signal) == if is_gone { [] } else { before.sends(row, signal) }

@@ -54,6 +54,7 @@ pub type Pending {
 
 pub fn Pool.new(capacity: u32) -> Pool {
   claim result.is_valid() and result.capacity() == capacity and result.used() == 0
+  claim every signal: Signal { result.time(signal) == 0 }
 
   Pool { nodes: Nodes(capacity), tables: Box.of(Tables {}) }
 }
@@ -190,8 +191,13 @@ pub fn Pending.stamp_after(edit self, process: Pending, edit pool: Pool, signal:
   require signal >= first_queued, @set.has(signal), process.set.has(signal)
   spec was = old self
   spec before = old pool
-  claim if was.is_in(before) and process.is_in(before) { @has_restamped(was, pool, before) }
+  claim if was.is_in(before) and process.is_in(before) {
+    @has_stamped(was, process, pool, before, signal)
+  }
 
+  claim result == (pool.time(signal) == pool.max_stamp())
+
+  prove if process.is_in(before) { process.holds(before, signal) }
   now = pool.nodes.stamp(process.last_node(pool, signal)) + 1
   pool.tables.clocks[signal - first_queued] = now
   pool.clocked = pool.clocked.plus(signal)
@@ -206,7 +212,10 @@ pub fn Pending.stamp_after(edit self, process: Pending, edit pool: Pool, signal:
 // last, so the clock ends up below the pool's capacity.
 pub fn Pool.turn_back_clock(edit self, process: Pending, signal: Signal) -> u32 {
   spec before = old self
-  claim if process.is_in(before) { process.has_restamped(process, self, before) }
+  claim if process.is_in(before) and process.set.has(signal) and before.time(signal) > 0 {
+    process.queue(signal).stamps.first() == result
+      and process.has_turned_clock(self, before, signal, result)
+  }
 
   ticks = process.first_stamp(self, signal)
   @tables.clocks[signal - first_queued] -= ticks
@@ -219,7 +228,7 @@ pub fn Pending.turn_back_stamps(edit self, edit pool: Pool, signal: Signal, tick
   spec was = old self
   spec before = old pool
   spec is_sound = was.is_in(before) and signal >= first_queued
-  claim if is_sound { @has_restamped(was, pool, before) }
+  claim if is_sound { @has_turned_stamps(was, pool, before, signal, ticks) }
 
   prove if is_sound { was.holds(before, signal) }
   if not @set.has(signal) { return }
@@ -284,6 +293,9 @@ inline fn turn_back_ring(
 // signals have no order, so for those it's false.
 pub fn Pending.was_sent_before(self, thread: Pending, pool: Pool, signal: Signal) -> Bool {
   require @set.has(signal), thread.set.has(signal)
+  claim if @is_in(pool) and thread.is_in(pool) {
+    result == (signal >= first_queued and @queue(signal).stamps[0] < thread.queue(signal).stamps[0])
+  }
 
   signal >= first_queued and @first_stamp(pool, signal) < thread.first_stamp(pool, signal)
 }
@@ -338,7 +350,7 @@ pub fn Pending.discard(edit self, edit pool: Pool, signals: SignalSet) {
     invariant every other: Signal { signals.has(other) or @set.has(other) == was.set.has(other) }
     invariant if was.is_in(before) {
       @changed_alone(was, pool, before)
-        and pool.next_number() == before.next_number()
+        and pool.has_clocks_of(before, but: 0)
         and every other: Signal {
           signals.has(other) or identical(@queue(other), was.queue(other))
         }
@@ -354,6 +366,8 @@ pub spec fn Pool.capacity(self) -> Int { @nodes.capacity }
 
 pub spec fn Pool.used(self) -> Int { @nodes.used }
 
+pub spec fn Pool.max_stamp(self) -> Int { @nodes.max_stamp() }
+
 pub spec fn Pool.next_number(self) -> Int { @sent.count }
 
 // What a signal's clock says. An ordinary signal has none.
@@ -363,6 +377,11 @@ pub spec fn Pool.time(self, signal: Signal) -> Int {
   } else {
     0
   }
+}
+
+pub spec fn Pool.has_clocks_of(self, before: Pool, but: Int) -> Bool {
+  @next_number() == before.next_number()
+    and every signal: Signal { signal == but or @time(signal) == before.time(signal) }
 }
 
 pub spec fn Pool.is_valid(self) -> Bool {
@@ -425,7 +444,7 @@ pub spec fn Pending.is_new(self, pool: Pool, before: Pool) -> Bool {
   @is_in(pool)
     and pool.keeps_other_rows(before, @row)
     and pool.used() == before.used()
-    and pool.next_number() == before.next_number()
+    and pool.has_clocks_of(before, but: 0)
     and @queued_count() == 0
     and every signal: Signal { @queue(signal).size() == 0 }
 }
@@ -443,6 +462,10 @@ pub spec fn Pending.has_added(
   node = @queue(signal).nodes.last() else return false
   @changed_one(was, pool, before, signal)
     and pool.next_number() == before.next_number() + 1
+    and (every other: Signal {
+      pool.time(other)
+        == if signal >= first_queued and before.used() == 0 { 0 } else { before.time(other) }
+    })
     and identical(@queue(signal), was.queue(signal).plus(send, node, pool.time(signal)))
 }
 
@@ -456,7 +479,7 @@ pub spec fn Pending.has_removed(
 ) -> Bool {
   opaque
   @changed_one(was, pool, before, signal)
-    and pool.next_number() == before.next_number()
+    and pool.has_clocks_of(before, but: 0)
     and identical(@queue(signal), was.queue(signal).rest())
     and was.queue(signal).size() > 0
     and was.queue(signal).sends[0].value == value
@@ -471,7 +494,7 @@ pub spec fn Pending.has_discarded(
 ) -> Bool {
   opaque
   @changed_alone(was, pool, before)
-    and pool.next_number() == before.next_number()
+    and pool.has_clocks_of(before, but: 0)
     and every signal: Signal {
       if signals.has(signal) {
         @queue(signal).size() == 0
@@ -481,9 +504,44 @@ pub spec fn Pending.has_discarded(
     }
 }
 
-pub spec fn Pending.has_restamped(self, was: Pending, pool: Pool, before: Pool) -> Bool {
+pub spec fn Pending.has_stamped(
+  self,
+  was: Pending,
+  process: Pending,
+  pool: Pool,
+  before: Pool,
+  signal: Signal,
+) -> Bool {
   opaque
-  @changed_alone(was, pool, before)
-    and pool.next_number() == before.next_number()
-    and every signal: Signal { @queue(signal).sends == was.queue(signal).sends }
+  @changed_one(was, pool, before, signal)
+    and pool.has_clocks_of(before, but: signal)
+    and process.queue(signal).stamps.last() == pool.time(signal) - 1
+    and identical(@queue(signal), was.queue(signal).with_last_stamp(pool.time(signal)))
+}
+
+pub spec fn Pending.has_turned_clock(
+  self,
+  pool: Pool,
+  before: Pool,
+  signal: Signal,
+  ticks: Int,
+) -> Bool {
+  opaque
+  @changed_alone(self, pool, before)
+    and pool.has_clocks_of(before, but: signal)
+    and pool.time(signal) == before.time(signal) - ticks
+}
+
+pub spec fn Pending.has_turned_stamps(
+  self,
+  was: Pending,
+  pool: Pool,
+  before: Pool,
+  signal: Signal,
+  ticks: Int,
+) -> Bool {
+  opaque
+  @changed_one(was, pool, before, signal)
+    and pool.has_clocks_of(before, but: 0)
+    and identical(@queue(signal), was.queue(signal).turned_back(ticks))
 }

@@ -43,6 +43,7 @@ pub proof fn adds_row(before: Backlog, after: Backlog, row: Int) {
   require after.rows[row].is_new(after.pool, before.pool), after.rows[row].row == row
   claim after.is_sound(), after.has_sends_of(before)
 
+  orders_stay(before, after, 0)
   if row < before.rows.size {
     pending.counts_nothing(before.rows[row], before.pool)
     stays_stored(before, after, row)
@@ -55,8 +56,14 @@ pub proof fn adds_row(before: Backlog, after: Backlog, row: Int) {
 pub proof fn adds(before: Backlog, after: Backlog, row: Int, signal: Signal, value: u64) {
   require before.is_sound(), after.differs_in(before, row)
   require after.rows[row].has_added(before.rows[row], after.pool, before.pool, signal, value)
-  claim after.is_sound(), after.has_added(before, row, signal, value)
+  claim after.has_added(before, row, signal, value)
+  claim if row > 0 and signal >= first_queued and after.rows[0].set.has(signal) {
+    after.needs_stamp(row, signal)
+  } else {
+    after.is_sound()
+  }
 
+  add_keeps_orders(before, after, row, signal, value)
   stays_stored(before, after, row)
 }
 
@@ -65,6 +72,7 @@ pub proof fn removes(before: Backlog, after: Backlog, row: Int, signal: Signal, 
   require after.rows[row].has_removed(before.rows[row], after.pool, before.pool, signal, value)
   claim after.is_sound(), after.has_removed(before, row, signal, value)
 
+  orders_stay(before, after, 0)
   stays_stored(before, after, row)
 }
 
@@ -82,6 +90,7 @@ pub proof fn discards(
   require after.rows[row].has_discarded(before.rows[row], after.pool, before.pool, signals)
   claim after.is_sound(), after.has_discarded(start, from, row + 1, signals)
 
+  orders_stay(before, after, 0)
   stays_stored(before, after, row)
 }
 
@@ -91,12 +100,9 @@ pub proof fn has_none_to_discard(start: Backlog, now: Backlog, row: Int, signals
   claim now.has_discarded(start, 0, row + 1, signals)
 }
 
-pub proof fn restamps(start: Backlog, before: Backlog, after: Backlog, row: Int) {
-  require before.is_sound(), before.has_sends_of(start), after.differs_in(before, row)
-  require after.rows[row].has_restamped(before.rows[row], after.pool, before.pool)
-  claim after.is_sound(), after.has_sends_of(start)
-
-  stays_stored(before, after, row)
+pub proof fn still_has_sends(start: Backlog, before: Backlog, after: Backlog) {
+  require before.has_sends_of(start), after.has_sends_of(before)
+  claim after.has_sends_of(start)
 }
 
 pub proof fn still_has_added(

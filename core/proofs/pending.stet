@@ -115,3 +115,17 @@ pub proof fn counts_nothing(pending: Pending, pool: Pool) {
     prove pending.holds(pool, i + 1)
   }
 }
+
+pub proof fn counts_each(pending: Pending, signal: Signal) {
+  require signal >= first_queued
+  claim pending.queued_count() >= pending.queue(signal).size()
+
+  prove identical(pending.queues[ordinary_count..][signal - first_queued], pending.queue(signal))
+}
+
+pub proof fn sends_are_in_order(pending: Pending, pool: Pool, signal: Signal) {
+  require pending.is_in(pool)
+  claim are_in_order(pending.queue(signal).sends, pool.next_number())
+
+  prove pending.holds(pool, signal)
+}
