@@ -20,7 +20,7 @@ import ./core/nodes
 import ./core/pending { Pending, Pool }
 import ./core/sets
 import ./core/statuses { Status }
-import ./core/wake_list { WakeList }
+import ./core/wake_list { WakeList, has_woken, links_of }
 
 pub type Signal = sets.Signal
 pub type SignalSet = sets.SignalSet
@@ -134,6 +134,11 @@ pub type Process {
     if (old self).is_sound() { @chose_recipients(old self) }
   }
 
+  // A thread that's given a signal joins the wake list, and only leaves it by `next_to_wake`.
+  claim every pub method except [registers, stack, next_to_wake] {
+    if (old self).is_sound() { has_woken(@statuses, old @statuses) }
+  }
+
   // No other call loses a pending send, or makes one up. These five say what they do to them.
   claim every pub method except [registers, stack, send, send_to, step, set_action, remove_thread] {
     if (old self).is_sound() { @backlog().has_sends_of((old self).backlog()) }
@@ -182,6 +187,7 @@ inline fn Process.add_blocked_thread(
   claim if before.is_sound() {
     @is_sound()
       and not before.has_thread(result)
+      and has_woken(@statuses, before.statuses)
       and @backlog().has_sends_of(before.backlog())
       and @pending.set == before.pending.set
       and every thread in 0..@threads.size {
@@ -200,6 +206,10 @@ inline fn Process.add_blocked_thread(
     @threads.push(thread)
     @statuses.push(Status {})
     @acceptors.add_thread(@statuses)
+    proof if before.is_sound() {
+      wake_list.new_thread_is_unlisted(@to_wake, links_of(before.statuses))
+      prove links_of(@statuses) == links_of(before.statuses) + [:unlisted]
+    }
   }
 
   proof if before.is_sound() { backlogs.adds_row(before.backlog(), @backlog(), row_of(id)) }
@@ -279,6 +289,8 @@ fn Process.discard(edit self, signal: Signal) {
     @is_sound() and @chose_recipients(before) and @has_discarded(before, signal)
   }
 
+  claim has_woken(@statuses, before.statuses)
+
   signals = SignalSet {}.plus(signal)
   @pending.discard(edit @pool, signals)
   @unassigned = @unassigned.minus(signal)
@@ -291,6 +303,8 @@ fn Process.discard(edit self, signal: Signal) {
     invariant if before.is_sound() { @has_sound_marks() and @has_sound_ids() }
     invariant every other: Signal { other == signal or @places(other) == before.places(other) }
     invariant @chose_recipients(before)
+    invariant links_of(@statuses) == links_of(before.statuses)
+      and has_woken(@statuses, before.statuses)
     invariant if before.is_sound() {
       every done in 0..i { not @threads[done].assigned.has(signal) }
     }
@@ -339,6 +353,7 @@ inline fn Process.apply_mask(edit self, id: ThreadId, mask: SignalSet) {
     and @has_masks_of(before, but: Int(id))
     and @statuses[Int(id)].mask == mask
   claim if before.is_sound() { @is_sound() and @chose_recipients(before) }
+  claim has_woken(@statuses, before.statuses)
 
   @acceptors.expect_change(@statuses, u32(id))
   edit status = @statuses[Int(id)]
@@ -362,7 +377,11 @@ fn Process.reassign(edit self, id: ThreadId, old_mask: SignalSet) {
       )
     }
 
+  spec unchanged =
+    before.statuses.with_item_at(Int(id), Status { ..before.statuses[Int(id)], mask: old_mask })
   claim @only_moved(before) and @has_masks_of(before, but: -1)
+  claim has_woken(@statuses, unchanged)
+  claim if before.has_sound_wake_list() { @has_sound_wake_list() }
   claim if was_right {
     @has_sound_marks() and @has_each_placed() and @chose_recipients(before)
   }
@@ -379,6 +398,8 @@ fn Process.reassign(edit self, id: ThreadId, old_mask: SignalSet) {
 
   while released.lowest() is some(signal) {
     invariant @only_moved(before) and @has_masks_of(before, but: -1)
+    invariant has_woken(@statuses, unchanged)
+    invariant if before.has_sound_wake_list() { @has_sound_wake_list() }
     invariant if was_right {
       @has_sound_marks() and @chose_recipients(before) and every other: Signal {
         @places(other) + Int(released.has(other)) == Int(@pending.set.has(other))
@@ -423,6 +444,8 @@ pub simd fn Process.send(edit self, signal: Signal, value: u64 = 0) -> Sent fail
     for number in 0..likely_count { @threads.prefetch(number) }
   }
 
+  proof if before.is_sound() { sets_match_sends(before, process_row, signal) }
+
   // A blocked signal is kept even if it's ignored, as it may have a handler by the time it's taken.
   if @actions.ignored.has(signal) and @acceptors.has_any(@statuses, signal) { return :ignored }
   if not @pending.add(edit @pool, signal, value) { return :merged }
@@ -442,6 +465,8 @@ fn Process.choose_recipient(edit self, signal: Signal) {
   spec before = old self
   claim @only_moved(before) and @has_masks_of(before, but: -1)
   claim if before.has_sound_marks() { @has_sound_marks() and @chose_recipients(before) }
+  claim has_woken(@statuses, before.statuses)
+  claim if before.has_sound_wake_list() { @has_sound_wake_list() }
   claim every i in 0..@threads.size {
     every other: Signal {
       if before.threads[i].assigned.has(other) { @threads[i].assigned.has(other) }
@@ -486,11 +511,13 @@ pub simd fn Process.send_to(edit self, id: ThreadId, signal: Signal, value: u64 
   @threads.prefetch(Int(id))
 
   is_blocked = @mask(id).has(signal)
+  proof if before.is_sound() { sets_match_sends(before, row_of(id), signal) }
   if not is_blocked and @actions.ignored.has(signal) { return :ignored }
   if not @add_for_thread(id, signal, value) { return :merged }
   edit status = @statuses[Int(id)]
   status.marked = status.marked.plus(signal)
   prove if before.is_sound() { @has_sound_marks() }
+  prove links_of(@statuses) == links_of(before.statuses)
   if not is_blocked { @wake(id) }
 
   :added
@@ -500,6 +527,11 @@ pub simd fn Process.send_to(edit self, id: ThreadId, signal: Signal, value: u64 
 inline fn Process.add_for_thread(edit self, id: ThreadId, signal: Signal, value: u64) -> Bool
     fails QueueFull {
   spec before = old self
+  claim fails == (signal >= first_queued and before.pool.used() == before.pool.capacity())
+  claim if succeeds {
+    result == (signal >= first_queued or not before.threads[Int(id)].pending.set.has(signal))
+  }
+
   claim if fails or not result { identical(self, before) }
   claim if succeeds and result {
     @has_sets_of(before, but: Int(id))
@@ -575,9 +607,27 @@ fn Process.keep_order(edit self, id: ThreadId, signal: Signal) {
 // or interrupt it. Any call that changes the process may add some, so afterward ask until there are
 // none. Each thread should be stepped until it has nothing pending, as it won't be named again.
 pub fn Process.next_to_wake(edit self) -> ThreadId? {
+  spec before = old self
   claim never allocates
+  claim if result is some(id) { @has_pending(id) }
+  claim if before.is_sound() {
+    every thread in 0..@threads.size {
+      if before.is_listed(thread) and any signal: Signal { @can_take(thread, signal) } {
+        result is some(id) and @is_listed(thread) == (Int(id) != thread)
+      }
+    }
+  }
 
   loop {
+    invariant wake_list.has_only_new_links(@statuses, before.statuses)
+    invariant if before.is_sound() {
+      @has_sound_wake_list() and every thread in 0..@threads.size {
+        not before.is_listed(thread)
+          or @is_listed(thread)
+          or every signal: Signal { not @can_take(thread, signal) }
+      }
+    }
+
     id = ThreadId(try @to_wake.pop(edit @statuses))
     if @has_pending(id) { return id }
   }
@@ -588,6 +638,8 @@ pub fn Process.next_to_wake(edit self) -> ThreadId? {
 pub fn Process.begin_call(edit self, id: ThreadId, call: Call) {
   require @statuses[Int(id)].activity is :running
   claim never allocates
+  claim @call(id) == call
+  claim if @has_pending(id) { @is_listed(Int(id)) }
 
   @statuses[Int(id)].activity = :waiting(call)
 
@@ -613,7 +665,7 @@ pub fn Process.call(self, id: ThreadId) -> Call? {
 // Whether `step` has a signal to take. This is the check to make after every system call.
 pub fn Process.has_pending(self, id: ThreadId) -> Bool {
   claim never allocates
-  claim result == any signal in 1..=64 { @can_take(id, signal) }
+  claim result == any signal in 1..=64 { @can_take(Int(id), signal) }
 
   not @statuses[Int(id)].ready().is_empty()
 }
@@ -674,7 +726,7 @@ pub simd fn Process.step(edit self, id: ThreadId) -> Step fails NoRoomForFrame {
   delivery = @take_first(id, signal)
   spec taken = self
   outcome = @start_handler(id, frame, handler, delivery)
-  proof if before.is_sound() { recipients_carry_over(before, taken, self) }
+  proof if before.is_sound() { rules_carry_over(before, taken, self) }
   :entered_handler(delivery, outcome)
 }
 
@@ -688,12 +740,16 @@ inline fn Process.start_handler(
   spec before = old self
   proved require before.has_thread(id) and frames.fits(before.threads[Int(id)].stack, frame)
   claim if before.is_sound() { @is_sound() and @chose_recipients(before) }
+  claim if before.is_sound() { has_woken(@statuses, before.statuses) }
   claim identical(@pending, before.pending) and identical(@backlog(), before.backlog())
 
   edit status = @statuses[Int(id)]
   outcome = @threads[Int(id)].enter_handler(edit status, frame, handler, delivery)
   mask = status.mask.union(handler.mask)
+  spec entered = self
+  proof if before.is_sound() { running_moves_nothing(before, entered, id) }
   @set_mask(id, if handler.is_reentrant { mask } else { mask.plus(delivery.signal) })
+  proof if before.is_sound() { rules_carry_over(before, entered, self) }
   outcome
 }
 
@@ -721,6 +777,7 @@ inline fn Process.take_first(edit self, id: ThreadId, signal: Signal) -> Deliver
   spec before = old self
   claim @has_masks_of(before, but: -1)
   claim result.signal == signal
+  claim if before.is_sound() { has_woken(@statuses, before.statuses) }
   claim if before.is_sound() {
     @is_sound() and @kept_recipients(before) and @has_taken(before, id, result)
   }
@@ -792,8 +849,9 @@ pub simd fn Process.return_from_handler(edit self, id: ThreadId) fails BadFrame 
     else fail BadFrame { address: thread.registers.sp }
 
   spec restored = self
+  proof if before.is_sound() { running_moves_nothing(before, restored, id) }
   @set_mask(id, mask)
-  proof if before.is_sound() { recipients_carry_over(before, restored, self) }
+  proof if before.is_sound() { rules_carry_over(before, restored, self) }
 }
 
 // The claims are written in terms of these definitions, which are never compiled.
@@ -805,6 +863,7 @@ pub spec fn Process.is_sound(self) -> Bool {
     and @has_each_placed()
     and @backlog().is_sound()
     and @actions.is_valid()
+    and @has_sound_wake_list()
 }
 
 // All that has been sent, and is yet to be taken.
@@ -879,14 +938,18 @@ pub spec fn Process.masks_are_legal(self) -> Bool {
   }
 }
 
-spec fn Process.can_take(self, id: ThreadId, signal: Signal) -> Bool {
-  @statuses[Int(id)].marked.has(signal) and not @statuses[Int(id)].mask.has(signal)
+spec fn Process.can_take(self, thread: Int, signal: Signal) -> Bool {
+  not @blocks(thread, signal) and @statuses[thread].marked.has(signal)
+}
+
+spec fn Process.is_listed(self, thread: Int) -> Bool {
+  @statuses.get(thread) is some(status) and status.link is not :unlisted
 }
 
 // Whether this is the signal for a thread to take now: uncatchable ones first, and then the lowest.
 spec fn Process.is_next(self, id: ThreadId, signal: Signal) -> Bool {
-  @can_take(id, signal) and every other in 1..=64 {
-    if @can_take(id, other) {
+  @can_take(Int(id), signal) and every other in 1..=64 {
+    if @can_take(Int(id), other) {
       if @uncatchable.has(other) == @uncatchable.has(signal) {
         signal <= other
       } else {

@@ -41,6 +41,8 @@ spec fn Process.has_sound_marks(self) -> Bool {
   }
 }
 
+spec fn Process.has_sound_wake_list(self) -> Bool { @to_wake.is_linked_by(links_of(@statuses)) }
+
 // In how many places a signal of the process is waiting.
 spec fn Process.places(self, signal: Signal) -> Int {
   @threads.count(thread => thread.assigned.has(signal)) + Int(@unassigned.has(signal))
@@ -89,11 +91,48 @@ spec fn Process.kept_recipients(self, before: Process) -> Bool {
   }
 }
 
-proof fn recipients_carry_over(first: Process, second: Process, third: Process) {
+// Two changes in a row keep the rules for recipients and for waking, if each one does.
+proof fn rules_carry_over(first: Process, second: Process, third: Process) {
   require second.kept_recipients(first) or second.has_sets_of(first, but: -1)
   require third.chose_recipients(second)
   require third.pending.set == second.pending.set, third.threads.size == second.threads.size
-  claim third.chose_recipients(first)
+  require has_woken(second.statuses, first.statuses), has_woken(third.statuses, second.statuses)
+  claim third.chose_recipients(first), has_woken(third.statuses, first.statuses)
+}
+
+// A thread's registers, its stack and whether it waits have no bearing on the signals.
+proof fn running_moves_nothing(before: Process, after: Process, id: ThreadId) {
+  spec at = Int(id)
+
+  require before.is_sound(), before.has_thread(id), after.has_thread(id)
+  require identical(after, Process { ..before, statuses: after.statuses, threads: after.threads })
+  require after.statuses == before.statuses.with_item_at(at, Status {
+    ..before.statuses[at],
+    activity: after.statuses[at].activity,
+  })
+
+  require identical(after.threads, before.threads.with_item_at(at, Thread {
+    ..before.threads[at],
+    registers: after.threads[at].registers,
+    stack: after.threads[at].stack,
+  }))
+
+  claim after.is_sound(), identical(after.backlog(), before.backlog())
+  claim after.has_sets_of(before, but: -1), has_woken(after.statuses, before.statuses)
+
+  prove identical(after.backlog(), before.backlog())
+  prove links_of(after.statuses) == links_of(before.statuses)
+}
+
+// The code reads sets and a count, where the claims read the sends themselves.
+proof fn sets_match_sends(process: Process, row: Int, signal: Signal) {
+  spec rows = process.backlog().rows
+
+  require process.is_sound(), 0 <= row <= process.threads.size
+
+  claim rows[row].set.has(signal) != process.backlog().sends(row, signal).is_empty()
+  claim process.pool.used() == process.backlog().queued_count()
+  claim process.actions.ignored.has(signal) == (process.action(signal) is :ignore)
 }
 
 proof fn recipients_are_alone(process: Process) {
