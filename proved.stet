@@ -1,5 +1,5 @@
 // Laws about more than one call. This file is only here for its proofs, and users can't import it.
-import ./signals { Process, ThreadId }
+import ./signals { Process, Registers, Stack, ThreadId }
 
 // Returning through an untouched frame restores the registers and the mask bit for bit.
 //
@@ -33,4 +33,13 @@ fn top_frame(process: Process, id: ThreadId) -> [u8]? {
   stack = process.stack(id)
   start = try Size.of(try process.registers(id).sp.checked_sub(stack.base))
   stack.bytes.slice(start, start + signals.frame_size)
+}
+
+// Whatever a thread puts in its registers or its stack, its process stays sound.
+pub fn run_thread(edit process: Process, id: ThreadId, registers: Registers, take stack: Stack) {
+  claim if (old process).is_sound() { process.is_sound() }
+  claim if (old process).masks_are_legal() { process.masks_are_legal() }
+
+  process.registers(id) = registers
+  process.stack(id) = stack
 }

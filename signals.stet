@@ -9,7 +9,7 @@
 
 pub module
 
-part proofs/signals
+part laws, proofs/signals
 
 import ./core/acceptors { Acceptors }
 import ./core/actions { Actions }
@@ -142,6 +142,10 @@ pub type Process {
   // No other call loses a pending send, or makes one up. These five say what they do to them.
   claim every pub method except [registers, stack, send, send_to, step, set_action, remove_thread] {
     if (old self).is_sound() { @backlog().has_sends_of((old self).backlog()) }
+  }
+
+  claim every pub method except [registers, stack] {
+    @uncatchable == old @uncatchable and @pool.capacity() == old @pool.capacity()
   }
 
   // A signal keeps its action until it's given another.

@@ -126,6 +126,7 @@ pub proof fn counts_each(pending: Pending, signal: Signal) {
 pub proof fn sends_are_in_order(pending: Pending, pool: Pool, signal: Signal) {
   require pending.is_in(pool)
   claim are_in_order(pending.queue(signal).sends, pool.next_number())
+  claim signal >= first_queued or pending.queue(signal).size() <= 1
 
   prove pending.holds(pool, signal)
 }
