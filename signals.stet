@@ -148,6 +148,17 @@ pub type Process {
     @uncatchable == old @uncatchable and @pool.capacity() == old @pool.capacity()
   }
 
+  // These five change one thread's mask, and say how. Nothing else changes any.
+  claim every pub method except [
+    registers,
+    stack,
+    add_thread,
+    remove_thread,
+    set_mask,
+    step,
+    return_from_handler,
+  ] { @has_masks_of(old self, but: -1) }
+
   // A signal keeps its action until it's given another.
   claim every pub method except [registers, stack, set_action] { identical(@actions, old @actions) }
 
@@ -177,6 +188,11 @@ pub fn Process.add_thread(
   take stack: Stack,
   mask: SignalSet = SignalSet {},
 ) -> ThreadId {
+  claim @mask(result) == mask.difference(@uncatchable)
+  claim if (old self).is_sound() {
+    not (old self).has_thread(result) and @has_masks_of(old self, but: Int(result))
+  }
+
   id = @add_blocked_thread(registers, stack)
   @set_mask(id, mask)
   id
@@ -191,6 +207,7 @@ inline fn Process.add_blocked_thread(
   claim if before.is_sound() {
     @is_sound()
       and not before.has_thread(result)
+      and @has_masks_of(before, but: Int(result))
       and has_woken(@statuses, before.statuses)
       and @backlog().has_sends_of(before.backlog())
       and @pending.set == before.pending.set
@@ -223,7 +240,7 @@ inline fn Process.add_blocked_thread(
 // The signals that were sent to this thread are discarded, and those of the process go to others.
 pub fn Process.remove_thread(edit self, id: ThreadId) {
   spec before = old self
-  claim not @has_thread(id)
+  claim not @has_thread(id) and @has_masks_of(before, but: Int(id))
   claim if before.is_sound() {
     @backlog().has_discarded(before.backlog(), row_of(id), row_of(id) + 1, SignalSet.all())
   }
@@ -293,7 +310,7 @@ fn Process.discard(edit self, signal: Signal) {
     @is_sound() and @chose_recipients(before) and @has_discarded(before, signal)
   }
 
-  claim has_woken(@statuses, before.statuses)
+  claim has_woken(@statuses, before.statuses) and @has_masks_of(before, but: -1)
 
   signals = SignalSet {}.plus(signal)
   @pending.discard(edit @pool, signals)
@@ -306,7 +323,7 @@ fn Process.discard(edit self, signal: Signal) {
     invariant @threads.size == before.threads.size and @statuses.size == before.statuses.size
     invariant if before.is_sound() { @has_sound_marks() and @has_sound_ids() }
     invariant every other: Signal { other == signal or @places(other) == before.places(other) }
-    invariant @chose_recipients(before)
+    invariant @chose_recipients(before) and @has_masks_of(before, but: -1)
     invariant links_of(@statuses) == links_of(before.statuses)
       and has_woken(@statuses, before.statuses)
     invariant if before.is_sound() {
@@ -345,7 +362,7 @@ pub fn Process.mask(self, id: ThreadId) -> SignalSet { @status(id).mask }
 // unblock them, and those that it now blocks go to other threads.
 pub inline fn Process.set_mask(edit self, id: ThreadId, wanted: SignalSet) {
   claim never allocates
-  claim @mask(id) == wanted.difference(@uncatchable)
+  claim @mask(id) == wanted.difference(@uncatchable) and @has_masks_of(old self, but: Int(id))
 
   @apply_mask(id, wanted.difference(@uncatchable))
 }
@@ -683,6 +700,7 @@ pub simd fn Process.step(edit self, id: ThreadId) -> Step fails NoRoomForFrame {
   claim if succeeds and delivery_of(result) is some(taken) { not before.mask(id).has(taken.signal) }
   claim if succeeds and delivery_of(result) is some(taken) { before.is_next(id, taken.signal) }
   claim if succeeds and result == :idle { identical(self, before) }
+  claim @has_masks_of(before, but: Int(id))
   claim if succeeds and delivery_of(result) is some(taken) and before.is_sound() {
     @has_taken(before, id, taken)
   }
@@ -697,6 +715,7 @@ pub simd fn Process.step(edit self, id: ThreadId) -> Step fails NoRoomForFrame {
     @registers(id) == (old self).registers(id)
       and @stack(id) == (old self).stack(id)
       and @call(id) == (old self).call(id)
+      and @mask(id) == (old self).mask(id)
   }
 
   claim if succeeds and result is :entered_handler(delivery, outcome) {
@@ -745,6 +764,7 @@ inline fn Process.start_handler(
   proved require before.has_thread(id) and frames.fits(before.threads[Int(id)].stack, frame)
   claim if before.is_sound() { @is_sound() and @chose_recipients(before) }
   claim if before.is_sound() { has_woken(@statuses, before.statuses) }
+  claim @has_masks_of(before, but: Int(id))
   claim identical(@pending, before.pending) and identical(@backlog(), before.backlog())
 
   edit status = @statuses[Int(id)]
@@ -840,6 +860,7 @@ pub simd fn Process.return_from_handler(edit self, id: ThreadId) fails BadFrame 
   claim never allocates
   claim succeeds == (old self).stack(id).has_frame((old self).registers(id).sp)
   claim if fails { identical(self, old self) }
+  claim @has_masks_of(before, but: Int(id))
   claim every registers: Registers {
     every mask: SignalSet {
       if (old self).stack(id).holds((old self).registers(id).sp, registers, mask) {

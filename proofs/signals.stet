@@ -77,8 +77,11 @@ spec fn Process.only_moved(self, before: Process) -> Bool {
 }
 
 spec fn Process.has_masks_of(self, before: Process, but: Int) -> Bool {
-  @statuses.size == before.statuses.size
-    and every i in 0..@statuses.size { i == but or @statuses[i].mask == before.statuses[i].mask }
+  every i in 0..max(@statuses.size, before.statuses.size) {
+    i == but
+      or (i < min(@statuses.size, before.statuses.size)
+        and @statuses[i].mask == before.statuses[i].mask)
+  }
 }
 
 // Whether each signal that's still pending has the recipient that it had.
