@@ -49,3 +49,15 @@ pub proof fn sends_wait_in_order(process: Process, row: Int, signal: Signal) {
 
   pending.sends_are_in_order(process.backlog().rows[row], process.pool, signal)
 }
+
+// A new stamp is the time on a clock, or one more than another stamp. Both always fit in a node.
+pub proof fn stamps_stay_in_range(process: Process, row: Int, signal: Signal) {
+  spec most = if process.pool.capacity() > 32_768 { 0xffff_ffff } else { 0xffff }
+
+  require process.is_sound(), 0 <= row <= process.threads.size, signal >= 32
+
+  claim process.pool.time(signal) < most
+  claim every stamp in process.backlog().rows[row].queue(signal).stamps { 0 <= stamp < most }
+
+  backlogs.stamps_have_room(process.backlog(), row, signal)
+}

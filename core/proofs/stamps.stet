@@ -285,12 +285,17 @@ proof fn clock_moves(process: Queue, thread: Queue, time: Int, now: Int, is_late
   claim follows(if is_late { thread.with_last_stamp(now) } else { thread }, process, now, false)
 }
 
-// The stamp that a thread's send is about to get fits in a node.
-pub proof fn next_stamp_fits(backlog: Backlog, row: Int, signal: Signal) {
-  require backlog.needs_stamp(row, signal)
-  claim if backlog.rows[0].queue(signal).stamps.last() is some(last) {
-    last + 1 <= backlog.pool.max_stamp()
-  }
+pub proof fn stamps_have_room(backlog: Backlog, row: Int, signal: Signal) {
+  spec time = backlog.pool.time(signal)
+
+  require backlog.is_sound(), 0 <= row < backlog.rows.size, signal >= first_queued
+
+  claim time < backlog.pool.max_stamp()
+  claim every stamp in backlog.rows[row].queue(signal).stamps { 0 <= stamp <= time }
+
+  prove backlog.orders(signal, late_row: 0)
+  prove leads(backlog.queue(0, signal), time)
+  prove row == 0 or follows(backlog.queue(row, signal), backlog.queue(0, signal), time, false)
 }
 
 pub proof fn stamps(before: Backlog, after: Backlog, row: Int, signal: Signal) {
