@@ -16,7 +16,6 @@ pub proof fn no_signal_is_stranded(process: Process, id: ThreadId, signal: Signa
 
   sets_match_sends(process, row_of(id), signal)
   sets_match_sends(process, process_row, signal)
-  recipients_are_alone(process)
   if process.threads.find_where(thread => thread.assigned.has(signal)) is some(recipient) {
     prove process.can_take(recipient, signal) and process.is_recipient(recipient, signal)
   }
@@ -32,7 +31,6 @@ pub proof fn marks_match_sends(process: Process, id: ThreadId, signal: Signal) {
 
   sets_match_sends(process, row_of(id), signal)
   sets_match_sends(process, process_row, signal)
-  recipients_are_alone(process)
 }
 
 // The first send in a row is its oldest, and an ordinary signal never has a second.

@@ -566,18 +566,11 @@ inline fn Process.add_for_thread(edit self, id: ThreadId, signal: Signal, value:
   edit thread = @threads[Int(id)]
   if not thread.pending.add(edit @pool, signal, value) { return false }
   frames.prefetch(thread.stack, thread.registers.sp)
-  spec added = @backlog()
   proof if before.backlog().is_sound() {
-    backlogs.adds(before.backlog(), added, row_of(id), signal, value)
+    backlogs.adds(before.backlog(), @backlog(), row_of(id), signal, value)
   }
 
-  if signal >= first_queued and @pending.set.has(signal) {
-    @keep_order(id, signal)
-    proof if before.backlog().is_sound() {
-      backlogs.still_has_added(before.backlog(), added, @backlog(), row_of(id), signal, value)
-    }
-  }
-
+  if signal >= first_queued and @pending.set.has(signal) { @keep_order(id, signal) }
   true
 }
 
@@ -606,7 +599,6 @@ fn Process.keep_order(edit self, id: ThreadId, signal: Signal) {
   }
 
   for i in 0..@threads.size {
-    invariant @has_sets_of(before, but: -1)
     invariant if is_ready {
       @backlog().has_turned_back(stamped, signal, ticks, end: i + 1)
     }
@@ -747,10 +739,7 @@ pub simd fn Process.step(edit self, id: ThreadId) -> Step fails NoRoomForFrame {
     else fail NoRoomForFrame { signal }
   handler = @actions.handler(signal)
   delivery = @take_first(id, signal)
-  spec taken = self
-  outcome = @start_handler(id, frame, handler, delivery)
-  proof if before.is_sound() { rules_carry_over(before, taken, self) }
-  :entered_handler(delivery, outcome)
+  :entered_handler(delivery, @start_handler(id, frame, handler, delivery))
 }
 
 inline fn Process.start_handler(
@@ -773,7 +762,6 @@ inline fn Process.start_handler(
   spec entered = self
   proof if before.is_sound() { running_moves_nothing(before, entered, id) }
   @set_mask(id, if handler.is_reentrant { mask } else { mask.plus(delivery.signal) })
-  proof if before.is_sound() { rules_carry_over(before, entered, self) }
   outcome
 }
 
@@ -876,7 +864,6 @@ pub simd fn Process.return_from_handler(edit self, id: ThreadId) fails BadFrame 
   spec restored = self
   proof if before.is_sound() { running_moves_nothing(before, restored, id) }
   @set_mask(id, mask)
-  proof if before.is_sound() { rules_carry_over(before, restored, self) }
 }
 
 // The claims are written in terms of these definitions, which are never compiled.

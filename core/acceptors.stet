@@ -68,10 +68,6 @@ pub fn Acceptors.add_thread(edit self, statuses: [Status]) {
   }
 
   if max(@leaf_count(), 1) * group_size < statuses.size { @double() }
-  proof if is_tree_of(@nodes, @masks) and @masks.size < max(@leaf_count(), 1) * group_size {
-    new_thread_fits(@nodes, @masks)
-  }
-
   @masks = proof_only(@masks + [SignalSet.all()])
 }
 
@@ -83,7 +79,6 @@ fn Acceptors.double(edit self) {
   var nodes = List.filled(2 * leaves, SignalSet {})
   nodes[leaves..leaves + @leaf_count()].copy_from(@nodes[@leaf_count()..])
   spec copied = nodes
-  prove if is_tree_of(@nodes, @masks) { has_leaves(nodes, @masks) }
   for n in reverse root..leaves {
     invariant every leaf in leaves..2 * leaves { nodes[leaf] == copied[leaf] }
     invariant every done in n..leaves { joins_children(nodes, done) }
@@ -214,11 +209,7 @@ pub fn Acceptors.has_any(self, statuses: [Status], signal: Signal) -> Bool {
         and union.has(signal) == is_accepted_below(statuses, @leaf_count(), n, signal)
     }
 
-    proof if @knows(statuses) {
-      sibling_is_next_door(n)
-      path_goes_up(n, n ^ 1, @leaf_count() + group)
-      node_is_right(self, statuses, n ^ 1, signal)
-    }
+    proof if @knows(statuses) { path_goes_up(n, n ^ 1, @leaf_count() + group) }
 
     union = union.union(@nodes[n ^ 1])
     n /= 2
@@ -291,6 +282,7 @@ inline fn first_leaf_with(nodes: [SignalSet], signal: Signal) -> Int {
 
   spec var level = n - 1
   while n < leaves {
+    // No node to the left of this one has the signal, in the level that starts at `level`.
     invariant if is_there {
       level <= leaves and starts_level(level) and is_first_in_level(nodes, level, n, signal)
     }
@@ -300,6 +292,5 @@ inline fn first_leaf_with(nodes: [SignalSet], signal: Signal) -> Int {
     spec level *= 2
   }
 
-  proof if is_there { levels_double(level, leaves) }
   n
 }

@@ -230,7 +230,6 @@ pub fn Pending.turn_back_stamps(edit self, edit pool: Pool, signal: Signal, tick
   spec is_sound = was.is_in(before) and signal >= first_queued
   claim if is_sound { @has_turned_stamps(was, pool, before, signal, ticks) }
 
-  prove if is_sound { was.holds(before, signal) }
   if not @set.has(signal) { return }
   last = @last_node(pool, signal)
   turn_back_ring(
@@ -266,7 +265,6 @@ inline fn turn_back_ring(
   var index = last
   spec var done = 0
   loop {
-    invariant ring.capacity == was.capacity and ring.used == was.used
     invariant if is_sound {
       ring.is_valid()
         and 0 <= done < queue.size()

@@ -94,15 +94,6 @@ spec fn Process.kept_recipients(self, before: Process) -> Bool {
   }
 }
 
-// Two changes in a row keep the rules for recipients and for waking, if each one does.
-proof fn rules_carry_over(first: Process, second: Process, third: Process) {
-  require second.kept_recipients(first) or second.has_sets_of(first, but: -1)
-  require third.chose_recipients(second)
-  require third.pending.set == second.pending.set, third.threads.size == second.threads.size
-  require has_woken(second.statuses, first.statuses), has_woken(third.statuses, second.statuses)
-  claim third.chose_recipients(first), has_woken(third.statuses, first.statuses)
-}
-
 // A thread's registers, its stack and whether it waits have no bearing on the signals.
 proof fn running_moves_nothing(before: Process, after: Process, id: ThreadId) {
   spec at = Int(id)
@@ -124,7 +115,6 @@ proof fn running_moves_nothing(before: Process, after: Process, id: ThreadId) {
   claim after.has_sets_of(before, but: -1), has_woken(after.statuses, before.statuses)
 
   prove identical(after.backlog(), before.backlog())
-  prove links_of(after.statuses) == links_of(before.statuses)
 }
 
 // The code reads sets and a count, where the claims read the sends themselves.

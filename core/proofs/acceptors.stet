@@ -73,11 +73,6 @@ spec fn is_first_in_level(nodes: [SignalSet], level: Int, n: Int, signal: Signal
     and every left in level..n { not nodes[left].has(signal) }
 }
 
-proof fn new_thread_fits(nodes: [SignalSet], masks: [SignalSet]) {
-  require is_tree_of(nodes, masks), masks.size < max(nodes.size / 2, 1) * group_size
-  claim is_tree_of(nodes, masks + [SignalSet.all()])
-}
-
 proof fn sibling_is_next_door(n: Size) {
   claim n ^ 1 == if n % 2 == 0 { n + 1 } else { n - 1 }
 }
@@ -103,10 +98,8 @@ proof fn node_is_right(tree: Acceptors, statuses: [Status], n: Int, signal: Sign
   claim (tree.lags(statuses) and is_above(n, tree.leaf_count() + tree.latest / group_size))
     or tree.nodes[n].has(signal) == is_accepted_below(statuses, tree.leaf_count(), n, signal)
 
-  unfold is_tree_of(tree.nodes, tree.masks)
   if n < tree.leaf_count() {
     spec leaf = tree.leaf_count() + tree.latest / group_size
-    prove joins_children(tree.nodes, n)
     if is_above(2 * n, leaf) { path_goes_up(2 * n, 2 * n + 1, leaf) }
     if is_above(2 * n + 1, leaf) { path_goes_up(2 * n + 1, 2 * n, leaf) }
     node_is_right(tree, statuses, 2 * n, signal)
@@ -141,7 +134,6 @@ proof fn root_covers_all(statuses: [Status], leaves: Int, signal: Signal) {
     != (group_accepts(statuses, 0, signal) or is_accepted_below(statuses, leaves, root, signal))
 
   if statuses.find_where(status => not status.mask.has(signal)) is some(thread) {
-    prove group_accepts(statuses, thread / group_size, signal) by { cases thread % group_size }
     reaches_root(statuses, leaves, leaves + thread / group_size, signal)
   } else {
     none_accepts_below(statuses, leaves, root, signal)
@@ -152,11 +144,6 @@ proof fn climbs(nodes: [SignalSet], n: Size, signal: Signal) {
   require is_joined(nodes), 3 <= n < nodes.size, starts_level(n - 1), nodes[root].has(signal)
   require not nodes[n - 1].has(signal), not nodes[n].has(signal)
   claim n > 3, (n / 2) | 1 == n / 2 + 1, starts_level(n / 2), not nodes[n / 2].has(signal)
-
-  prove n % 2 == 1 and starts_level(n / 2)
-  prove joins_children(nodes, n / 2)
-  prove not nodes[n / 2].has(signal)
-  prove n / 2 % 2 == 0
 }
 
 proof fn descends(nodes: [SignalSet], level: Int, n: Int, signal: Signal) {
@@ -168,10 +155,7 @@ proof fn descends(nodes: [SignalSet], level: Int, n: Int, signal: Signal) {
   claim is_first_in_level(nodes, 2 * level, 2 * n + Int(not nodes[2 * n].has(signal)), signal)
 
   levels_double(level, nodes.size / 2)
-  prove joins_children(nodes, n)
-  prove every left in 2 * level..2 * n { not nodes[left].has(signal) } by {
-    prove joins_children(nodes, left / 2)
-  }
+  prove every left in 2 * level..2 * n { not nodes[left].has(signal) }
 }
 
 proof fn first_leaf_has_first_thread(
@@ -184,12 +168,9 @@ proof fn first_leaf_has_first_thread(
   require is_first_in_level(tree.nodes, tree.leaf_count(), tree.leaf_count() + group, signal)
   claim group_accepts(statuses, group, signal), all_block(statuses, group * group_size, signal)
 
-  node_is_right(tree, statuses, tree.leaf_count() + group, signal)
   prove every thread in group_size..group * group_size {
     not accepts(statuses, thread, signal)
   } by {
     node_is_right(tree, statuses, tree.leaf_count() + thread / group_size, signal)
-    prove not group_accepts(statuses, thread / group_size, signal)
-    cases thread % group_size
   }
 }

@@ -48,7 +48,6 @@ proof fn positions_shift(before: SignalSet, after: SignalSet, signal: Signal, ot
   }
 
   count_shifts(before, after, signal, other)
-  counts_are_in_order(before, min(signal, other), max(signal, other))
   if other < 64 { counts_are_in_order(before, other, 64) }
   count_rises(before, 64)
 }

@@ -29,7 +29,6 @@ proof fn stays_stored(before: Backlog, after: Backlog, row: Int) {
   claim after.is_stored()
 
   prove identical(after.rows, before.rows.with_item_at(row, after.rows[row]))
-  prove after.pool.used() == after.queued_count()
 }
 
 pub proof fn adds_row(before: Backlog, after: Backlog, row: Int) {
@@ -49,7 +48,6 @@ pub proof fn adds_row(before: Backlog, after: Backlog, row: Int) {
     stays_stored(before, after, row)
   } else {
     prove identical(after.rows, before.rows + [after.rows[row]])
-    prove after.pool.used() == after.queued_count()
   }
 }
 
@@ -73,7 +71,6 @@ pub proof fn removes(before: Backlog, after: Backlog, row: Int, signal: Signal, 
   claim after.is_sound(), after.has_removed(before, row, signal, value)
 
   orders_stay(before, after, 0)
-  stays_stored(before, after, row)
 }
 
 // One more row has lost these signals, after the rows `from..row` did.
@@ -91,7 +88,6 @@ pub proof fn discards(
   claim after.is_sound(), after.has_discarded(start, from, row + 1, signals)
 
   orders_stay(before, after, 0)
-  stays_stored(before, after, row)
 }
 
 pub proof fn has_none_to_discard(start: Backlog, now: Backlog, row: Int, signals: SignalSet) {
@@ -103,17 +99,4 @@ pub proof fn has_none_to_discard(start: Backlog, now: Backlog, row: Int, signals
 pub proof fn still_has_sends(start: Backlog, before: Backlog, after: Backlog) {
   require before.has_sends_of(start), after.has_sends_of(before)
   claim after.has_sends_of(start)
-}
-
-pub proof fn still_has_added(
-  start: Backlog,
-  before: Backlog,
-  after: Backlog,
-  row: Int,
-  signal: Signal,
-  value: u64,
-) {
-  require before.has_added(start, row, signal, value), after.has_sends_of(before)
-  require 0 <= row < after.rows.size, after.rows.size == before.rows.size
-  claim after.has_added(start, row, signal, value)
 }

@@ -61,27 +61,9 @@ spec fn Pool.changed_only(self, before: Pool, owner: Owner) -> Bool {
     }
 }
 
-proof fn queue_stays(pending: Pending, signal: Signal, before: Pool, after: Pool, owner: Owner) {
-  require pending.is_in(before), after.changed_only(before, owner)
-  require pending.row != owner.row or signal != owner.signal
-  claim pending.holds(after, signal)
-
-  spec own = Owner { row: pending.row, signal }
-  prove pending.holds(before, signal)
-  prove after.entry(own.row, own.signal) == before.entry(own.row, own.signal)
-}
-
 proof fn other_rows_stay(before: Pool, after: Pool, owner: Owner) {
   require after.changed_only(before, owner)
   claim after.keeps_other_rows(before, owner.row)
-
-  prove every other: Pending {
-    if other.row != owner.row and other.is_in(before) { other.is_in(after) }
-  } by {
-    prove every signal: Signal { other.holds(after, signal) } by {
-      queue_stays(other, signal, before, after, owner)
-    }
-  }
 }
 
 // A change to one queue only has to show that it left that queue right.
@@ -102,31 +84,16 @@ proof fn only_one_changed(was: Pending, now: Pending, before: Pool, after: Pool,
   other_rows_stay(before, after, Owner { row: was.row, signal })
   prove every other: Signal {
     if other != signal { now.holds(after, other) }
-  } by {
-    queue_stays(was, other, before, after, Owner { row: was.row, signal })
   }
 }
 
 pub proof fn counts_nothing(pending: Pending, pool: Pool) {
   require pending.is_in(pool), pending.set.is_empty()
   claim pending.queued_count() == 0
-
-  prove every i in 0..last_signal { pending.queues[i].size() == 0 } by {
-    prove pending.holds(pool, i + 1)
-  }
-}
-
-pub proof fn counts_each(pending: Pending, signal: Signal) {
-  require signal >= first_queued
-  claim pending.queued_count() >= pending.queue(signal).size()
-
-  prove identical(pending.queues[ordinary_count..][signal - first_queued], pending.queue(signal))
 }
 
 pub proof fn sends_are_in_order(pending: Pending, pool: Pool, signal: Signal) {
   require pending.is_in(pool)
   claim are_in_order(pending.queue(signal).sends, pool.next_number())
   claim signal >= first_queued or pending.queue(signal).size() <= 1
-
-  prove pending.holds(pool, signal)
 }

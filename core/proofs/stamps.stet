@@ -83,50 +83,6 @@ pub spec fn Backlog.has_turned_back(
     }
 }
 
-proof fn order_stays(before: Backlog, after: Backlog, signal: Signal) {
-  require before.orders(signal, late_row: 0), after.pool.time(signal) == before.pool.time(signal)
-  require every row in 0..max(after.rows.size, 1) {
-    was = before.queue(row, signal)
-    now = after.queue(row, signal)
-    now.size() == 0 or identical(now, was) or identical(now, was.rest())
-  }
-
-  claim after.orders(signal, late_row: 0)
-
-  spec time = before.pool.time(signal)
-  prove leads(before.queue(0, signal), time)
-  prove leads(after.queue(0, signal), time)
-  prove every row in 1..after.rows.size {
-    follows(after.queue(row, signal), after.queue(0, signal), time, false)
-  } by {
-    prove follows(before.queue(row, signal), before.queue(0, signal), time, false)
-    still_follows(
-      before.queue(row, signal),
-      before.queue(0, signal),
-      after.queue(row, signal),
-      after.queue(0, signal),
-      time,
-    )
-  }
-}
-
-proof fn still_follows(
-  thread: Queue,
-  process: Queue,
-  thread_now: Queue,
-  process_now: Queue,
-  time: Int,
-) {
-  require follows(thread, process, time, false)
-  require thread_now.size() == 0
-    or identical(thread_now, thread)
-    or identical(thread_now, thread.rest())
-  require process_now.size() == 0
-    or identical(process_now, process)
-    or identical(process_now, process.rest())
-  claim follows(thread_now, process_now, time, false)
-}
-
 // Taking sends away never upsets the order of the rest.
 proof fn orders_stay(before: Backlog, after: Backlog, but: Int) {
   require before.orders_all_but(but) or before.orders_all_but(0)
@@ -144,23 +100,12 @@ proof fn orders_stay(before: Backlog, after: Backlog, but: Int) {
   }
 
   claim after.orders_all_but(but)
-
-  prove every signal: Signal {
-    if signal >= first_queued and signal != but { after.orders(signal, late_row: 0) }
-  } by {
-    order_stays(before, after, signal)
-  }
 }
 
 proof fn empty_is_in_order(backlog: Backlog, signal: Signal) {
   require backlog.pool.time(signal) == 0
   require every row in 0..backlog.rows.size { backlog.queue(row, signal).size() == 0 }
   claim backlog.orders(signal, late_row: 0)
-
-  prove leads(backlog.queue(0, signal), 0)
-  prove every row in 1..backlog.rows.size {
-    follows(backlog.queue(row, signal), backlog.queue(0, signal), 0, false)
-  }
 }
 
 // Each send of a queued signal has a node of its own.
@@ -170,22 +115,7 @@ proof fn sends_have_nodes(backlog: Backlog, row: Int, signal: Signal) {
       + (if row > 0 { backlog.queue(0, signal).size() } else { 0 })
     <= backlog.pool.used()
 
-  prove every each in backlog.rows { each.queued_count() >= 0 } by {
-    pending.counts_each(each, signal)
-  }
-
-  pending.counts_each(backlog.rows[row], signal)
-  pending.counts_each(backlog.rows[0], signal)
-  prove backlog.queued_count()
-    == backlog.rows[0].queued_count() + backlog.rows[1..].sum(each => each.queued_count())
-  prove if row > 0 {
-    backlog.rows[1..][row - 1].queued_count() <= backlog.rows[1..].sum(each => each.queued_count())
-  }
-}
-
-proof fn process_adds(process: Queue, thread: Queue, time: Int, send: Send, node: u32) {
-  require follows(thread, process, time, false), are_in_order(thread.sends, send.number)
-  claim follows(thread, process.plus(send, node, time), time, false)
+  prove every each in backlog.rows { each.queued_count() >= 0 }
 }
 
 proof fn thread_adds(process: Queue, thread: Queue, time: Int, send: Send, node: u32) {
@@ -215,15 +145,12 @@ proof fn add_keeps_order(
 
   spec process = before.queue(0, signal)
   if row == 0 {
-    prove leads(process.plus(send, node, time), time)
     prove every each in 1..after.rows.size {
       follows(after.queue(each, signal), after.queue(0, signal), time, false)
     } by {
       pending.sends_are_in_order(before.rows[each], before.pool, signal)
-      process_adds(process, before.queue(each, signal), time, send, node)
     }
   } else {
-    pending.sends_are_in_order(before.rows[0], before.pool, signal)
     thread_adds(process, before.queue(row, signal), time, send, node)
   }
 }
@@ -238,8 +165,6 @@ proof fn add_keeps_orders(before: Backlog, after: Backlog, row: Int, signal: Sig
       and after.orders(signal, late_row: if after.queue(0, signal).size() > 0 { row } else { 0 })
   }
 
-  unfold after.rows[row].has_added(before.rows[row], after.pool, before.pool, signal, value)
-  spec time = after.pool.time(signal)
   if signal >= first_queued and before.pool.used() == 0 {
     prove every other: Signal {
       every each in 0..before.rows.size {
@@ -261,10 +186,6 @@ proof fn add_keeps_orders(before: Backlog, after: Backlog, row: Int, signal: Sig
   if signal >= first_queued {
     spec nodes = after.queue(row, signal).nodes
     prove before.orders(signal, late_row: 0) and before.pool.time(signal) < before.pool.max_stamp()
-    prove leads(before.queue(0, signal), time)
-    prove every each in 1..before.rows.size {
-      follows(before.queue(each, signal), before.queue(0, signal), time, false)
-    }
 
     add_keeps_order(
       before,
@@ -292,10 +213,6 @@ pub proof fn stamps_have_room(backlog: Backlog, row: Int, signal: Signal) {
 
   claim time < backlog.pool.max_stamp()
   claim every stamp in backlog.rows[row].queue(signal).stamps { 0 <= stamp <= time }
-
-  prove backlog.orders(signal, late_row: 0)
-  prove leads(backlog.queue(0, signal), time)
-  prove row == 0 or follows(backlog.queue(row, signal), backlog.queue(0, signal), time, false)
 }
 
 pub proof fn stamps(before: Backlog, after: Backlog, row: Int, signal: Signal) {
@@ -323,8 +240,6 @@ pub proof fn stamps(before: Backlog, after: Backlog, row: Int, signal: Signal) {
   } by {
     clock_moves(process, before.queue(each, signal), time, now, each == row)
   }
-
-  prove after.orders(signal, late_row: 0)
 }
 
 pub proof fn turns_back_clock(start: Backlog, after: Backlog, signal: Signal, ticks: Int) {
@@ -332,9 +247,7 @@ pub proof fn turns_back_clock(start: Backlog, after: Backlog, signal: Signal, ti
   require start.rows[0].has_turned_clock(after.pool, start.pool, signal, ticks)
   claim after.has_turned_back(start, signal, ticks, end: 0)
 
-  stays_stored(start, after, 0)
   orders_stay(start, after, signal)
-  prove after.has_sends_of(start)
 }
 
 pub proof fn turns_back_row(
@@ -392,7 +305,6 @@ pub proof fn all_are_turned_back(
     turning_keeps_order(process, start.queue(each, signal), time, ticks)
   }
 
-  prove after.orders(signal, late_row: 0)
   prove after.pool.time(signal) < after.pool.max_stamp()
 }
 
@@ -405,7 +317,6 @@ pub proof fn stamps_tell_order(backlog: Backlog, row: Int, signal: Signal) {
   }
 
   prove backlog.orders(signal, late_row: 0)
-  prove follows(thread, process, backlog.pool.time(signal), false)
 }
 
 pub proof fn starts_sound(backlog: Backlog) {
@@ -415,8 +326,4 @@ pub proof fn starts_sound(backlog: Backlog) {
   }
 
   claim backlog.is_sound()
-
-  prove every signal: Signal { backlog.orders(signal, late_row: 0) } by {
-    empty_is_in_order(backlog, signal)
-  }
 }
