@@ -91,15 +91,35 @@ bench/main.stet times the slowest cases, in which only the last thread accepts s
 | 100,000 | 0.6 ns | 80 ns | 40 to 50 ns |
 
 ## What's proved
-- A step never gives a thread a signal that it blocks, and takes one exactly when `has_pending` says so, unless the stack has no room for a frame.
-- Returning through an untouched frame restores the registers and the mask bit for bit, whatever happened in between (proved.stet).
+These hold after any sequence of calls on a new process, whatever its threads put in their registers and stacks. They're about calls that return, so see below for panics. The claims are in signals.stet, laws.stet and proved.stet, and `stet prove --list-claims` lists them.
+
+**No signal is lost or stranded.**
+- A send that's `:added` joins the end of its signal's queue, with its value. It leaves only when one step takes it, its signal is set to `:ignore`, or the thread that it was sent to is removed. No call makes one up.
+- `has_pending` is true exactly when a signal that the thread doesn't block has been sent to it, or to the process with it as the recipient.
+- A signal that's pending for the process has exactly one recipient, which doesn't block it, unless every thread does. A new recipient is the lowest thread that accepts the signal, and keeps it until it blocks it, is removed, or none of it is left.
+- A thread joins the wake list when it can take a signal that it couldn't before, or begins a call with one pending. While it has one to take, it leaves only by being named, and `next_to_wake` doesn't return none. That never names a thread with nothing to take.
+
+**Repeats merge, and queued signals keep their values and order.**
+- A send is `:ignored` exactly when its signal is ignored and a thread that it could go to doesn't block it. Otherwise an ordinary one is `:merged` exactly when it's already pending for the same target, and a queued one fails exactly when `queue_capacity` are pending. None of those changes anything.
+- A step takes a signal exactly when `has_pending` says so, unless the stack has no room for a frame. It's one that the thread doesn't block: the lowest of the process's uncatchable set if there is one, and otherwise the lowest.
+- It delivers the value of the oldest send that the thread could take, from its own queue or the process's, however long those alternate. Of an ordinary signal, it takes the thread's own first. The clocks and stamps that keep this order always have room for another tick.
+
+**Handlers.**
+- A signal keeps the action that it was given, and a step follows that action.
+- A handler starts with the registers given under "The machine", and the others intact. Its mask is the thread's, plus the handler's and its own signal unless it's reentrant, less the uncatchable ones.
+- Returning through an untouched frame restores the registers and the mask bit for bit, whatever happened in between.
 - Entering a handler changes no byte of the stack outside the new frame, which lies below sp.
 - The frame of an interrupted call holds the restart or the failure that the table above gives, with every other register intact. A step that enters no handler leaves the call waiting.
-- No thread ever blocks an uncatchable signal, even by forging a frame.
 - Writing and reading a frame can't panic, whatever is in the stack and the registers.
-- A send, a step or a return that fails changes nothing.
-- `has_pending` is true exactly when a signal that the thread doesn't block is marked as pending for it. The marking is only tested.
+
+**Other rules.**
+- No thread ever blocks an uncatchable signal, even by forging a frame. A call changes no mask but that of the thread that it's about.
+- A send, a step, a return or a change of action that fails changes nothing.
 - Checking, sending, waking, stepping, returning, beginning or finishing a call, and setting a mask or an action never allocate.
 
+## What's checked at run time
+Outside the frames, nothing proves that a call doesn't panic. Indexes into the queues and the tables, the range of a stamp as it's stored, and a kernel's own mistakes are all checked as the code runs.
+
 ## What's only tested
-That a signal keeps the action it was given, the choice of a recipient, waking and its order, that no signal is lost or stranded, merging, the order and values of queued signals, and the registers and mask that a handler starts with. These are compared with a plain model over random histories of up to 20 threads (tests/histories.tests). Indexes into the queues and the tables of threads and handlers are checked at run time. Speed is only measured.
+- The order in which threads are woken, the signal and value that a frame shows, what `finish_call` does, and that a call leaves other threads' registers, stacks and waits alone. So is that every call ends, and that a hostile thread can't make a step or a return panic. These are compared with a plain model over random histories (tests/histories.tests). Those have up to 20 threads, any signals and uncatchable set, stacks at any base, edited and forged frames, and wild stack pointers.
+- That `has_pending` takes a few word operations. test/has_pending.sh reads its machine code, and fails on a loop, a call or more than 24 instructions. Other speeds are only measured.

@@ -126,6 +126,7 @@ pub type Process {
     if (old self).masks_are_legal() { @masks_are_legal() }
   }
 
+  // The marks, the queues, the tree and the wake list stay right. laws.stet says what follows.
   claim every pub method except [registers, stack] {
     if (old self).is_sound() { @is_sound() }
   }
@@ -198,6 +199,7 @@ pub fn Process.add_thread(
   id
 }
 
+// The thread starts with everything blocked, so it's given no signal until its mask is set.
 inline fn Process.add_blocked_thread(
   edit self,
   registers: Registers,
@@ -883,6 +885,7 @@ spec fn Process.backlog(self) -> Backlog {
   Backlog { pool: @pool, rows: [@pending] + @threads.map(thread => thread.pending) }
 }
 
+// The rows of a backlog.
 const process_row = 0
 
 spec fn row_of(id: ThreadId) -> Int { Int(id) + 1 }
@@ -921,12 +924,12 @@ spec fn Process.has_discarded(self, before: Process, signal: Signal) -> Bool {
 }
 
 // Whether this is the thread that's to take the process's pending sends of a signal.
-pub spec fn Process.is_recipient(self, thread: Int, signal: Signal) -> Bool {
+spec fn Process.is_recipient(self, thread: Int, signal: Signal) -> Bool {
   0 <= thread < @threads.size and @threads[thread].assigned.has(signal)
 }
 
 // An id that isn't a thread's blocks everything.
-pub spec fn Process.blocks(self, thread: Int, signal: Signal) -> Bool {
+spec fn Process.blocks(self, thread: Int, signal: Signal) -> Bool {
   not (0 <= thread < @statuses.size) or @statuses[thread].mask.has(signal)
 }
 
