@@ -101,7 +101,7 @@ These hold after any sequence of calls on a new process, whatever its threads pu
 
 **Repeats merge, and queued signals keep their values and order.**
 - A send is `:ignored` exactly when its signal is ignored and a thread that it could go to doesn't block it. Otherwise an ordinary one is `:merged` exactly when it's already pending for the same target, and a queued one fails exactly when `queue_capacity` are pending. None of those changes anything.
-- A step takes a signal exactly when `has_pending` says so, unless the stack has no room for a frame. It's one that the thread doesn't block: the lowest of the process's uncatchable set if there is one, and otherwise the lowest.
+- A step takes a signal exactly when `has_pending` says so, unless that signal has a handler and the stack has no room for its frame. It's one that the thread doesn't block: the lowest of the process's uncatchable set if there is one, and otherwise the lowest.
 - It delivers the value of the oldest send that the thread could take, from its own queue or the process's, however long those alternate. Of an ordinary signal, it takes the thread's own first. The clocks and stamps that keep this order always have room for another tick.
 
 **Handlers.**
@@ -113,8 +113,9 @@ These hold after any sequence of calls on a new process, whatever its threads pu
 - Writing and reading a frame can't panic, whatever is in the stack and the registers.
 
 **Other rules.**
-- No thread ever blocks an uncatchable signal, even by forging a frame. A call changes no mask but that of the thread that it's about.
-- A send, a step, a return or a change of action that fails changes nothing.
+- No thread ever blocks an uncatchable signal, even by forging a frame, and none is ever ignored or handled. Once an ordinary one is sent to a thread, its next step hands the kernel an uncatchable signal, whatever its stack and sp.
+- A call changes no mask but that of the thread that it's about.
+- A send, a step, a return or a change of action that fails changes nothing. `NoRoomForFrame` names the signal that was due, and `BadFrame` gives sp.
 - Checking, sending, waking, stepping, returning, beginning or finishing a call, and setting a mask or an action never allocate.
 
 ## What's checked at run time

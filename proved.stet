@@ -1,5 +1,5 @@
 // Laws about more than one call. This file is only here for its proofs, and users can't import it.
-import ./signals { Process, Registers, Stack, ThreadId }
+import ./signals { Process, Registers, Signal, Stack, ThreadId }
 
 // Returning through an untouched frame restores the registers and the mask bit for bit.
 //
@@ -35,10 +35,24 @@ fn top_frame(process: Process, id: ThreadId) -> [u8]? {
   stack.bytes.slice(start, start + signals.frame_size)
 }
 
+// A thread can't escape a kill, whatever its mask, its handlers, its registers and its stack. The
+// next step hands the kernel an uncatchable signal. A queued one needs room in the queue first.
+pub fn kill(edit process: Process, id: ThreadId, signal: Signal) -> Bool {
+  require process.has_thread(id), process.uncatchable.has(signal), signal < signals.first_queued
+  claim if (old process).is_sound() and (old process).masks_are_legal() {
+    if (old process).actions_are_legal() { result }
+  }
+
+  _ = process.send_to(id, signal) catch _ { return false }
+  step = process.step(id) catch _ { return false }
+  step is :default_action(taken) and process.uncatchable.has(taken.signal)
+}
+
 // Whatever a thread puts in its registers or its stack, its process stays sound.
 pub fn run_thread(edit process: Process, id: ThreadId, registers: Registers, take stack: Stack) {
   claim if (old process).is_sound() { process.is_sound() }
   claim if (old process).masks_are_legal() { process.masks_are_legal() }
+  claim if (old process).actions_are_legal() { process.actions_are_legal() }
 
   process.registers(id) = registers
   process.stack(id) = stack

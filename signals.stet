@@ -160,6 +160,10 @@ pub type Process {
     return_from_handler,
   ] { @has_masks_of(old self, but: -1) }
 
+  claim every pub method except [registers, stack] {
+    if (old self).actions_are_legal() { @actions_are_legal() }
+  }
+
   // A signal keeps its action until it's given another.
   claim every pub method except [registers, stack, set_action] { identical(@actions, old @actions) }
 
@@ -172,7 +176,7 @@ pub fn Process.new(queue_capacity: u32, uncatchable: SignalSet = kill_and_stop) 
   claim result.is_sound()
   claim result.pool.capacity() == queue_capacity
   claim every signal: Signal { result.backlog().sends(process_row, signal).is_empty() }
-  claim result.masks_are_legal()
+  claim result.masks_are_legal() and result.actions_are_legal()
   claim result.uncatchable == uncatchable
   claim every signal: Signal { result.action(signal) is :default }
 
@@ -703,6 +707,11 @@ pub simd fn Process.step(edit self, id: ThreadId) -> Step fails NoRoomForFrame {
     identical(self, old self) and not @stack(id).has_room_below(@registers(id).sp)
   }
 
+  // Only a handler needs a frame, so the stack can't hold up a signal that has none.
+  claim if fails NoRoomForFrame(refused) {
+    before.is_next(id, refused.signal) and before.action(refused.signal) is :handle(_)
+  }
+
   claim if succeeds and result is :entered_handler(_, outcome) {
     @has_saved(old self, id, outcome)
   } else {
@@ -850,6 +859,7 @@ pub simd fn Process.return_from_handler(edit self, id: ThreadId) fails BadFrame 
   claim never allocates
   claim succeeds == (old self).stack(id).has_frame((old self).registers(id).sp)
   claim if fails { identical(self, old self) }
+  claim if fails BadFrame(bad) { bad.address == before.registers(id).sp }
   claim @has_masks_of(before, but: Int(id))
   claim every registers: Registers {
     every mask: SignalSet {
@@ -951,6 +961,11 @@ pub spec fn Process.masks_are_legal(self) -> Bool {
   every status in @statuses {
     status.activity is :removed or status.mask.intersection(@uncatchable).is_empty()
   }
+}
+
+// No uncatchable signal is ignored or handled.
+pub spec fn Process.actions_are_legal(self) -> Bool {
+  every signal: Signal { not @uncatchable.has(signal) or @action(signal) is :default }
 }
 
 spec fn Process.can_take(self, thread: Int, signal: Signal) -> Bool {
