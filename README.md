@@ -114,7 +114,8 @@ These hold after any sequence of calls on a new process, whatever its threads pu
 
 **Other rules.**
 - No thread ever blocks an uncatchable signal, even by forging a frame, and none is ever ignored or handled. Once an ordinary one is sent to a thread, its next step hands the kernel an uncatchable signal, whatever its stack and sp.
-- A call changes no mask but that of the thread that it's about.
+- A call changes no mask, registers, stack or wait but those of the thread that it's about, and removes no other thread. Sending, waking, and setting a mask or an action change no registers, stack or wait at all.
+- A new thread has the registers and stack that it was given. Beginning a call changes neither, finishing one only puts its result in r0, and a return leaves the stack as it is.
 - A send, a step, a return or a change of action that fails changes nothing. `NoRoomForFrame` names the signal that was due, and `BadFrame` gives sp.
 - Checking, sending, waking, stepping, returning, beginning or finishing a call, and setting a mask or an action never allocate.
 
@@ -122,5 +123,5 @@ These hold after any sequence of calls on a new process, whatever its threads pu
 Outside the frames, nothing proves that a call doesn't panic. Indexes into the queues and the tables, the range of a stamp as it's stored, and a kernel's own mistakes are all checked as the code runs.
 
 ## What's only tested
-- The order in which threads are woken, the signal and value that a frame shows, what `finish_call` does, and that a call leaves other threads' registers, stacks and waits alone. So is that every call ends, and that a hostile thread can't make a step or a return panic. These are compared with a plain model over random histories (tests/histories.tests). Those have up to 20 threads, any signals and uncatchable set, stacks at any base, edited and forged frames, and wild stack pointers.
+- The order in which threads are woken, and the signal and value that a frame shows. So is that every call ends, and that a hostile thread can't make a step or a return panic. These are compared with a plain model over random histories (tests/histories.tests). Those have up to 20 threads, any signals and uncatchable set, stacks at any base, edited and forged frames, and wild stack pointers.
 - That `has_pending` takes a few word operations. test/has_pending.sh reads its machine code, and fails on a loop, a call or more than 24 instructions. Other speeds are only measured.

@@ -160,6 +160,18 @@ pub type Process {
     return_from_handler,
   ] { @has_masks_of(old self, but: -1) }
 
+  // These six change one thread's registers, stack or wait, and say how. Nothing else changes any.
+  claim every pub method except [
+    registers,
+    stack,
+    add_thread,
+    remove_thread,
+    begin_call,
+    finish_call,
+    step,
+    return_from_handler,
+  ] { @has_threads_of(old self, but: -1) }
+
   claim every pub method except [registers, stack] {
     if (old self).actions_are_legal() { @actions_are_legal() }
   }
@@ -197,6 +209,9 @@ pub fn Process.add_thread(
   claim if (old self).is_sound() {
     not (old self).has_thread(result) and @has_masks_of(old self, but: Int(result))
   }
+
+  claim @has_thread(result) and @has_threads_of(old self, but: Int(result))
+  claim @registers(result) == registers and @stack(result) == old stack and @call(result) is none
 
   id = @add_blocked_thread(registers, stack)
   @set_mask(id, mask)
@@ -247,6 +262,7 @@ inline fn Process.add_blocked_thread(
 pub fn Process.remove_thread(edit self, id: ThreadId) {
   spec before = old self
   claim not @has_thread(id) and @has_masks_of(before, but: Int(id))
+  claim @has_threads_of(before, but: Int(id))
   claim if before.is_sound() {
     @backlog().has_discarded(before.backlog(), row_of(id), row_of(id) + 1, SignalSet.all())
   }
@@ -657,7 +673,8 @@ pub fn Process.next_to_wake(edit self) -> ThreadId? {
 pub fn Process.begin_call(edit self, id: ThreadId, call: Call) {
   require @statuses[Int(id)].activity is :running
   claim never allocates
-  claim @call(id) == call
+  claim @call(id) == call and @has_threads_of(old self, but: Int(id))
+  claim @registers(id) == (old self).registers(id) and @stack(id) == (old self).stack(id)
   claim if @has_pending(id) { @is_listed(Int(id)) }
 
   @statuses[Int(id)].activity = :waiting(call)
@@ -670,7 +687,12 @@ pub fn Process.begin_call(edit self, id: ThreadId, call: Call) {
 // before the thread is stepped, since a restart would do that part again.
 pub fn Process.finish_call(edit self, id: ThreadId, returned: u64) {
   require @statuses[Int(id)].activity is :waiting(_)
+  spec was = (old self).registers(id)
   claim never allocates
+  claim @call(id) is none and @has_threads_of(old self, but: Int(id))
+  claim @registers(id) == Registers { ..was, general: @registers(id).general }
+  claim @registers(id).general[0] == returned and @registers(id).general[1..] == was.general[1..]
+  claim @stack(id) == (old self).stack(id)
 
   @statuses[Int(id)].activity = :running
   @threads[Int(id)].registers.general[result_register] = returned
@@ -698,7 +720,7 @@ pub simd fn Process.step(edit self, id: ThreadId) -> Step fails NoRoomForFrame {
   claim if succeeds and delivery_of(result) is some(taken) { not before.mask(id).has(taken.signal) }
   claim if succeeds and delivery_of(result) is some(taken) { before.is_next(id, taken.signal) }
   claim if succeeds and result == :idle { identical(self, before) }
-  claim @has_masks_of(before, but: Int(id))
+  claim @has_masks_of(before, but: Int(id)) and @has_threads_of(before, but: Int(id))
   claim if succeeds and delivery_of(result) is some(taken) and before.is_sound() {
     @has_taken(before, id, taken)
   }
@@ -860,7 +882,10 @@ pub simd fn Process.return_from_handler(edit self, id: ThreadId) fails BadFrame 
   claim succeeds == (old self).stack(id).has_frame((old self).registers(id).sp)
   claim if fails { identical(self, old self) }
   claim if fails BadFrame(bad) { bad.address == before.registers(id).sp }
-  claim @has_masks_of(before, but: Int(id))
+  claim @has_masks_of(before, but: Int(id)) and @has_threads_of(before, but: Int(id))
+
+  // The frames of the handlers that this one nested in are still to be used.
+  claim @stack(id) == before.stack(id) and @call(id) is none
   claim every registers: Registers {
     every mask: SignalSet {
       if (old self).stack(id).holds((old self).registers(id).sp, registers, mask) {
@@ -953,6 +978,17 @@ spec fn Process.chose_recipients(self, before: Process) -> Bool {
         not @is_recipient(thread, signal) or every lower in 0..thread { @blocks(lower, signal) }
       }
     }
+  }
+}
+
+// Whether all threads but one are still there, with the same registers, stacks and waits.
+spec fn Process.has_threads_of(self, before: Process, but: Int) -> Bool {
+  every i in 0..max(@threads.size, before.threads.size) {
+    i == but
+      or (i < min(@threads.size, before.threads.size)
+        and @threads[i].registers == before.threads[i].registers
+        and @threads[i].stack == before.threads[i].stack
+        and @statuses[i].activity == before.statuses[i].activity)
   }
 }
 
