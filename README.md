@@ -106,7 +106,7 @@ These hold after any sequence of calls on a new process, whatever its threads pu
 
 **Handlers.**
 - A signal keeps the action that it was given, and a step follows that action.
-- A handler starts with the registers given under "The machine", and the others intact. Its mask is the thread's, plus the handler's and its own signal unless it's reentrant, less the uncatchable ones.
+- A handler starts with the registers given under "The machine", and the others intact. Its frame shows the same signal and value. Its mask is the thread's, plus the handler's and its own signal unless it's reentrant, less the uncatchable ones.
 - Returning through an untouched frame restores the registers and the mask bit for bit, whatever happened in between.
 - Entering a handler changes no byte of the stack outside the new frame, which lies below sp.
 - The frame of an interrupted call holds the restart or the failure that the table above gives, with every other register intact. A step that enters no handler leaves the call waiting.
@@ -123,5 +123,5 @@ These hold after any sequence of calls on a new process, whatever its threads pu
 Outside the frames, nothing proves that a call doesn't panic. Indexes into the queues and the tables, the range of a stamp as it's stored, and a kernel's own mistakes are all checked as the code runs.
 
 ## What's only tested
-- The order in which threads are woken, and the signal and value that a frame shows. So is that every call ends, and that a hostile thread can't make a step or a return panic. These are compared with a plain model over random histories (tests/histories.tests). Those have up to 20 threads, any signals and uncatchable set, stacks at any base, edited and forged frames, and wild stack pointers.
+- The order in which threads are woken, and that a frame's words are at the offsets that core/frames.stet draws. So is that every call ends, and that a hostile thread can't make a step or a return panic. These are compared with a plain model over random histories (tests/histories.tests). Those have up to 20 threads, any signals and uncatchable set, stacks at any base, edited and forged frames, and wild stack pointers.
 - That `has_pending` takes a few word operations. test/has_pending.sh reads its machine code, and fails on a loop, a call or more than 24 instructions. Other speeds are only measured.

@@ -747,6 +747,7 @@ pub simd fn Process.step(edit self, id: ThreadId) -> Step fails NoRoomForFrame {
     (old self).action(delivery.signal) is :handle(handler)
       and outcome == expected_outcome((old self).call(id), handler)
       and @has_started(old self, id, handler, delivery)
+      and @stack(id).shows(@registers(id).sp, delivery.signal, delivery.value)
   }
 
   claim if succeeds and result is :discarded(taken) { (old self).action(taken.signal) is :ignore }

@@ -76,6 +76,7 @@ pub inline fn save(
 ) {
   proved require fits(stack, address)
   claim stack.holds(address, registers, mask) and stack.changed_only_frame(old stack, address)
+  claim stack.shows(address, signal, value)
 
   start = Int(address - stack.base)
   write(edit stack.bytes[start..start + size], registers, mask, signal, value)
@@ -90,6 +91,7 @@ inline fn write(
 ) {
   require frame.size == size
   claim frame.load_le64(marker_offset) == marker and has_state(frame, registers, mask)
+  claim frame.load_le64(signal_offset) == signal and frame.load_le64(value_offset) == value
 
   for i, word in registers.general {
     invariant every j in 0..i {
@@ -155,6 +157,13 @@ pub spec fn Stack.has_frame(self, address: Int) -> Bool {
 // Whether there's a frame at the address, with this state in it.
 pub spec fn Stack.holds(self, address: Int, registers: Registers, mask: SignalSet) -> Bool {
   @has_frame(address) and @frame_at(address) is some(frame) and has_state(frame, registers, mask)
+}
+
+// Whether the frame at the address tells its handler of this signal and value.
+pub spec fn Stack.shows(self, address: Int, signal: Signal, value: u64) -> Bool {
+  @frame_at(address) is some(frame)
+    and frame.load_le64(signal_offset) == signal
+    and frame.load_le64(value_offset) == value
 }
 
 spec fn has_state(frame: [u8], registers: Registers, mask: SignalSet) -> Bool {
