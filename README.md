@@ -97,7 +97,8 @@ These hold after any sequence of calls on a new process, whatever its threads pu
 - A send that's `:added` joins the end of its signal's queue, with its value. It leaves only when one step takes it, its signal is set to `:ignore`, or the thread that it was sent to is removed. No call makes one up.
 - `has_pending` is true exactly when a signal that the thread doesn't block has been sent to it, or to the process with it as the recipient.
 - A signal that's pending for the process has exactly one recipient, which doesn't block it, unless every thread does. A new recipient is the lowest thread that accepts the signal, and keeps it until it blocks it, is removed, or none of it is left.
-- A thread joins the wake list when it can take a signal that it couldn't before, or begins a call with one pending. While it has one to take, it leaves only by being named, and `next_to_wake` doesn't return none. That never names a thread with nothing to take.
+- A thread joins the wake list when it can take a signal that it couldn't before, or begins a call with one pending. While it has one to take, it leaves only by being named, and `next_to_wake` doesn't return none.
+- Threads join that list at its end. `next_to_wake` names the first that has a signal to take, and takes it off the list with those before it, so asking until there are none comes to an end.
 
 **Repeats merge, and queued signals keep their values and order.**
 - A send is `:ignored` exactly when its signal is ignored and a thread that it could go to doesn't block it. Otherwise an ordinary one is `:merged` exactly when it's already pending for the same target, and a queued one fails exactly when `queue_capacity` are pending. None of those changes anything.
@@ -123,5 +124,5 @@ These hold after any sequence of calls on a new process, whatever its threads pu
 Outside the frames, nothing proves that a call doesn't panic. Indexes into the queues and the tables, the range of a stamp as it's stored, and a kernel's own mistakes are all checked as the code runs.
 
 ## What's only tested
-- The order in which threads are woken, and that a frame's words are at the offsets that core/frames.stet draws. So is that every call ends, and that a hostile thread can't make a step or a return panic. These are compared with a plain model over random histories (tests/histories.tests). Those have up to 20 threads, any signals and uncatchable set, stacks at any base, edited and forged frames, and wild stack pointers.
+- The order among threads that one call wakes, and that a frame's words are at the offsets that core/frames.stet draws. So is that every call ends, and that a hostile thread can't make a step or a return panic. These are compared with a plain model over random histories (tests/histories.tests). Those have up to 20 threads, any signals and uncatchable set, stacks at any base, edited and forged frames, and wild stack pointers.
 - That `has_pending` takes a few word operations. test/has_pending.sh reads its machine code, and fails on a loop, a call or more than 24 instructions. Other speeds are only measured.

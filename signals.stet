@@ -140,6 +140,11 @@ pub type Process {
     if (old self).is_sound() { has_woken(@statuses, old @statuses) }
   }
 
+  // Nobody jumps the wake list.
+  claim every pub method except [registers, stack, next_to_wake] {
+    @to_wake.continues(old @to_wake)
+  }
+
   // No other call loses a pending send, or makes one up. These five say what they do to them.
   claim every pub method except [registers, stack, send, send_to, step, set_action, remove_thread] {
     if (old self).is_sound() { @backlog().has_sends_of((old self).backlog()) }
@@ -396,7 +401,7 @@ inline fn Process.apply_mask(edit self, id: ThreadId, mask: SignalSet) {
     and @has_masks_of(before, but: Int(id))
     and @statuses[Int(id)].mask == mask
   claim if before.is_sound() { @is_sound() and @chose_recipients(before) }
-  claim has_woken(@statuses, before.statuses)
+  claim has_woken(@statuses, before.statuses) and @to_wake.continues(before.to_wake)
 
   @acceptors.expect_change(@statuses, u32(id))
   edit status = @statuses[Int(id)]
@@ -423,7 +428,7 @@ fn Process.reassign(edit self, id: ThreadId, old_mask: SignalSet) {
   spec unchanged =
     before.statuses.with_item_at(Int(id), Status { ..before.statuses[Int(id)], mask: old_mask })
   claim @only_moved(before) and @has_masks_of(before, but: -1)
-  claim has_woken(@statuses, unchanged)
+  claim has_woken(@statuses, unchanged) and @to_wake.continues(before.to_wake)
   claim if before.has_sound_wake_list() { @has_sound_wake_list() }
   claim if was_right {
     @has_sound_marks() and @has_each_placed() and @chose_recipients(before)
@@ -441,7 +446,7 @@ fn Process.reassign(edit self, id: ThreadId, old_mask: SignalSet) {
 
   while released.lowest() is some(signal) {
     invariant @only_moved(before) and @has_masks_of(before, but: -1)
-    invariant has_woken(@statuses, unchanged)
+    invariant has_woken(@statuses, unchanged) and @to_wake.continues(before.to_wake)
     invariant if before.has_sound_wake_list() { @has_sound_wake_list() }
     invariant if was_right {
       @has_sound_marks() and @chose_recipients(before) and every other: Signal {
@@ -508,7 +513,7 @@ fn Process.choose_recipient(edit self, signal: Signal) {
   spec before = old self
   claim @only_moved(before) and @has_masks_of(before, but: -1)
   claim if before.has_sound_marks() { @has_sound_marks() and @chose_recipients(before) }
-  claim has_woken(@statuses, before.statuses)
+  claim has_woken(@statuses, before.statuses) and @to_wake.continues(before.to_wake)
   claim if before.has_sound_wake_list() { @has_sound_wake_list() }
   claim every i in 0..@threads.size {
     every other: Signal {
@@ -653,7 +658,18 @@ pub fn Process.next_to_wake(edit self) -> ThreadId? {
     }
   }
 
+  // It names the first in the list that has a signal to take, and the list goes on from there. So
+  // a kernel that asks until there are none does come to an end.
+  claim if before.is_sound() {
+    if result is some(id) {
+      @to_wake.has_reached(before.to_wake, u32(id), before.statuses)
+    } else {
+      @to_wake.order.is_empty() and @to_wake.has_skipped_idle(before.to_wake, before.statuses)
+    }
+  }
+
   loop {
+    invariant if before.is_sound() { @to_wake.has_skipped_idle(before.to_wake, before.statuses) }
     invariant wake_list.has_only_new_links(@statuses, before.statuses)
     invariant if before.is_sound() {
       @has_sound_wake_list() and every thread in 0..@threads.size {

@@ -20,6 +20,7 @@ pub fn WakeList.new() -> WakeList {
 pub fn WakeList.add(edit self, edit statuses: [Status], thread: u32) {
   claim has_only_new_links(statuses, old statuses)
   claim statuses[thread].link is not :unlisted and has_woken(statuses, old statuses)
+  claim @continues(old self)
   claim if (old self).is_linked_by(links_of(old statuses)) {
     @is_linked_by(links_of(statuses))
       and @order == if (old @order).has(thread) { old @order } else { old @order + [thread] }
@@ -73,6 +74,33 @@ pub spec fn WakeList.is_linked_by(self, links: [Link]) -> Bool {
         and links[@order[j]] == (if j + 1 < @order.size { :before(@order[j + 1]) } else { :last })
         and every i in 0..j { @order[i] != @order[j] }
     }
+}
+
+// Whether threads have only joined, at the end.
+pub spec fn WakeList.continues(self, before: WakeList) -> Bool {
+  before.order.size <= @order.size
+    and every j in 0..before.order.size { @order[j] == before.order[j] }
+}
+
+// Whether threads have only left, from the front, and none of them has a signal to take.
+pub spec fn WakeList.has_skipped_idle(self, before: WakeList, statuses: [Status]) -> Bool {
+  skipped = before.order.size - @order.size
+  skipped >= 0
+    and before.order[skipped..] == @order
+    and every j in 0..skipped { is_idle(statuses, before.order[j]) }
+}
+
+// The same, but that the last to leave is this thread, which may have one.
+pub spec fn WakeList.has_reached(self, before: WakeList, thread: u32, statuses: [Status]) -> Bool {
+  skipped = before.order.size - @order.size - 1
+  skipped >= 0
+    and before.order[skipped] == thread
+    and before.order[skipped + 1..] == @order
+    and every j in 0..skipped { is_idle(statuses, before.order[j]) }
+}
+
+spec fn is_idle(statuses: [Status], thread: Int) -> Bool {
+  statuses.get(thread) is some(status) and status.ready().is_empty()
 }
 
 // Whether each thread is in the list if it was before, or has a signal to take that it hadn't.
