@@ -111,18 +111,18 @@ These hold after any sequence of calls on a new process, whatever its threads pu
 - Returning through an untouched frame restores the registers and the mask bit for bit, whatever happened in between.
 - Entering a handler changes no byte of the stack outside the new frame, which lies below sp.
 - The frame of an interrupted call holds the restart or the failure that the table above gives, with every other register intact. A step that enters no handler leaves the call waiting.
-- Writing and reading a frame can't panic, whatever is in the stack and the registers.
+- Whatever is in the stack and the registers, a step or a return can't panic outside the 17 functions that proved.stet lists. Those keep the queues, the recipients and the wake list, and read neither.
 
 **Other rules.**
 - No thread ever blocks an uncatchable signal, even by forging a frame, and none is ever ignored or handled. Once an ordinary one is sent to a thread, its next step hands the kernel an uncatchable signal, whatever its stack and sp.
-- A call changes no mask, registers, stack or wait but those of the thread that it's about, and removes no other thread. Sending, waking, and setting a mask or an action change no registers, stack or wait at all.
+- A call changes no mask, registers, stack or wait but those of the thread that it's about. A thread goes only when it's named to `remove_thread`. Sending, waking, and setting a mask or an action change no registers, stack or wait at all.
 - A new thread has the registers and stack that it was given. Beginning a call changes neither, finishing one only puts its result in r0, and a return leaves the stack as it is.
 - A send, a step, a return or a change of action that fails changes nothing. `NoRoomForFrame` names the signal that was due, and `BadFrame` gives sp.
 - Checking, sending, waking, stepping, returning, beginning or finishing a call, and setting a mask or an action never allocate.
 
 ## What's checked at run time
-Outside the frames, nothing proves that a call doesn't panic. Indexes into the queues and the tables, the range of a stamp as it's stored, and a kernel's own mistakes are all checked as the code runs.
+Nothing proves that those 17 functions don't panic, or that the other calls don't. Indexes into the queues and the tables, the range of a stamp as it's stored, and a kernel's own mistakes are all checked as the code runs.
 
 ## What's only tested
-- The order among threads that one call wakes, and that a frame's words are at the offsets that core/frames.stet draws. So is that every call ends, and that a hostile thread can't make a step or a return panic. These are compared with a plain model over random histories (tests/histories.tests). Those have up to 20 threads, any signals and uncatchable set, stacks at any base, edited and forged frames, and wild stack pointers.
+- The order among threads that one call wakes, and that a frame's words are at the offsets that core/frames.stet draws. So is that every call ends, and that none of the checks above fails unless the kernel has made a mistake. These are compared with a plain model over random histories (tests/histories.tests). Those have up to 20 threads, any signals and uncatchable set, stacks at any base, edited and forged frames, and wild stack pointers.
 - That `has_pending` takes a few word operations. test/has_pending.sh reads its machine code, and fails on a loop, a call or more than 24 instructions. Other speeds are only measured.

@@ -57,3 +57,34 @@ pub fn run_thread(edit process: Process, id: ThreadId, registers: Registers, tak
   process.registers(id) = registers
   process.stack(id) = stack
 }
+
+// No registers and no stack can make a step or a return panic. What's let off is the upkeep of the
+// queues, the tree and the wake list. That must go on reading neither.
+pub fn step_or_return(edit process: Process, id: ThreadId, is_returning: Bool) {
+  require process.has_thread(id), not is_returning or process.call(id) is none
+  claim never panics except [
+    signals.Process.take_first,
+    signals.Process.source,
+    signals.Process.choose_recipient,
+    pending.Pending.value,
+    pending.Pending.last_node,
+    nodes.Nodes.next,
+    nodes.Nodes.value,
+    nodes.Nodes.stamp,
+    nodes.Nodes.free,
+    nodes.Nodes.link,
+    acceptors.Acceptors.update,
+    acceptors.set_leaf,
+    acceptors.members,
+    acceptors.Acceptors.search_tree,
+    acceptors.Acceptors.is_behind,
+    acceptors.first_leaf_with,
+    wake_list.WakeList.add,
+  ]
+
+  if is_returning {
+    process.return_from_handler(id) catch _ {}
+  } else {
+    _ = process.step(id) catch _ {}
+  }
+}

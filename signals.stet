@@ -140,6 +140,11 @@ pub type Process {
     if (old self).is_sound() { has_woken(@statuses, old @statuses) }
   }
 
+  // Claims that read a thread say nothing if it's gone, so this says that it isn't.
+  claim every pub method except [registers, stack, remove_thread] {
+    every id: ThreadId { not (old self).has_thread(id) or @has_thread(id) }
+  }
+
   // Nobody jumps the wake list.
   claim every pub method except [registers, stack, next_to_wake] {
     @to_wake.continues(old @to_wake)
