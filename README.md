@@ -119,10 +119,11 @@ These hold after any sequence of calls on a new process, whatever its threads pu
 - A new thread has the registers and stack that it was given. Beginning a call changes neither, finishing one only puts its result in r0, and a return leaves the stack as it is.
 - A send, a step, a return or a change of action that fails changes nothing. `NoRoomForFrame` names the signal that was due, and `BadFrame` gives sp.
 - Checking, sending, waking, stepping, returning, beginning or finishing a call, and setting a mask or an action never allocate.
+- Those calls come to an end, apart from `send_to`, and so does adding or removing a thread.
 
 ## What's checked at run time
 Nothing proves that those 17 functions don't panic, or that the other calls don't. Indexes into the queues and the tables, the range of a stamp as it's stored, and a kernel's own mistakes are all checked as the code runs.
 
 ## What's only tested
-- The order among threads that one call wakes, and that a frame's words are at the offsets that core/frames.stet draws. So is that every call ends, and that none of the checks above fails unless the kernel has made a mistake. These are compared with a plain model over random histories (tests/histories.tests). Those have up to 20 threads, any signals and uncatchable set, stacks at any base, edited and forged frames, and wild stack pointers.
+- The order among threads that one call wakes, and that a frame's words are at the offsets that core/frames.stet draws. So is that `send_to` ends when it renumbers, and that none of the checks above fails unless the kernel has made a mistake. These are compared with a plain model over random histories (tests/histories.tests). Those have up to 20 threads, any signals and uncatchable set, stacks at any base, edited and forged frames, and wild stack pointers.
 - That `has_pending` takes a few word operations. test/has_pending.sh reads its machine code, and fails on a loop, a call or more than 24 instructions. Other speeds are only measured.

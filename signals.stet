@@ -215,6 +215,7 @@ pub fn Process.add_thread(
   take stack: Stack,
   mask: SignalSet = SignalSet {},
 ) -> ThreadId {
+  claim terminates
   claim @mask(result) == mask.difference(@uncatchable)
   claim if (old self).is_sound() {
     not (old self).has_thread(result) and @has_masks_of(old self, but: Int(result))
@@ -271,6 +272,7 @@ inline fn Process.add_blocked_thread(
 // The signals that were sent to this thread are discarded, and those of the process go to others.
 pub fn Process.remove_thread(edit self, id: ThreadId) {
   spec before = old self
+  claim terminates
   claim not @has_thread(id) and @has_masks_of(before, but: Int(id))
   claim @has_threads_of(before, but: Int(id))
   claim if before.is_sound() {
@@ -317,6 +319,7 @@ pub fn Process.action(self, signal: Signal) -> Action { @actions.get(signal) }
 // Ignoring a signal discards whatever is pending of it, even where it's blocked.
 pub fn Process.set_action(edit self, signal: Signal, action: Action) fails Uncatchable {
   claim never allocates
+  claim terminates
   claim fails == (@uncatchable.has(signal) and action != :default)
   claim if fails { identical(self, old self) } else { @action(signal) == action }
   claim every other: Signal {
@@ -394,6 +397,7 @@ pub fn Process.mask(self, id: ThreadId) -> SignalSet { @status(id).mask }
 // unblock them, and those that it now blocks go to other threads.
 pub inline fn Process.set_mask(edit self, id: ThreadId, wanted: SignalSet) {
   claim never allocates
+  claim terminates
   claim @mask(id) == wanted.difference(@uncatchable) and @has_masks_of(old self, but: Int(id))
 
   @apply_mask(id, wanted.difference(@uncatchable))
@@ -450,6 +454,7 @@ fn Process.reassign(edit self, id: ThreadId, old_mask: SignalSet) {
   if not status.ready().difference(was_ready).is_empty() { @wake(id) }
 
   while released.lowest() is some(signal) {
+    decreases released.bits
     invariant @only_moved(before) and @has_masks_of(before, but: -1)
     invariant has_woken(@statuses, unchanged) and @to_wake.continues(before.to_wake)
     invariant if before.has_sound_wake_list() { @has_sound_wake_list() }
@@ -477,6 +482,7 @@ inline fn Process.wake(edit self, id: ThreadId) {
 pub simd fn Process.send(edit self, signal: Signal, value: u64 = 0) -> Sent fails QueueFull {
   spec before = old self
   claim never allocates
+  claim terminates
   claim if fails { signal >= first_queued and identical(self, old self) }
   claim if before.is_sound() {
     (if succeeds { result } else { none }) == before.expected_of_send(none, signal)
@@ -654,6 +660,7 @@ fn Process.keep_order(edit self, id: ThreadId, signal: Signal) {
 pub fn Process.next_to_wake(edit self) -> ThreadId? {
   spec before = old self
   claim never allocates
+  claim terminates
   claim if result is some(id) { @has_pending(id) }
   claim if before.is_sound() {
     every thread in 0..@threads.size {
@@ -674,6 +681,7 @@ pub fn Process.next_to_wake(edit self) -> ThreadId? {
   }
 
   loop {
+    decreases @to_wake.most_pops(@statuses)
     invariant if before.is_sound() { @to_wake.has_skipped_idle(before.to_wake, before.statuses) }
     invariant wake_list.has_only_new_links(@statuses, before.statuses)
     invariant if before.is_sound() {
@@ -694,6 +702,7 @@ pub fn Process.next_to_wake(edit self) -> ThreadId? {
 pub fn Process.begin_call(edit self, id: ThreadId, call: Call) {
   require @statuses[Int(id)].activity is :running
   claim never allocates
+  claim terminates
   claim @call(id) == call and @has_threads_of(old self, but: Int(id))
   claim @registers(id) == (old self).registers(id) and @stack(id) == (old self).stack(id)
   claim if @has_pending(id) { @is_listed(Int(id)) }
@@ -710,6 +719,7 @@ pub fn Process.finish_call(edit self, id: ThreadId, returned: u64) {
   require @statuses[Int(id)].activity is :waiting(_)
   spec was = (old self).registers(id)
   claim never allocates
+  claim terminates
   claim @call(id) is none and @has_threads_of(old self, but: Int(id))
   claim @registers(id) == Registers { ..was, general: @registers(id).general }
   claim @registers(id).general[0] == returned and @registers(id).general[1..] == was.general[1..]
@@ -727,6 +737,7 @@ pub fn Process.call(self, id: ThreadId) -> Call? {
 // Whether `step` has a signal to take. This is the check to make after every system call.
 pub fn Process.has_pending(self, id: ThreadId) -> Bool {
   claim never allocates
+  claim terminates
   claim result == any signal in 1..=64 { @can_take(Int(id), signal) }
 
   not @statuses[Int(id)].ready().is_empty()
@@ -737,6 +748,7 @@ pub fn Process.has_pending(self, id: ThreadId) -> Bool {
 pub simd fn Process.step(edit self, id: ThreadId) -> Step fails NoRoomForFrame {
   spec before = old self
   claim never allocates
+  claim terminates
   claim (succeeds and result == :idle) == (not (old self).has_pending(id))
   claim if succeeds and delivery_of(result) is some(taken) { not before.mask(id).has(taken.signal) }
   claim if succeeds and delivery_of(result) is some(taken) { before.is_next(id, taken.signal) }
@@ -901,6 +913,7 @@ pub simd fn Process.return_from_handler(edit self, id: ThreadId) fails BadFrame 
   require @statuses[Int(id)].activity is :running
   spec before = old self
   claim never allocates
+  claim terminates
   claim succeeds == (old self).stack(id).has_frame((old self).registers(id).sp)
   claim if fails { identical(self, old self) }
   claim if fails BadFrame(bad) { bad.address == before.registers(id).sp }

@@ -110,6 +110,7 @@ inline fn Acceptors.is_behind(self, statuses: [Status]) -> Bool {
 }
 
 fn Acceptors.update(edit self, statuses: [Status]) {
+  proved require @latest >= group_size
   claim if (old self).knows(statuses) and @latest >= group_size {
     @knows(statuses) and not @is_behind(statuses)
   }
@@ -125,6 +126,7 @@ fn Acceptors.update(edit self, statuses: [Status]) {
 }
 
 inline fn set_leaf(edit nodes: [SignalSet], leaf: Int, accepted: SignalSet) {
+  proved require leaf >= root
   spec was_joined = is_joined(old nodes) and leaf >= old nodes.size / 2
   claim if was_joined {
     is_joined(nodes) and every n in nodes.size / 2..nodes.size {
@@ -135,6 +137,8 @@ inline fn set_leaf(edit nodes: [SignalSet], leaf: Int, accepted: SignalSet) {
   // Once a node is unchanged, so are those above it.
   var n = leaf, union = accepted
   while nodes[n] != union {
+    decreases n
+    invariant n >= root
     invariant if was_joined and 0 <= leaf < nodes.size {
       root <= n <= leaf
         and (if n == leaf {

@@ -314,6 +314,7 @@ pub inline fn Pending.remove_first(edit self, edit pool: Pool, signal: Signal) -
   spec before = old pool
   claim every other: Signal { other == signal or @set.has(other) == was.set.has(other) }
   claim if was.is_in(before) { @has_removed(was, pool, before, signal, result) }
+  claim pool.used() < before.used() or (pool.used() == before.used() and @set.bits < was.set.bits)
 
   prove if was.is_in(before) { was.holds(before, signal) }
   @queues = proof_only(@queues.with_item_at(signal - 1, @queue(signal).rest()))
@@ -345,6 +346,7 @@ pub fn Pending.discard(edit self, edit pool: Pool, signals: SignalSet) {
   claim if was.is_in(before) { @has_discarded(was, pool, before, signals) }
 
   while @set.intersection(signals).lowest() is some(signal) {
+    decreases (pool.used(), @set.bits)
     invariant every other: Signal { signals.has(other) or @set.has(other) == was.set.has(other) }
     invariant if was.is_in(before) {
       @changed_alone(was, pool, before)

@@ -42,6 +42,7 @@ pub fn SignalSet.plus(self, signal: Signal) -> SignalSet {
 
 pub fn SignalSet.minus(self, signal: Signal) -> SignalSet {
   claim every other: Signal { result.has(other) == (@has(other) and other != signal) }
+  claim if @has(signal) { result.bits < @bits }
 
   SignalSet { bits: @bits & ~(u64(1) << (signal - 1)) }
 }

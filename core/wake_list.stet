@@ -35,6 +35,7 @@ pub fn WakeList.add(edit self, edit statuses: [Status], thread: u32) {
 
 pub fn WakeList.pop(edit self, edit statuses: [Status]) -> u32? {
   claim has_only_new_links(statuses, old statuses)
+  claim result is none or @most_pops(statuses) < (old self).most_pops(old statuses)
   claim if (old self).is_linked_by(links_of(old statuses)) {
     @is_linked_by(links_of(statuses))
       and result == (old @order).first()
@@ -74,6 +75,10 @@ pub spec fn WakeList.is_linked_by(self, links: [Link]) -> Bool {
         and links[@order[j]] == (if j + 1 < @order.size { :before(@order[j + 1]) } else { :last })
         and every i in 0..j { @order[i] != @order[j] }
     }
+}
+
+pub spec fn WakeList.most_pops(self, statuses: [Status]) -> Int {
+  statuses.count(status => status.link is not :unlisted) + Int(@first is not none)
 }
 
 // Whether threads have only joined, at the end.
