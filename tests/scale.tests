@@ -1,3 +1,4 @@
+import random
 import signals { Delivery, Handler, Process, QueueFull, SignalSet }
 import ./helpers { plain_handler, run_handlers, spawn, woken }
 
@@ -80,4 +81,49 @@ test "turning back one signal's clock leaves the order of the others alone" {
   expect process.send(41, 3) == :added and process.send_to(id, 41, 4) == :added
   process.set_mask(id, SignalSet {})
   expect run_handlers(edit process, id) == [(41, 1), (41, 2), (41, 3), (41, 4)]
+}
+
+// The histories are too short for a clock to run out, and no proof says that renumbering ends or
+// can't panic. Here it meets whatever the threads' queues hold, as the threads come and go.
+test "order is kept as clocks run out among several threads, in any state" {
+  set_time_limit(120s)
+  capacity = each(6, 40, 32_769)
+  var process = Process(queue_capacity: u32(capacity)), rng = random.new(u64(capacity))
+  ids = List.filled_by(6, _ => spawn(edit process, blocked: [40, 41], stack_size: 0))
+  var taker = 0, to_process = Deque<u64>(), to_thread = List.filled_by(6, _ => Deque<u64>())
+  process.set_mask(ids[taker], SignalSet.of([41]))
+
+  // This is never taken, so the pool is never empty, which would start the clock again.
+  _ = process.send(41)
+  for round in u64(0)..140_000 {
+    // Each pair of sends moves the clock on by one.
+    target = rng.below(6)
+    expect process.send(40, 2 * round) == :added
+    expect process.send_to(ids[target], 40, 2 * round + 1) == :added
+    to_process.push_back(2 * round)
+    to_thread[target].push_back(2 * round + 1)
+
+    most = rng.below(min(capacity, 100) - 2)
+    while to_process.size + to_thread.sum(sends => sends.size) > most {
+      if rng.below(3) == 0 {
+        process.set_mask(ids[taker], SignalSet.all())
+        if rng.below(20) == 0 {
+          process.remove_thread(ids[taker])
+          expect spawn(edit process, blocked: [40, 41], stack_size: 0) == ids[taker]
+          to_thread[taker] = Deque()
+        }
+
+        taker = rng.below(6)
+        process.set_mask(ids[taker], SignalSet.of([41]))
+      }
+
+      edit own = to_thread[taker]
+      is_own_older = own.first() is some(first) and first < (to_process.first() else first + 1)
+      oldest = if is_own_older { own.pop_front() } else { to_process.pop_front() }
+      expect process.step(ids[taker]) == match oldest {
+        some(value) => :default_action(Delivery { signal: 40, value })
+        none => :idle
+      }
+    }
+  }
 }
