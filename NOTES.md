@@ -1,14 +1,17 @@
 # Notes
 
 ## Open questions about the spec
-- **Does "their order" reach across signal numbers?** Taken as no, as in POSIX. Sends of one queued signal come out in the order they were sent, but of two different signals the lower number goes first.
+- **Does "their order" reach across signal numbers?** Taken as no, as in POSIX. Sends of one queued signal to one target come out in the order they were sent, but of two different signals the lower number goes first.
+- **Does it reach from the process's sends to a thread's?** Only while that thread is the process's recipient. If value 1 is sent to the process and waits for thread 0, and value 2 is sent to thread 1, then thread 1 takes 2 at once. It gets 1 afterward if thread 0 blocks the signal. POSIX allows that. The alternative is to let thread 1 take the older send away from its recipient.
+- **Is it the order in which handlers start, or in which they run?** Taken as start, as in Linux. A kernel that steps while `has_pending` nests a burst of a reentrant signal, so values 1, 2 and 3 are taken in that order and their handlers run as 3, 2 and 1. The alternative is to refuse `is_reentrant` for a queued signal.
 - **Can every signal be blocked?** Taken as no, since a kernel has to be able to end a process. The kernel names the signals that can't be blocked, ignored or handled, and they are 9 and 19 unless it says otherwise.
-- **What if a frame doesn't fit on the stack?** The step fails and changes nothing, so the signal is still pending. The kernel decides whether to grow the stack or end the process.
+- **May an uncatchable signal be a queued one?** It's accepted, and then a full queue refuses it like any other, so a thread that fills the queue can hold it off. 9 and 19 are never refused. The alternative is to accept only signals 1 to 31 as uncatchable.
+- **What if a frame doesn't fit on the stack?** The step fails and changes nothing, so the signal is still pending. The kernel decides whether to grow the stack or end the process. Until it acts, that thread takes no higher signal but an uncatchable one, and the process's signals stay with it even if another thread has room. The alternative is to pass those on.
 
 ## Rules that must always hold
 1. A thread never gets a signal that it blocks.
 2. No signal is lost or left stranded. It waits while it's blocked, and once an eligible thread unblocks it, exactly one thread gets it.
-3. Repeats of an ordinary signal merge. Queued signals arrive once each, with their values, in the order they were sent.
+3. Repeats of an ordinary signal merge. Queued signals arrive once each, with their values, and those of one signal to one target in the order they were sent.
 4. Returning through an untouched frame restores the registers and the mask bit for bit, however deeply handlers nest.
 5. A frame never overwrites what the thread has on its stack, and nothing that a thread puts in its stack or registers can crash the kernel.
 6. An interrupted call either restarts with its arguments intact or fails, as the call and the handler ask.
@@ -17,7 +20,7 @@
 ## Other rules
 - A merged signal keeps the value of its first send.
 - An ordinary signal can be pending once for the process and once for each thread. A thread takes its own first.
-- A thread that can take a queued signal from both its own queue and the process's takes the one that was sent first.
+- A thread that has a queued signal of its own, and is also the recipient of the process's, takes the one that was sent first.
 - A signal for the process has one recipient at a time. It stays with that thread, even if others unblock it later.
 - A signal that's ignored is dropped as it's sent, unless it's blocked. Then it waits, and gets the action that it has when it's taken.
 - Setting a signal to be ignored discards every pending send of it, blocked or not.
@@ -25,3 +28,6 @@
 - A mask that names an uncatchable signal is accepted, without that signal.
 - `queue_capacity` is shared by the process and all its threads. Ordinary signals don't count toward it.
 - Of nested handlers, only the one that interrupted a call decides whether it restarts.
+- Threads are woken in the order they joined the wake list. One that's already in it keeps its place.
+- Addresses don't wrap, so an sp of 0 isn't the top of a stack that ends at 2^64.
+- A return leaves its frame on the stack, and any frame at sp is accepted, even one that was used before.

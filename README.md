@@ -103,7 +103,7 @@ These hold after any sequence of calls on a new process, whatever its threads pu
 **Repeats merge, and queued signals keep their values and order.**
 - A send is `:ignored` exactly when its signal is ignored and a thread that it could go to doesn't block it. Otherwise an ordinary one is `:merged` exactly when it's already pending for the same target, and a queued one fails exactly when `queue_capacity` are pending. None of those changes anything.
 - A step takes a signal exactly when `has_pending` says so, unless that signal has a handler and the stack has no room for its frame. It's one that the thread doesn't block: the lowest of the process's uncatchable set if there is one, and otherwise the lowest.
-- It delivers the value of the oldest send that the thread could take, from its own queue or the process's, however long those alternate. Of an ordinary signal, it takes the thread's own first. The clocks and stamps that keep this order always have room for another tick.
+- It delivers the value of the oldest send that the thread could take, from its own queue or, if it's the recipient, the process's, however long those alternate. Of an ordinary signal, it takes the thread's own first. The clocks and stamps that keep this order always have room for another tick.
 
 **Handlers.**
 - A signal keeps the action that it was given, and a step follows that action.

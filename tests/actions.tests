@@ -86,3 +86,12 @@ test "it's the kernel's own uncatchable signals that are taken first" {
     expect process.step(id) == :default_action(Delivery { signal, value: 0 })
   }
 }
+
+// NOTES.md asks the owner about this.
+test "a full queue refuses a queued signal, even one that's uncatchable" {
+  var process = Process(queue_capacity: 1, uncatchable: SignalSet.of([9, 40]))
+  _ = spawn(edit process, blocked: [41])
+  expect process.send(41) == :added
+  expect process.send(40) fails QueueFull {}
+  expect process.send(9) == :added
+}

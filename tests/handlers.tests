@@ -111,3 +111,26 @@ test "a return with the wrong stack pointer is refused, and changes nothing" {
   expect process.return_from_handler(id) fails BadFrame { .. }
   expect (process.registers(id), process.mask(id)) == before
 }
+
+// NOTES.md asks the owner about this.
+test "a burst of a reentrant signal is taken in order, so the newest handler runs first" {
+  var process = handling([40], Handler { ..plain_handler, is_reentrant: true })
+  id = spawn(edit process)
+  for value in u64(1)..=3 { _ = process.send(40, value) }
+  while process.has_pending(id) { _ = process.step(id) }
+  for value in [u64(3), 2, 1] {
+    expect process.registers(id).general[signals.value_register] == value
+    process.return_from_handler(id)
+  }
+}
+
+test "sp doesn't wrap, so 0 isn't the top of a stack that ends with the address space" {
+  var process = handling([10])
+  id = spawn(edit process)
+  process.stack(id).base = u64.max_value() - 1023
+  process.registers(id).sp = 0
+  _ = process.send(10)
+  expect process.step(id) fails NoRoomForFrame { signal: 10 }
+  process.registers(id).sp = u64.max_value() - 15
+  expect run_handlers(edit process, id) == [(10, 0)]
+}

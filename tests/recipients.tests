@@ -70,3 +70,25 @@ test "an ordinary signal for a thread doesn't merge with one for the process" {
   expect process.send(10, 1) == :added and process.send_to(id, 10, 2) == :added
   expect run_handlers(edit process, id) == [(10, 2), (10, 1)]
 }
+
+// NOTES.md asks the owner about this test and the next.
+test "a thread's own send doesn't wait for an older one that has another recipient" {
+  var process = handling([40])
+  (first, second) = (spawn(edit process), spawn(edit process))
+  _ = process.send(40, 1)
+  _ = process.send_to(second, 40, 2)
+  expect run_handlers(edit process, second) == [(40, 2)]
+  process.set_mask(first, SignalSet.all())
+  expect run_handlers(edit process, second) == [(40, 1)]
+}
+
+test "a recipient with no room for a frame keeps its signals, until the kernel acts" {
+  var process = handling([1])
+  (full, roomy) = (spawn(edit process, stack_size: 0), spawn(edit process))
+  expect process.send(1) == :added and process.send(15) == :added
+  expect process.step(full) fails signals.NoRoomForFrame { signal: 1 }
+  expect not process.has_pending(roomy)
+  process.remove_thread(full)
+  expect process.step(roomy) == :entered_handler(Delivery { signal: 1, value: 0 }, none)
+  expect process.step(roomy) == :default_action(Delivery { signal: 15, value: 0 })
+}
