@@ -18,7 +18,13 @@ fn main() {
 
   while process.next_to_wake() is some(id) {
     while process.has_pending(id) {
-      match process.step(id) {
+      // The thread chooses its own sp, so this failure mustn't end the kernel.
+      step = process.step(id) catch e {
+        Console.print("the process ends, as {e}")
+        return
+      }
+
+      match step {
         :entered_handler(_, _) => Console.print("run from {process.registers(id).pc.hex(4)}")
         :default_action(taken) => Console.print("signal {taken.signal} has no handler")
         :discarded(_) | :idle => {}
@@ -27,7 +33,11 @@ fn main() {
   }
 
   // The handler is done. It didn't ask for a restart, so the call has failed with -EINTR.
-  process.return_from_handler(thread)
+  process.return_from_handler(thread) catch e {
+    Console.print("the process ends, as {e}")
+    return
+  }
+
   Console.print("the call returns {Int.wrap(process.registers(thread).general[0])}")
 }
 ```
@@ -52,7 +62,7 @@ Signals 1 to 31 are ordinary, and 32 to 64 are queued. 9 and 19 can't be blocked
 
 Four things can fail, and each leaves the process as it was: a queued send beyond `queue_capacity` (`QueueFull`), a step whose frame doesn't fit (`NoRoomForFrame`), a return with no frame at sp (`BadFrame`), and an action for an uncatchable signal (`Uncatchable`). A thread can cause all four, so a kernel should catch them.
 
-A kernel's own mistakes panic: a signal outside 1 to 64, an id that isn't a thread's, finishing a call that hasn't begun, or beginning a call or returning from a handler while the thread waits in a call. So check numbers from a thread with `Signal.of(n)` and `has_thread(id)`. A `Process` has no lock of its own.
+A kernel's own mistakes panic: a signal outside 1 to 64, an id that isn't a thread's, finishing a call that hasn't begun, or beginning a call or returning from a handler while the thread waits in a call. So check numbers from a thread with `Signal.of(n)`, `ThreadId.of(n)` and `has_thread(id)`. A `Process` has no lock of its own.
 
 ## The machine
 A thread has 16 general registers, pc, sp and flags, all of 64 bits. Its stack grows down, and nothing below sp is preserved. A handler starts with the signal in r0, its value in r1, the frame's address in r2 and sp, and its `return_address` in r15.
