@@ -156,6 +156,8 @@ inline fn set_leaf(edit nodes: [SignalSet], leaf: Int, accepted: SignalSet) {
 
     spec stale = nodes
     nodes[n] = union
+
+    // Only this node's parent can now be wrong, since the others were right before.
     prove every other in root..nodes.size / 2 {
       if was_joined and other != n / 2 { joins_children(nodes, other) }
     } by {

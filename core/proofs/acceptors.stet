@@ -101,6 +101,8 @@ proof fn node_is_right(tree: Acceptors, statuses: [Status], n: Int, signal: Sign
   if n < tree.leaf_count() {
     spec leaf = tree.leaf_count() + tree.latest / group_size
     if is_above(2 * n, leaf) { path_goes_up(2 * n, 2 * n + 1, leaf) }
+
+    // The path may go through either child.
     if is_above(2 * n + 1, leaf) { path_goes_up(2 * n + 1, 2 * n, leaf) }
     node_is_right(tree, statuses, 2 * n, signal)
     node_is_right(tree, statuses, 2 * n + 1, signal)
@@ -155,7 +157,6 @@ proof fn descends(nodes: [SignalSet], level: Int, n: Int, signal: Signal) {
   claim is_first_in_level(nodes, 2 * level, 2 * n + Int(not nodes[2 * n].has(signal)), signal)
 
   levels_double(level, nodes.size / 2)
-  prove every left in 2 * level..2 * n { not nodes[left].has(signal) }
 }
 
 proof fn first_leaf_has_first_thread(

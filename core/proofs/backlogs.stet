@@ -27,8 +27,6 @@ proof fn stays_stored(before: Backlog, after: Backlog, row: Int) {
   require before.is_stored(), after.differs_in(before, row)
   require after.rows[row].changed_alone(before.rows[row], after.pool, before.pool)
   claim after.is_stored()
-
-  prove identical(after.rows, before.rows.with_item_at(row, after.rows[row]))
 }
 
 pub proof fn adds_row(before: Backlog, after: Backlog, row: Int) {

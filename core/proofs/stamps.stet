@@ -235,6 +235,8 @@ pub proof fn stamps(before: Backlog, after: Backlog, row: Int, signal: Signal) {
   stays_stored(before, after, row)
   orders_stay(before, after, signal)
   clock_moves(process, before.queue(row, signal), time, now, true)
+
+  // Each thread's sends still compare rightly with the process's, at the new time.
   prove every each in 1..after.rows.size {
     follows(after.queue(each, signal), process, now, false)
   } by {
