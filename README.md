@@ -101,7 +101,7 @@ bench/main.stet times the slowest cases, in which only the last thread accepts s
 | 100,000 | 0.6 ns | 80 ns | 40 to 50 ns |
 
 ## What's proved
-These hold after any sequence of calls on a new process, whatever its threads put in their registers and stacks. They're about calls that return, so see below for panics. The claims are in signals.stet, laws.stet and proved.stet, and `stet prove --list-claims` lists them.
+These hold after any sequence of calls on a new process, whatever its threads put in their registers and stacks. Unless they say otherwise, they're about calls that return, so see below for panics. The claims are in signals.stet, laws.stet and proved.stet, and `stet prove --list-claims` lists them.
 
 **No signal is lost or stranded.**
 - A send that's `:added` joins the end of its signal's queue, with its value. It leaves only when one step takes it, its signal is set to `:ignore`, or the thread that it was sent to is removed. No call makes one up.
@@ -121,7 +121,7 @@ These hold after any sequence of calls on a new process, whatever its threads pu
 - Returning through an untouched frame restores the registers and the mask bit for bit, whatever happened in between.
 - Entering a handler changes no byte of the stack outside the new frame, which lies below sp.
 - The frame of an interrupted call holds the restart or the failure that the table above gives, with every other register intact. A step that enters no handler leaves the call waiting.
-- Whatever is in the stack and the registers, a step or a return can't panic outside the 17 functions that proved.stet lists. Those keep the queues, the recipients and the wake list, and read neither.
+- Whatever is in the stack and the registers, a step or a return can't panic outside the 17 functions that proved.stet lists. Those keep the queues, the recipients and the wake list.
 
 **Other rules.**
 - No thread ever blocks an uncatchable signal, even by forging a frame, and none is ever ignored or handled. Once an ordinary one is sent to a thread, its next step hands the kernel an uncatchable signal, whatever its stack and sp.
@@ -132,7 +132,7 @@ These hold after any sequence of calls on a new process, whatever its threads pu
 - Those calls come to an end, apart from `send_to`, and so does adding or removing a thread.
 
 ## What's checked at run time
-Nothing proves that those 17 functions don't panic, or that the other calls don't. Indexes into the queues and the tables, the range of a stamp as it's stored, and a kernel's own mistakes are all checked as the code runs.
+Nothing proves that those 17 functions don't panic, or that the other calls don't. The 17 read no registers and no stack, but no claim holds them to that. Indexes into the queues and the tables, the range of a stamp as it's stored, and a kernel's own mistakes are all checked as the code runs.
 
 ## What's only tested
 - The order among threads that one call wakes, and that a frame's words are at the offsets that core/frames.stet draws. So is that `send_to` ends when it renumbers, and that none of the checks above fails unless the kernel has made a mistake. These are compared with a plain model over random histories (tests/histories.tests). Those have up to 20 threads, any signals and uncatchable set, stacks at any base, edited and forged frames, and wild stack pointers. They're too short to renumber, so tests/scale.tests does that among six threads with random queues.
