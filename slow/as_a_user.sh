@@ -29,5 +29,6 @@ start_kernel() {
 }
 
 start_kernel example
+run stet prove deps
 
 echo passed
