@@ -876,6 +876,8 @@ inline fn Process.take_first(edit self, id: ThreadId, signal: Signal) -> Deliver
     recipients_are_alone(before)
   }
 
+  // Only a mark has changed in the statuses, so the wake list is still sound.
+  prove links_of(@statuses) == links_of(before.statuses)
   Delivery { signal, value }
 }
 

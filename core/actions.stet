@@ -115,6 +115,8 @@ pub fn Actions.set(edit self, signal: Signal, action: Action) {
     @restarting = marked(@restarting, signal, restarts_calls)
   }
 
+  // A signal's own place depends only on the lower ones, so `get` finds the words just stored.
+  prove @position(signal) == position by { count_shifts(before.handled, @handled, signal, signal) }
   prove every other: Signal {
     if other != signal and before.handled.has(other) {
       @words(@position(other)) == before.words(before.position(other))
