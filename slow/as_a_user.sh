@@ -20,15 +20,63 @@ run() {
   }
 }
 
-# Goes to a new program that has the package, and an empty cache of its own.
-start_kernel() {
-  export STET_CACHE="$folder/$1.cache"
-  run stet new "$folder/$1" tool empty
-  cd "$folder/$1"
-  run stet add "$package" kernel/signals
+# Goes back to just after the package was added, cache and all, so that a release can't lean on what
+# `stet prove deps` or another release has proved.
+start_over() {
+  cd "$folder"
+  rm -rf user
+  cp -Rp just_added user
+  cd user/kernel
 }
 
-start_kernel example
+# Releases the program, and compares what it prints with the arguments, which are a line each.
+release_prints() {
+  run stet release
+  run out/main
+  printf '%s\n' "$@" | diff - "$folder/log" || {
+    echo "FAILED: the released program printed something else"
+    exit 1
+  }
+}
+
+# A call that's added to the package has to be added to every_call.stet.
+for name in $(cat "$package/signals.stet" "$package"/core/*.stet |
+  sed -nE 's/^pub (inline |simd )?fn (Process|SignalSet|Call)\.([a-z_0-9]+).*/\3/p'); do
+  [ "$name" = new ] || grep -qF ".$name(" "$package/slow/every_call.stet" || {
+    echo "FAILED: slow/every_call.stet doesn't call $name"
+    exit 1
+  }
+done
+
+export STET_CACHE="$folder/user/cache"
+mkdir "$folder/user"
+cd "$folder/user"
+run stet new kernel tool empty
+cd kernel
+run stet add "$package" kernel/signals
+cp -Rp "$folder/user" "$folder/just_added"
+
 run stet prove deps
+
+echo "README.md's example:"
+start_over
+sed -n '/^```stet$/,/^```$/p' "$package/README.md" | grep -v '^```' > src/main.stet
+release_prints 'run from 2000' 'the call returns -4'
+
+echo "A program that makes every call:"
+start_over
+sed 's|^import signals|import kernel/signals|' "$package/slow/every_call.stet" > src/main.stet
+release_prints \
+  "signal 31 can't be ignored or handled" \
+  "31 is left to the kernel: true" \
+  "the lowest that's open is 19" \
+  "the process already holds its queue_capacity of queued signals" \
+  "it's woken: true" \
+  "the stack has no room for the frame of signal 40" \
+  "the handler gets 7" \
+  "there's no signal frame at 0x7200" \
+  "the call restarts: true" \
+  "the call is over: true" \
+  "the thread is there: false"
 
 echo passed
