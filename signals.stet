@@ -816,8 +816,8 @@ inline fn Process.start_handler(
   handler: Handler,
   delivery: Delivery,
 ) -> CallOutcome? {
+  require @has_thread(id), frames.fits(@threads[Int(id)].stack, frame)
   spec before = old self
-  proved require before.has_thread(id) and frames.fits(before.threads[Int(id)].stack, frame)
   claim if before.is_sound() { @is_sound() and @chose_recipients(before) }
   claim if before.is_sound() { has_woken(@statuses, before.statuses) }
   claim @has_masks_of(before, but: Int(id))

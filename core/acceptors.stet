@@ -110,7 +110,7 @@ inline fn Acceptors.is_behind(self, statuses: [Status]) -> Bool {
 }
 
 fn Acceptors.update(edit self, statuses: [Status]) {
-  proved require @latest >= group_size
+  require @latest >= group_size
   claim if (old self).knows(statuses) and @latest >= group_size {
     @knows(statuses) and not @is_behind(statuses)
   }
@@ -126,7 +126,7 @@ fn Acceptors.update(edit self, statuses: [Status]) {
 }
 
 inline fn set_leaf(edit nodes: [SignalSet], leaf: Int, accepted: SignalSet) {
-  proved require leaf >= root
+  require leaf >= root
   spec was_joined = is_joined(old nodes) and leaf >= old nodes.size / 2
   claim if was_joined {
     is_joined(nodes) and every n in nodes.size / 2..nodes.size {
@@ -248,12 +248,11 @@ inline fn first_in(group: [Status], signal: Signal) -> Size {
 }
 
 fn Acceptors.search_tree(edit self, statuses: [Status], signal: Signal) -> Size? {
-  proved require all_block(statuses, group_size, signal)
-  claim if (old self).knows(statuses) {
+  claim if (old self).knows(statuses) and all_block(statuses, group_size, signal) {
     @knows(statuses) and is_first_to_accept(statuses, signal, result)
   }
 
-  spec is_known = @knows(statuses)
+  spec is_known = @knows(statuses) and all_block(statuses, group_size, signal)
   if @nodes.is_empty() { return none }
   @catch_up(statuses)
   proof if is_known {

@@ -74,7 +74,7 @@ pub inline fn save(
   signal: Signal,
   value: u64,
 ) {
-  proved require fits(stack, address)
+  require fits(stack, address)
   claim stack.holds(address, registers, mask) and stack.changed_only_frame(old stack, address)
   claim stack.shows(address, signal, value)
 
