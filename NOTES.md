@@ -1,12 +1,7 @@
 # Notes
 
 ## Open questions about the spec
-- **Does "their order" reach across signal numbers?** Taken as no, as in POSIX. Sends of one queued signal to one target come out in the order they were sent, but of two different signals the lower number goes first.
-- **Does it reach from the process's sends to a thread's?** Only while that thread is the process's recipient. If value 1 is sent to the process and waits for thread 0, and value 2 is sent to thread 1, then thread 1 takes 2 at once. It gets 1 afterward if thread 0 blocks the signal. POSIX allows that. The alternative is to let thread 1 take the older send away from its recipient.
-- **Is it the order in which handlers start, or in which they run?** Taken as start, as in Linux. A kernel that steps while `has_pending` nests a burst of a reentrant signal, so values 1, 2 and 3 are taken in that order and their handlers run as 3, 2 and 1. The alternative is to refuse `is_reentrant` for a queued signal.
-- **Can every signal be blocked?** Taken as no, since a kernel has to be able to end a process. The kernel names the signals that can't be blocked, ignored or handled, and they are 9 and 19 unless it says otherwise.
 - **May an uncatchable signal be a queued one?** It's accepted, and then a full queue refuses it like any other, so a thread that fills the queue can hold it off. 9 and 19 are never refused. The alternative is to accept only signals 1 to 31 as uncatchable.
-- **What if a frame doesn't fit on the stack?** The step fails and changes nothing, so the signal is still pending. The kernel decides whether to grow the stack or end the process. Until it acts, that thread takes no higher signal but an uncatchable one, and the process's signals stay with it even if another thread has room. The alternative is to pass those on.
 
 ## Rules that must always hold
 1. A thread never gets a signal that it blocks.
@@ -18,6 +13,10 @@
 7. Checking for pending signals takes a few word operations, however many threads and signals there are.
 
 ## Other rules
+- Order is kept for one signal and one target. Between the process's sends and a thread's, it's kept only while that thread is the recipient.
+- That order is the one in which handlers start. A queued signal may be reentrant.
+- 9 and 19 are uncatchable unless the kernel names others.
+- A frame that doesn't fit fails the step. Until the kernel acts, that thread takes no higher signal but an uncatchable one, and the process's signals stay with it even if another thread has room.
 - A merged signal keeps the value of its first send.
 - An ordinary signal can be pending once for the process and once for each thread. A thread takes its own first.
 - A thread that has a queued signal of its own, and is also the recipient of the process's, takes the one that was sent first.

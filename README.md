@@ -60,6 +60,8 @@ This prints `run from 2000` and `the call returns -4`. demo/main.stet is a toy k
 
 Signals 1 to 31 are ordinary, and 32 to 64 are queued. 9 and 19 can't be blocked, ignored or handled, unless you pass `Process` another `uncatchable` set.
 
+Queued signals keep the order in which their handlers start. **If the handler `is_reentrant`, a burst's handlers run newest first.** Stepping while `has_pending` nests each in the one before, so values 1, 2 and 3 run as 3, 2 and 1.
+
 Four things can fail, and each leaves the process as it was: a queued send beyond `queue_capacity` (`QueueFull`), a step whose frame doesn't fit (`NoRoomForFrame`), a return with no frame at sp (`BadFrame`), and an action for an uncatchable signal (`Uncatchable`). A thread can cause all four, so a kernel should catch them.
 
 A kernel's own mistakes panic: a signal outside 1 to 64, an id that isn't a thread's, finishing a call that hasn't begun, or beginning a call or returning from a handler while the thread waits in a call. So check numbers from a thread with `Signal.of(n)`, `ThreadId.of(n)` and `has_thread(id)`. A `Process` has no lock of its own.

@@ -112,7 +112,6 @@ test "a return with the wrong stack pointer is refused, and changes nothing" {
   expect (process.registers(id), process.mask(id)) == before
 }
 
-// NOTES.md asks the owner about this.
 test "a burst of a reentrant signal is taken in order, so the newest handler runs first" {
   var process = handling([40], Handler { ..plain_handler, is_reentrant: true })
   id = spawn(edit process)

@@ -71,7 +71,6 @@ test "an ordinary signal for a thread doesn't merge with one for the process" {
   expect run_handlers(edit process, id) == [(10, 2), (10, 1)]
 }
 
-// NOTES.md asks the owner about this test and the next.
 test "a thread's own send doesn't wait for an older one that has another recipient" {
   var process = handling([40])
   (first, second) = (spawn(edit process), spawn(edit process))
