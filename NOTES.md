@@ -1,7 +1,7 @@
 # Notes
 
 ## Open questions about the spec
-- **May an uncatchable signal be a queued one?** It's accepted, and then a full queue refuses it like any other, so a thread that fills the queue can hold it off. 9 and 19 are never refused. The alternative is to accept only signals 1 to 31 as uncatchable.
+None.
 
 ## Rules that must always hold
 1. A thread never gets a signal that it blocks.
@@ -11,6 +11,7 @@
 5. A frame never overwrites what the thread has on its stack, and nothing that a thread puts in its stack or registers can crash the kernel.
 6. An interrupted call either restarts with its arguments intact or fails, as the call and the handler ask.
 7. Checking for pending signals takes a few word operations, however many threads and signals there are.
+8. A send of an uncatchable signal is never refused, whatever the threads have queued. So only signals 1 to 31 may be uncatchable.
 
 ## Other rules
 - Order is kept for one signal and one target. Between the process's sends and a thread's, it's kept only while that thread is the recipient.

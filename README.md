@@ -58,13 +58,13 @@ This prints `run from 2000` and `the call returns -4`. demo/main.stet is a toy k
 | `return_from_handler(id)` | Restores the registers and mask from the frame at sp. |
 | `begin_call`, `finish_call`, `call` | Mark a wait that a handler may interrupt. Finish a call that has done part of its work before you step its thread, or a restart would repeat that part. |
 
-Signals 1 to 31 are ordinary, and 32 to 64 are queued. 9 and 19 can't be blocked, ignored or handled, unless you pass `Process` another `uncatchable` set.
+Signals 1 to 31 are ordinary, and 32 to 64 are queued. 9 and 19 can't be blocked, ignored or handled, unless you pass `Process` another `uncatchable` set. That may be empty, and may name only ordinary signals.
 
 Queued signals keep the order in which their handlers start. **If the handler `is_reentrant`, a burst's handlers run newest first.** Stepping while `has_pending` nests each in the one before, so values 1, 2 and 3 run as 3, 2 and 1.
 
 Four things can fail, and each leaves the process as it was: a queued send beyond `queue_capacity` (`QueueFull`), a step whose frame doesn't fit (`NoRoomForFrame`), a return with no frame at sp (`BadFrame`), and an action for an uncatchable signal (`Uncatchable`). A thread can cause all four, so a kernel should catch them.
 
-A kernel's own mistakes panic: a signal outside 1 to 64, an id that isn't a thread's, finishing a call that hasn't begun, or beginning a call or returning from a handler while the thread waits in a call. So check numbers from a thread with `Signal.of(n)`, `ThreadId.of(n)` and `has_thread(id)`. A `Process` has no lock of its own.
+A kernel's own mistakes panic: a signal outside 1 to 64, making a process with any of 32 to 64 uncatchable, an id that isn't a thread's, finishing a call that hasn't begun, or beginning a call or returning from a handler while the thread waits in a call. So check numbers from a thread with `Signal.of(n)`, `ThreadId.of(n)` and `has_thread(id)`. A `Process` has no lock of its own.
 
 ## The machine
 A thread has 16 general registers, pc, sp and flags, all of 64 bits. Its stack grows down, and nothing below sp is preserved. A handler starts with the signal in r0, its value in r1, the frame's address in r2 and sp, and its `return_address` in r15.
@@ -126,7 +126,7 @@ These hold after any sequence of calls on a new process, whatever its threads pu
 - Whatever is in the stack and the registers, a step or a return can't panic outside the 17 functions that proved.stet lists. Those keep the queues, the recipients and the wake list.
 
 **Other rules.**
-- No thread ever blocks an uncatchable signal, even by forging a frame, and none is ever ignored or handled. Once an ordinary one is sent to a thread, its next step hands the kernel an uncatchable signal, whatever its stack and sp.
+- No thread ever blocks an uncatchable signal, even by forging a frame, and none is ever ignored or handled. A send of one never fails, whatever is queued. Once one is sent to a thread, its next step hands the kernel an uncatchable signal, whatever its stack and sp.
 - A call changes no mask, registers, stack or wait but those of the thread that it's about. A thread goes only when it's named to `remove_thread`. Sending, waking, and setting a mask or an action change no registers, stack or wait at all.
 - A new thread has the registers and stack that it was given. Beginning a call changes neither, finishing one only puts its result in r0, and a return leaves the stack as it is.
 - A send, a step, a return or a change of action that fails changes nothing. `NoRoomForFrame` names the signal that was due, and `BadFrame` gives sp.
@@ -137,5 +137,6 @@ These hold after any sequence of calls on a new process, whatever its threads pu
 Nothing proves that those 17 functions don't panic, or that the other calls don't. The 17 read no registers and no stack, but no claim holds them to that. Indexes into the queues and the tables, the range of a stamp as it's stored, and a kernel's own mistakes are all checked as the code runs.
 
 ## What's only tested
-- The order among threads that one call wakes, and that a frame's words are at the offsets that core/frames.stet draws. So is that `send_to` ends when it renumbers, and that none of the checks above fails unless the kernel has made a mistake. These are compared with a plain model over random histories (tests/histories.tests). Those have up to 20 threads, any signals and uncatchable set, stacks at any base, edited and forged frames, and wild stack pointers. They're too short to renumber, so tests/scale.tests does that among six threads with random queues.
+- The order among threads that one call wakes, and that a frame's words are at the offsets that core/frames.stet draws. So is that `send_to` ends when it renumbers, and that none of the checks above fails unless the kernel has made a mistake. These are compared with a plain model over random histories (tests/histories.tests). Those have up to 20 threads, any signals, up to three ordinary ones uncatchable, stacks at any base, edited and forged frames, and wild stack pointers. They're too short to renumber, so tests/scale.tests does that among six threads with random queues.
+- That `Process` accepts each of 1 to 31 as uncatchable, and the empty set (tests/actions.tests).
 - That `has_pending` takes a few word operations. test/has_pending.sh reads its machine code, and fails on a loop, a call or more than 24 instructions. Other speeds are only measured.

@@ -1,4 +1,6 @@
 import signals { Action, Delivery, Handler, Process, QueueFull, SignalSet, Uncatchable }
+import sim
+import tasks
 import ./helpers { handling, plain_handler, run_handlers, spawn, stack_base }
 
 test "an ignored signal is dropped as it's sent" {
@@ -87,11 +89,45 @@ test "it's the kernel's own uncatchable signals that are taken first" {
   }
 }
 
-// NOTES.md asks the owner about this.
-test "a full queue refuses a queued signal, even one that's uncatchable" {
-  var process = Process(queue_capacity: 1, uncatchable: SignalSet.of([9, 40]))
-  _ = spawn(edit process, blocked: [41])
+fn panics_as_it_is_made(uncatchable: SignalSet) -> Bool {
+  sim.allow_panics(1)
+  tasks.isolated(() => { _ = Process(queue_capacity: 1, uncatchable) }) catch stop {
+    return stop.reason is :panic
+  }
+
+  false
+}
+
+test "making a process with a queued signal uncatchable panics, alone or beside an ordinary one" {
+  signal = each(32..=64)
+  expect panics_as_it_is_made(SignalSet.of([signal]))
+  expect panics_as_it_is_made(SignalSet.of([9, signal]))
+  expect not panics_as_it_is_made(SignalSet.of([9]))
+}
+
+test "a full queue can't hold off an uncatchable signal" {
+  var process = Process(queue_capacity: 1, uncatchable: SignalSet.of([1, 31]))
+  id = spawn(edit process)
+  process.set_mask(id, SignalSet.all())
   expect process.send(41) == :added
   expect process.send(40) fails QueueFull {}
+  expect process.send(31, 7) == :added
+  expect process.step(id) == :default_action(Delivery { signal: 31, value: 7 })
+}
+
+test "any ordinary signal may be uncatchable, and needs no room in the queue" {
+  signal = each(1..=31)
+  var process = Process(queue_capacity: 0, uncatchable: SignalSet.of([signal]))
+  id = spawn(edit process, blocked: [signal])
+  expect process.send(signal, 1) == :added and process.send_to(id, signal, 2) == :added
+  expect process.step(id) == :default_action(Delivery { signal, value: 2 })
+  expect process.step(id) == :default_action(Delivery { signal, value: 1 })
+}
+
+test "with no uncatchable signals, 9 can be handled and blocked" {
+  var process = Process(queue_capacity: 0, uncatchable: SignalSet {})
+  expect process.set_action(9, :handle(plain_handler)) succeeds
+  id = spawn(edit process, blocked: [9])
   expect process.send(9) == :added
+  expect not process.has_pending(id)
 }

@@ -254,10 +254,11 @@ test "it agrees in a crowd, where few threads accept each signal" (seed: u32) {
   play(seed, Setup { starting_threads: 14, max_threads: 20 }, moves: 200)
 }
 
-test "it agrees on any signals, whichever are uncatchable" (seed: u32) {
+test "it agrees on any signals, whichever ordinary ones are uncatchable" (seed: u32) {
   var rng = random.new(seed)
   signals_in_play = List.filled_by(3 + rng.below(40), _ => Signal(1 + rng.below(64)))
-  uncatchable = copy signals_in_play[..rng.below(4)]
+  ordinary = signals_in_play.filter(signal => signal < 32)
+  uncatchable = copy ordinary.first_items(rng.below(4))
   play(
     seed,
     Setup { signals_in_play, uncatchable, starting_threads: 2, max_capacity: 40 },
