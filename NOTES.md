@@ -12,6 +12,7 @@ None.
 6. An interrupted call either restarts with its arguments intact or fails, as the call and the handler ask.
 7. Checking for pending signals takes a few word operations, however many threads and signals there are.
 8. A send of an uncatchable signal is never refused, whatever the threads have queued. So only signals 1 to 31 may be uncatchable.
+9. A new program can add the package, prove its claims and be released with it, with no step that README.md doesn't give.
 
 ## Other rules
 - Order is kept for one signal and one target. Between the process's sends and a thread's, it's kept only while that thread is the recipient.

@@ -1,7 +1,7 @@
 # signals
 The signal subsystem of a kernel, as a Stet package. It chooses the thread that receives a signal, builds handler frames on that thread's byte stack, and decides whether an interrupted call restarts or fails. Your kernel runs the threads' code and schedules them.
 
-Add it with `stet add DIR kernel/signals`, where DIR is this folder.
+Add it with `stet add DIR kernel/signals`, where DIR is this folder. `stet prove deps` then proves its claims on your own machine, and `stet release` ships your kernel with it.
 
 ```stet
 import kernel/signals { Call, Handler, Process, Registers, Stack }
@@ -140,3 +140,9 @@ Nothing proves that those 17 functions don't panic, or that the other calls don'
 - The order among threads that one call wakes, and that a frame's words are at the offsets that core/frames.stet draws. So is that `send_to` ends when it renumbers, and that none of the checks above fails unless the kernel has made a mistake. These are compared with a plain model over random histories (tests/histories.tests). Those have up to 20 threads, any signals, up to three ordinary ones uncatchable, stacks at any base, edited and forged frames, and wild stack pointers. They're too short to renumber, so tests/scale.tests does that among six threads with random queues.
 - That `Process` accepts each of 1 to 31 as uncatchable, and the empty set (tests/actions.tests).
 - That `has_pending` takes a few word operations. test/has_pending.sh reads its machine code, and fails on a loop, a call or more than 24 instructions. Other speeds are only measured.
+- That a new program can add the package, prove its claims and be released with it. slow/as_a_user.sh does that with no saved proof and no cache, for the example above and for a program that makes every public call.
+
+## Changing the package
+Run `stet prove --thorough`, and then `stet test --thorough --scripts`. Those use the proofs in proofs/found, which a kernel builder doesn't get, so they can pass when no kernel could use the package.
+
+So **run `slow/as_a_user.sh` too, before you hand on any change to the package's code, claims or proofs, to the example above, or to the version of Stet.** It takes a minute or two on four cores. If it finds a claim that isn't proved, give that claim a step, with a comment so that `stet prove --prune` keeps it.
