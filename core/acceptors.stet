@@ -138,7 +138,11 @@ inline fn set_leaf(edit nodes: [SignalSet], leaf: Int, accepted: SignalSet) {
   var n = leaf, union = accepted
   while nodes[n] != union {
     decreases n
+
+    // The climb stops at the root.
     invariant n >= root
+
+    // Every node is right but n, and `union` is what n should hold.
     invariant if was_joined and 0 <= leaf < nodes.size {
       root <= n <= leaf
         and (if n == leaf {
@@ -161,6 +165,7 @@ inline fn set_leaf(edit nodes: [SignalSet], leaf: Int, accepted: SignalSet) {
     prove every other in root..nodes.size / 2 {
       if was_joined and other != n / 2 { joins_children(nodes, other) }
     } by {
+      // This is what the invariant said before the write.
       prove other == n or joins_children(stale, other)
     }
 

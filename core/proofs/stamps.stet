@@ -240,6 +240,7 @@ pub proof fn stamps(before: Backlog, after: Backlog, row: Int, signal: Signal) {
   prove every each in 1..after.rows.size {
     follows(after.queue(each, signal), process, now, false)
   } by {
+    // Only this row has a new stamp. For the others, just the clock has moved.
     clock_moves(process, before.queue(each, signal), time, now, each == row)
   }
 }
