@@ -7,18 +7,19 @@ None.
 1. A thread never gets a signal that it blocks.
 2. No signal is lost or left stranded. It waits while it's blocked, and once an eligible thread unblocks it, exactly one thread gets it.
 3. Repeats of an ordinary signal merge. Queued signals arrive once each, with their values, and those of one signal to one target in the order they were sent.
-4. Returning through an untouched frame restores the registers and the mask bit for bit, however deeply handlers nest.
-5. A frame never overwrites what the thread has on its stack, and nothing that a thread puts in its stack or registers can crash the kernel.
+4. Returning through an untouched frame restores the registers and the mask bit for bit, however deeply handlers nest, and across both stacks.
+5. Entering a handler changes no byte of either stack outside the new frame, and none at or above sp on the stack that the thread is on. Nothing that a thread puts in its stacks or registers, and no alternate stack that it asks for, can crash the kernel.
 6. An interrupted call either restarts with its arguments intact or fails, as the call and the handler ask.
 7. Checking for pending signals takes a few word operations, however many threads and signals there are.
 8. A send of an uncatchable signal is never refused, whatever the threads have queued. So only signals 1 to 31 may be uncatchable.
 9. A new program can add the package, prove its claims and be released with it, with no step that README.md doesn't give.
+10. A fault is never lost or put off: either its handler starts, with the thread's state at the fault in its frame, or the kernel is told that it's fatal. It's never pending, and neither merges with nor uses up any send.
 
 ## Other rules
 - Order is kept for one signal and one target. Between the process's sends and a thread's, it's kept only while that thread is the recipient.
 - That order is the one in which handlers start. A queued signal may be reentrant.
 - 9 and 19 are uncatchable unless the kernel names others.
-- A frame that doesn't fit fails the step. Until the kernel acts, that thread takes no higher signal but an uncatchable one, and the process's signals stay with it even if another thread has room.
+- A frame that doesn't fit fails the step. Until the kernel acts, that thread takes no higher signal but an uncatchable one, and the process's signals stay with it even if another thread has room. That's so even if a higher signal's handler asks for the alternate stack.
 - A merged signal keeps the value of its first send.
 - An ordinary signal can be pending once for the process and once for each thread. A thread takes its own first.
 - A thread that has a queued signal of its own, and is also the recipient of the process's, takes the one that was sent first.
@@ -30,5 +31,9 @@ None.
 - `queue_capacity` is shared by the process and all its threads. Ordinary signals don't count toward it.
 - Of nested handlers, only the one that interrupted a call decides whether it restarts.
 - Threads are woken in the order they joined the wake list. One that's already in it keeps its place.
-- Addresses don't wrap, so an sp of 0 isn't the top of a stack that ends at 2^64.
+- Addresses don't wrap, so an sp of 0 isn't the top of a stack that ends at 2^64. An alternate stack may end there, and doesn't touch an ordinary one at 0.
 - A return leaves its frame on the stack, and any frame at sp is accepted, even one that was used before.
+- A fault goes ahead of a pending uncatchable signal too, which the next step takes. A fault of an uncatchable signal is fatal for having no handler.
+- A new alternate stack is accepted even if sp is already in it, or would count as its overflow. Only the one that it replaces is in use.
+- If the kernel edits the alternate stack so that it can't hold a frame, or its top is beyond 2^64, a handler that asks for it has no room. The ordinary stack isn't tried.
+- If the kernel makes the stacks overlap, the lower is the one with the lower top, and the ordinary one in a tie.
