@@ -77,6 +77,7 @@ release_prints \
   "there's no signal frame at 0x7200" \
   "the call restarts: true" \
   "the call is over: true" \
+  "a fault is fatal(blocked)" \
   "the thread is there: false"
 
 echo passed

@@ -13,6 +13,7 @@ fn main() {
   Console.print("the lowest that's open is {open.union(SignalSet.of([64])).lowest() else 0}")
 
   interrupt_a_call(edit process, id)
+  Console.print("a fault is {process.report_fault(id, 11, 0x6fe8)}")
   process.remove_thread(id)
   Console.print("the thread is there: {process.has_thread(id)}")
 }

@@ -2,7 +2,8 @@
 // its model, and compares the two after every move.
 import random { Rng }
 import signals {
-  Action, Call, CallPolicy, Handler, Process, Registers, Signal, SignalSet, Stack, ThreadId,
+  Action, Call, CallPolicy, Delivery, Handler, Process, Registers, Signal, SignalSet, Stack,
+  ThreadId,
 }
 import ./helpers { woken }
 import ./model { Model, PlainThread, Waiting }
@@ -83,6 +84,13 @@ fn World.send(edit self, target: Int?) {
   }
 
   expect sent == @model.send(Waiting { target, signal, value })
+}
+
+fn World.fault(edit self, id: ThreadId) {
+  ordinary = @signals_in_play.filter(signal => signal < 32)
+  (signal, value) = (@rng.choice(ordinary) else return, @word())
+  expect @process.report_fault(id, signal, value)
+    == @model.report_fault(Int(id), Delivery { signal, value })
 }
 
 // The thread's own code changes its registers, and pushes some bytes if there's room.
@@ -166,7 +174,7 @@ fn World.move(edit self) {
   number = @rng.choice(ids) else return @send(none)
   id = ThreadId(number)
   is_running = @model.thread(number).call is none
-  match @rng.below(50) {
+  match @rng.below(53) {
     0 => {
       @process.remove_thread(id)
       @model.remove_thread(number)
@@ -183,6 +191,7 @@ fn World.move(edit self) {
     23..=25 if is_running => @compute(id)
     26..=35 if is_running => @return_from_handler(id)
     36..=39 if is_running and @is_hostile => @misbehave(id)
+    40..=42 => @fault(id)
     else => expect (some(@process.step(id)) catch _ { none }) == @model.step(number)
   }
 }

@@ -1,7 +1,7 @@
 // A slow, plain version of the package, written from its rules. It keeps every waiting signal in
 // one list, and searches for everything.
 import signals {
-  Action, Call, CallOutcome, Delivery, Handler, Registers, Sent, Signal, Stack, Step,
+  Action, Call, CallOutcome, Delivery, Handler, Registers, Sent, Settled, Signal, Stack, Step,
 }
 
 // A thread's state is saved beside its stack as well as in it, so that a return through an
@@ -142,6 +142,15 @@ pub fn Model.step(edit self, id: Int) -> Step? {
   _ = @waiting.remove(position)
   @settle()
   step
+}
+
+pub fn Model.report_fault(edit self, id: Int, fault: Delivery) -> Settled {
+  if not @accepts(id, fault.signal) { return :fatal(:blocked) }
+  :handle(handler) = @action(fault.signal) else return :fatal(:no_handler)
+  step = @thread(id).enter(handler, fault, @uncatchable)
+  some(:entered_handler(_, outcome)) = step else return :fatal(:no_room)
+  @settle()
+  :entered_handler(outcome)
 }
 
 fn PlainThread.enter(

@@ -1,0 +1,72 @@
+import signals { Call, Delivery, Handler, Process, Signal, SignalSet, ThreadId }
+import sim
+import tasks
+import ./helpers { handling, plain_handler, run_handlers, spawn, woken }
+
+test "a fault enters its handler just as a step does" (handler: Handler, call: Call?, value: u64) {
+  var faulted = handling([11], handler)
+  id = spawn(edit faulted, blocked: [3])
+  if call is some(waiting_in) { faulted.begin_call(id, waiting_in) }
+
+  var stepped = copy faulted
+  _ = stepped.send_to(id, 11, value)
+  :entered_handler(_, outcome) = stepped.step(id) else panic("it has a handler")
+  expect faulted.report_fault(id, 11, value) == :entered_handler(outcome)
+  expect faulted.registers(id) == stepped.registers(id) and faulted.stack(id) == stepped.stack(id)
+  expect faulted.mask(id) == stepped.mask(id) and faulted.call(id) is none
+}
+
+test "a fault neither merges with nor uses up the sends of its signal" {
+  var process = handling([11])
+  id = spawn(edit process)
+  _ = process.send(11, 1)
+  _ = process.send_to(id, 11, 2)
+  expect process.report_fault(id, 11, 3) == :entered_handler(none)
+  expect process.registers(id).general[signals.value_register] == 3
+  process.return_from_handler(id)
+  expect run_handlers(edit process, id) == [(11, 2), (11, 1)]
+}
+
+test "a fault goes ahead of a kill, which the next step takes" {
+  var process = handling([11], Handler { ..plain_handler, mask: SignalSet.all() })
+  id = spawn(edit process)
+  _ = process.send(9)
+  expect process.report_fault(id, 11) == :entered_handler(none)
+  expect process.step(id) == :default_action(Delivery { signal: 9, value: 0 })
+}
+
+test "a fatal fault gives the first reason that applies, and leaves a call waiting" {
+  var process = handling([10, 11])
+  id = spawn(edit process, blocked: [4, 10], stack_size: 183)
+  process.begin_call(id, Call { address: 0x100 })
+  before = (process.registers(id), process.stack(id), process.mask(id), process.call(id))
+  expect process.report_fault(id, 4) == :fatal(:blocked)
+  expect process.report_fault(id, 10) == :fatal(:blocked)
+  expect process.report_fault(id, 5) == :fatal(:no_handler)
+  expect process.report_fault(id, 11) == :fatal(:no_room)
+  expect (process.registers(id), process.stack(id), process.mask(id), process.call(id)) == before
+
+  process.set_mask(id, SignalSet {})
+  expect not process.has_pending(id) and woken(edit process).is_empty()
+}
+
+fn fault_panics(signal: Int, thread: Int = 0) -> Bool {
+  handled = handling([11, 32])
+  sim.allow_panics(1)
+  tasks.isolated(() => {
+    var process = copy handled
+    _ = spawn(edit process)
+    _ = process.report_fault(ThreadId(thread), Signal(signal))
+  }) catch stop {
+    return stop.reason is :panic
+  }
+
+  false
+}
+
+test "a fault panics if its signal is outside 1 to 31" {
+  signal = each(0..=65)
+  expect fault_panics(signal) == (signal == 0 or signal >= 32)
+}
+
+test "a fault panics if its id isn't a thread's" { expect fault_panics(11, thread: 1) }
