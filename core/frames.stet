@@ -39,6 +39,9 @@ pub data Registers {
 // `base` is the address of the first byte. The stack grows down, toward it.
 pub data Stack { base: u64, bytes: List<u8> }
 
+// The address just past a stack's last byte, which may not fit in a u64.
+pub inline fn top_of(stack: Stack) -> i128 { i128(stack.base) + stack.bytes.size }
+
 // Returns the address for a frame just below the stack pointer, or none if there's no room there.
 pub inline fn address_below(stack: Stack, sp: u64) -> u64? {
   claim (result is not none) == stack.has_room_below(sp)
@@ -50,6 +53,19 @@ pub inline fn address_below(stack: Stack, sp: u64) -> u64? {
   address = (sp - size) & ~(alignment - 1)
   if address < stack.base or sp - stack.base > u64(stack.bytes.size) { return none }
   address
+}
+
+// The same, as if the stack pointer were at the stack's top. That may be 2^64, but no more.
+pub inline fn address_at_top(stack: Stack) -> u64? {
+  claim (result is not none) == stack.has_room_at_top()
+  claim if result is some(address) {
+    address + size <= stack.top() < address + size + 16 and fits(stack, address)
+  }
+
+  top = top_of(stack)
+  if top < size or top - 1 > u64.max_value() { return none }
+  address = u64(top - size) & ~(alignment - 1)
+  if address < stack.base { none } else { address }
 }
 
 // Starts to load the bytes that the next frame would cover. A wild sp only wastes the hint.
@@ -137,10 +153,14 @@ pub inline fn restore(stack: Stack, edit registers: Registers) -> SignalSet? {
 
 // The claims are written in terms of these definitions, which are never compiled.
 
+pub spec fn Stack.top(self) -> Int { @base + @bytes.size }
+
 // Whether sp is in the stack, with an aligned frame's worth of bytes below it.
 pub spec fn Stack.has_room_below(self, sp: Int) -> Bool {
   (@base + 15) / 16 * 16 + size <= sp <= @base + @bytes.size
 }
+
+pub spec fn Stack.has_room_at_top(self) -> Bool { @has_room_below(@top()) and @top() <= 1 << 64 }
 
 // The bytes that a frame at this address would cover.
 pub spec fn Stack.frame_at(self, address: Int) -> [u8]? {

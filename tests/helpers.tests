@@ -10,10 +10,14 @@ pub fn handling(handled: [Signal], handler: Handler = plain_handler) -> Process 
   process
 }
 
+pub fn stack_at(base: u64, size: Size = 512) -> Stack {
+  Stack { base, bytes: List.filled(size, u8(0)) }
+}
+
 pub fn spawn(edit process: Process, blocked: [Signal] = [], stack_size: Size = 1024) -> ThreadId {
   process.add_thread(
     Registers { general: [9; 16], pc: 0x104, sp: stack_base + u64(stack_size), flags: 1 },
-    Stack { base: stack_base, bytes: List.filled(stack_size, u8(0)) },
+    stack_at(stack_base, stack_size),
     SignalSet.of(blocked),
   )
 }
