@@ -31,12 +31,13 @@ const near_count = 8
 
 type Words { entry: u64 = 0, return_address: u64 = 0, mask: SignalSet = SignalSet {} }
 
-// `reentrant` and `restarting` mean something only for the signals in `handled`.
+// `reentrant`, `restarting` and `switching` mean something only for the signals in `handled`.
 pub type Actions {
   pub readonly ignored: SignalSet = SignalSet {},
   pub readonly handled: SignalSet = SignalSet {},
   reentrant: SignalSet = SignalSet {},
   restarting: SignalSet = SignalSet {},
+  switching: SignalSet = SignalSet {},
   near: [Words; near_count] = [Words {}; near_count],
   far: Box<[Words; last_signal - near_count]>,
 }
@@ -76,15 +77,23 @@ pub inline fn Actions.handler(self, signal: Signal) -> Handler {
   Handler { entry, return_address, mask, is_reentrant, restarts_calls: @restarting.has(signal) }
 }
 
+pub inline fn Actions.wants_alternate_stack(self, signal: Signal) -> Bool {
+  @handled.has(signal) and @switching.has(signal)
+}
+
 // Starts to load the first handlers, for a step that's likely to come soon.
 pub inline fn Actions.prefetch(self) {
   for at in 0..near_count by 2 { @near.prefetch(at + 1) }
 }
 
-pub fn Actions.set(edit self, signal: Signal, action: Action) {
+pub fn Actions.set(edit self, signal: Signal, action: Action, wants_alternate_stack: Bool = false) {
   claim if (old self).is_valid() { @is_valid() }
   claim @get(signal) == action
   claim every other: Signal { other == signal or @get(other) == (old self).get(other) }
+  claim @wants_alternate_stack(signal) == (action is :handle(_) and wants_alternate_stack)
+  claim every other: Signal {
+    other == signal or @wants_alternate_stack(other) == (old self).wants_alternate_stack(other)
+  }
 
   spec before = self
   position = @position(signal)
@@ -113,6 +122,7 @@ pub fn Actions.set(edit self, signal: Signal, action: Action) {
     @words(position) = Words { entry, return_address, mask }
     @reentrant = marked(@reentrant, signal, is_reentrant)
     @restarting = marked(@restarting, signal, restarts_calls)
+    @switching = marked(@switching, signal, wants_alternate_stack)
   }
 
   // A signal's own place depends only on the lower ones, so `get` finds the words just stored.

@@ -81,7 +81,7 @@ pub fn fits(stack: Stack, address: u64) -> Bool {
     and address - stack.base <= u64(stack.bytes.size - size)
 }
 
-// Writes a frame at an address that `address_below` gave.
+// Writes a frame at an address that `address_below` or `address_at_top` gave.
 pub inline fn save(
   edit stack: Stack,
   address: u64,

@@ -46,10 +46,12 @@ fn interrupt_a_call(edit process: Process, id: ThreadId) {
 fn lend_an_alternate_stack(edit process: Process, id: ThreadId) {
   stack = Stack { base: 0x5000, bytes: List.filled(512, u8(0)) }
   process.set_alternate_stack(id, stack)
-  process.registers(id).sp = 0x5100
+  process.set_action(11, process.action(40), wants_alternate_stack: true)
+  process.set_mask(id, SignalSet {})
+  if process.wants_alternate_stack(11) { _ = process.report_fault(id, 11) }
   Console.print("it's on the alternate stack: {process.is_on_alternate_stack(id)}")
   process.set_alternate_stack(id, stack) catch e { Console.print("{e}") }
-  process.registers(id).sp = 0x7200
+  process.return_from_handler(id)
   process.remove_alternate_stack(id)
   Console.print("the alternate stack is gone: {process.alternate_stack(id) is none}")
 }

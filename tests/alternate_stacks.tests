@@ -1,6 +1,6 @@
 // The ordinary stack is from 0x7000 to 0x7400.
-import signals { Process, Stack, StackRefusal, ThreadId }
-import ./helpers { handling, spawn, stack_at }
+import signals { BadFrame, Handler, NoRoomForFrame, Process, Stack, StackRefusal, ThreadId }
+import ./helpers { handling, plain_handler, spawn, stack_at }
 
 test "an alternate stack is given, edited in place, replaced and taken away" {
   var process = handling([])
@@ -85,4 +85,67 @@ test "one byte between the stacks is enough, and addresses don't wrap" {
   process.stack(id).base = u64.max_value() - 99
   expect refusal_of(edit process, id, stack_at(u64.max_value() - 511)) == :meets_ordinary
   expect refusal_of(edit process, id, stack_at(0)) is none
+}
+
+// Of the handlers of 10 and 11, only 11's asks for the alternate stack. The one thread is number 0.
+fn with_alternate_stack() -> Process {
+  var process = handling([10])
+  process.set_action(11, :handle(plain_handler), wants_alternate_stack: true)
+  process.set_alternate_stack(spawn(edit process), stack_at(0x5000))
+  process
+}
+
+test "only a handler that asks goes on the alternate stack, and each has to ask for itself" {
+  var process = with_alternate_stack()
+  id = ThreadId(0)
+  for (signal, frame) in [(10, 0x7340), (11, 0x5140)] {
+    _ = process.send(signal)
+    _ = process.step(id)
+    expect process.registers(id).sp == frame
+    process.return_from_handler(id)
+    expect process.registers(id).sp == 0x7400
+  }
+
+  expect process.wants_alternate_stack(11) and not process.wants_alternate_stack(10)
+  process.set_action(11, :handle(plain_handler))
+  expect not process.wants_alternate_stack(11)
+  process.set_action(11, :ignore, wants_alternate_stack: true)
+  expect not process.wants_alternate_stack(11)
+}
+
+test "a return reads only the stack that the thread is on" {
+  var process = with_alternate_stack()
+  id = ThreadId(0)
+  _ = process.report_fault(id, 11)
+
+  // The ordinary stack now has the same frame at the same address, and wins the tie.
+  process.stack(id) = process.alternate_stack(id) else panic("it has one")
+  process.stack(id).bytes[0x140] = 0
+  expect process.return_from_handler(id) fails BadFrame { address: 0x5140 }
+  process.stack(id).base = 0x7000
+  expect process.return_from_handler(id) succeeds
+}
+
+test "an alternate stack that the kernel has spoiled has no room, and the other isn't tried" {
+  var process = with_alternate_stack()
+  id = ThreadId(0)
+  spoiled = each(stack_at(0x5000, 183), stack_at(0, 0), stack_at(u64.max_value() - 510))
+  if edit process.alternate_stack(id) is some(stack) { stack = spoiled }
+  expect process.report_fault(id, 11) == :fatal(:no_room)
+  _ = process.send(11)
+  expect process.step(id) fails NoRoomForFrame { signal: 11 }
+}
+
+test "a signal that has no room holds up a higher one that would fit on the alternate stack" {
+  var process = with_alternate_stack()
+  id = ThreadId(0)
+  process.registers(id).sp = 0x7010
+  for signal in [11, 10] { _ = process.send(signal) }
+  expect process.step(id) fails NoRoomForFrame { signal: 10 }
+}
+
+// The pattern stops compiling if Handler gains a field, and so would a kernel that has one like it.
+test "a kernel can take a handler apart by its five fields" {
+  Handler { entry, return_address: _, mask: _, is_reentrant: _, restarts_calls: _ } = plain_handler
+  expect entry == 0x500
 }
