@@ -6,7 +6,7 @@ import signals {
   ThreadId,
 }
 import ./helpers { woken }
-import ./model { Model, PlainThread, Waiting }
+import ./model { Model, PlainThread, Waiting, top }
 
 // There are few, so that they meet often. They include the ends of both kinds, and a kill.
 const usual_signals: List<Signal> = [1, 9, 31, 32, 40, 64]
@@ -18,6 +18,7 @@ type World {
   signals_in_play: List<Signal>,
   max_threads: Int,
   is_hostile: Bool,
+  has_alternates: Bool,
 }
 
 fn World.one_in(edit self, n: Int) -> Bool { @rng.below(n) == 0 }
@@ -50,6 +51,28 @@ fn World.add_thread(edit self) {
   @model.set_mask(Int(id), blocked.map(signal => Int(signal)))
 }
 
+// The new stack may be too small, end near 2^64, or lie within a few bytes of the ordinary one.
+fn World.change_alternate_stack(edit self, id: ThreadId) {
+  ordinary = copy @process.stack(id)
+  size = if @one_in(3) { 176 + @rng.below(32) } else { 200 + @rng.below(1000) }
+  after_ordinary = u64.wrap(top(ordinary))
+  bases = [0, @word(), u64.wrap(-size), ordinary.base -% u64(size), after_ordinary]
+  base = bases[@rng.below(5)] +% u64.wrap(@rng.below(7) - 3)
+  wanted: Stack? = if @one_in(6) {
+    none
+  } else {
+    Stack { base, bytes: List.filled(size, u8(0xdd)) }
+  }
+
+  var refusal: signals.StackRefusal? = none
+  match wanted {
+    some(stack) => @process.set_alternate_stack(id, stack) catch e { refusal = e }
+    none => @process.remove_alternate_stack(id) catch e { refusal = e }
+  }
+
+  expect refusal == @model.thread(Int(id)).set_alternate(wanted)
+}
+
 fn World.set_action(edit self, signal: Signal) {
   handler = Handler {
     entry: @word(),
@@ -67,10 +90,11 @@ fn World.set_action(edit self, signal: Signal) {
     :handle(handler)
   }
 
-  if @model.set_action(signal, action) {
-    expect @process.set_action(signal, action) succeeds
+  wants_alternate = @one_in(2)
+  if @model.set_action(signal, action, wants_alternate) {
+    expect @process.set_action(signal, action, wants_alternate) succeeds
   } else {
-    expect @process.set_action(signal, action) fails signals.Uncatchable { .. }
+    expect @process.set_action(signal, action, wants_alternate) fails signals.Uncatchable { .. }
   }
 }
 
@@ -107,13 +131,22 @@ fn World.compute(edit self, id: ThreadId) {
   @model.thread(Int(id)).registers = registers
 }
 
-// Returns false, and writes nothing, unless all of the bytes are in the thread's stack.
+// Returns false, and writes nothing, unless all of the bytes are in one of the thread's stacks.
 fn World.store(edit self, id: ThreadId, address: u64, bytes: [u8]) -> Bool {
-  edit stack = @process.stack(id)
+  edit thread = @model.thread(Int(id))
+  if store_in(edit @process.stack(id), address, bytes) {
+    return store_in(edit thread.stack, address, bytes)
+  }
+
+  edit real = @process.alternate_stack(id) else return false
+  edit plain = thread.alternate else panic("the model has one too")
+  store_in(edit real, address, bytes) and store_in(edit plain, address, bytes)
+}
+
+fn store_in(edit stack: Stack, address: u64, bytes: [u8]) -> Bool {
   start = Size.of(address -% stack.base) else return false
   if start + bytes.size > stack.bytes.size { return false }
   stack.bytes[start..start + bytes.size].copy_from(bytes)
-  @model.thread(Int(id)).stack.bytes[start..start + bytes.size].copy_from(bytes)
   true
 }
 
@@ -124,7 +157,9 @@ fn World.set_sp(edit self, id: ThreadId, sp: u64) {
 
 // The thread edits a word of its frame, forges a frame, or points sp wherever it likes.
 fn World.misbehave(edit self, id: ThreadId) {
-  PlainThread { stack, saved, .. } = @model.thread(Int(id))
+  prefers_alternate = @one_in(2)
+  PlainThread { stack: ordinary, alternate, saved, .. } = @model.thread(Int(id))
+  stack = if alternate is some(other) and prefers_alternate { other } else { ordinary }
   near_stack = stack.base +% u64.wrap(@rng.below(stack.bytes.size + 64) - 32)
   match @rng.below(8) {
     0..=3 if saved.last() is some(newest) => {
@@ -174,7 +209,7 @@ fn World.move(edit self) {
   number = @rng.choice(ids) else return @send(none)
   id = ThreadId(number)
   is_running = @model.thread(number).call is none
-  match @rng.below(53) {
+  match @rng.below(if @has_alternates { 58 } else { 53 }) {
     0 => {
       @process.remove_thread(id)
       @model.remove_thread(number)
@@ -192,6 +227,7 @@ fn World.move(edit self) {
     26..=35 if is_running => @return_from_handler(id)
     36..=39 if is_running and @is_hostile => @misbehave(id)
     40..=42 => @fault(id)
+    53..=57 => @change_alternate_stack(id)
     else => expect (some(@process.step(id)) catch _ { none }) == @model.step(number)
   }
 }
@@ -213,7 +249,8 @@ fn World.compare(edit self, before: Model) {
     expect @process.has_thread(id) == @model.threads.has(number)
     thread = @model.threads.get(number) else continue
     expect @process.registers(id) == thread.registers and @process.call(id) == thread.call
-    expect @process.stack(id) == thread.stack
+    expect @process.stack(id) == thread.stack and @process.alternate_stack(id) == thread.alternate
+    expect @process.is_on_alternate_stack(id) == thread.is_on_alternate()
     expect @process.mask(id) == SignalSet.of(thread.blocked.map(signal => Signal(signal)))
 
     (ready, was_ready) = (@model.ready(number), before.ready(number))
@@ -238,15 +275,25 @@ data Setup {
   max_threads: Int = 5,
   max_capacity: Int = 11,
   is_hostile: Bool = false,
+  has_alternates: Bool = false,
 }
 
 fn play(seed: u32, setup: Setup, moves: Int) {
-  Setup { signals_in_play, uncatchable, max_threads, is_hostile, .. } = setup
+  Setup { signals_in_play, uncatchable, max_threads, is_hostile, has_alternates, .. } = setup
   var rng = random.new(seed)
   queue_capacity = rng.below(setup.max_capacity + 1)
   process = Process(u32(queue_capacity), SignalSet.of(uncatchable))
   model = Model { queue_capacity, uncatchable: Set.of(uncatchable.map(signal => Int(signal))) }
-  var world = World { rng, process, model, signals_in_play, max_threads, is_hostile }
+  var world = World {
+    rng,
+    process,
+    model,
+    signals_in_play,
+    max_threads,
+    is_hostile,
+    has_alternates,
+  }
+
   for signal in signals_in_play { world.set_action(signal) }
   for _ in 0..setup.starting_threads { world.add_thread() }
   for _ in 0..moves {
@@ -277,4 +324,9 @@ test "it agrees on any signals, whichever ordinary ones are uncatchable" (seed: 
 
 test "it agrees when threads edit or forge their frames, and set sp to anything" (seed: u32) {
   play(seed, Setup { starting_threads: 2, is_hostile: true }, moves: 400)
+}
+
+test "it agrees when threads have alternate stacks" (seed: u32, is_hostile: Bool) {
+  setup = Setup { starting_threads: 2, is_hostile, has_alternates: true }
+  play(seed, setup, moves: 400)
 }

@@ -1,7 +1,8 @@
 // A slow, plain version of the package, written from its rules. It keeps every waiting signal in
 // one list, and searches for everything.
 import signals {
-  Action, Call, CallOutcome, Delivery, Handler, Registers, Sent, Settled, Signal, Stack, Step,
+  Action, Call, CallOutcome, Delivery, Handler, Registers, Sent, Settled, Signal, Stack,
+  StackRefusal, Step,
 }
 
 // A thread's state is saved beside its stack as well as in it, so that a return through an
@@ -11,6 +12,7 @@ pub data Saved { registers: Registers, blocked: Set<Int>, frame: u64, bytes: Lis
 pub data PlainThread {
   registers: Registers,
   stack: Stack,
+  alternate: Stack? = none,
   blocked: Set<Int> = Set(),
   call: Call? = none,
   saved: List<Saved> = [],
@@ -24,12 +26,39 @@ pub data Model {
   uncatchable: Set<Int>,
   threads: Map<Int, PlainThread> = Map(),
   actions: Map<Int, Action> = Map(),
+  wants_alternate: Map<Int, Bool> = Map(),
   waiting: List<Waiting> = [],
   recipients: Map<Int, Int> = Map(),
   to_wake: List<Int> = [],
 }
 
 pub fn Model.thread(self, id: Int) -> edit PlainThread { @threads.get(id) else panic("no thread") }
+
+pub fn top(stack: Stack) -> i128 { i128(stack.base) + stack.bytes.size }
+
+pub fn PlainThread.is_on_alternate(self) -> Bool {
+  alternate = @alternate else return false
+  stacks = [(@stack.base, top(@stack), false), (alternate.base, top(alternate), true)]
+  candidates = stacks.filter(((_, end, _)) => end >= @registers.sp)
+  candidates.min_by(((base, _, _)) => base) is some((_, _, true))
+}
+
+pub fn PlainThread.current_stack(self) -> edit Stack {
+  if @is_on_alternate() { @alternate else panic("it's on it") } else { @stack }
+}
+
+// Takes the alternate stack away if `wanted` is none. Returns the refusal, if there is one.
+pub fn PlainThread.set_alternate(edit self, wanted: Stack?) -> StackRefusal? {
+  if @is_on_alternate() { return :in_use }
+  if wanted is some(stack) {
+    padding = (16 - stack.base % 16) % 16
+    if u64(stack.bytes.size) < padding + 184 or top(stack) > i128(1) << 64 { return :unusable }
+    if max(stack.base, @stack.base) <= min(top(stack), top(@stack)) { return :meets_ordinary }
+  }
+
+  @alternate = wanted
+  none
+}
 
 fn Model.action(self, signal: Int) -> Action { @actions.get(signal) else :default }
 
@@ -97,9 +126,10 @@ pub fn Model.remove_thread(edit self, id: Int) {
 }
 
 // Returns false if it's refused.
-pub fn Model.set_action(edit self, signal: Int, action: Action) -> Bool {
+pub fn Model.set_action(edit self, signal: Int, action: Action, wants_alternate: Bool) -> Bool {
   if @uncatchable.has(signal) { return action == :default }
   @actions[signal] = action
+  @wants_alternate[signal] = wants_alternate
   if action == :ignore { @waiting.retain(sent => sent.signal != signal) }
   @settle()
   true
@@ -136,7 +166,7 @@ pub fn Model.step(edit self, id: Int) -> Step? {
   step: Step = match @action(delivery.signal) {
     :default => :default_action(delivery)
     :ignore => :discarded(delivery)
-    :handle(handler) => try @thread(id).enter(handler, delivery, @uncatchable)
+    :handle(handler) => try @enter(id, handler, delivery)
   }
 
   _ = @waiting.remove(position)
@@ -147,20 +177,28 @@ pub fn Model.step(edit self, id: Int) -> Step? {
 pub fn Model.report_fault(edit self, id: Int, fault: Delivery) -> Settled {
   if not @accepts(id, fault.signal) { return :fatal(:blocked) }
   :handle(handler) = @action(fault.signal) else return :fatal(:no_handler)
-  step = @thread(id).enter(handler, fault, @uncatchable)
-  some(:entered_handler(_, outcome)) = step else return :fatal(:no_room)
+  some(:entered_handler(_, outcome)) = @enter(id, handler, fault) else return :fatal(:no_room)
   @settle()
   :entered_handler(outcome)
+}
+
+fn Model.enter(edit self, id: Int, handler: Handler, delivery: Delivery) -> Step? {
+  wants_alternate = @wants_alternate.get(delivery.signal) else panic("it has an action")
+  @thread(id).enter(handler, wants_alternate, delivery, @uncatchable)
 }
 
 fn PlainThread.enter(
   edit self,
   handler: Handler,
+  wants_alternate: Bool,
   delivery: Delivery,
   uncatchable: Set<Int>,
 ) -> Step? {
-  frame = (try @registers.sp.checked_sub(184)) / 16 * 16
-  if frame < @stack.base or @registers.sp - @stack.base > u64(@stack.bytes.size) { return none }
+  switches = wants_alternate and @alternate is not none and not @is_on_alternate()
+  edit stack = if switches { @alternate else panic("it has one") } else { @current_stack() }
+  sp = if switches { top(stack) } else { i128(@registers.sp) }
+  frame = (try u64.of(sp - 184)) / 16 * 16
+  if frame < stack.base or sp > top(stack) { return none }
 
   var resumed = @registers, outcome: CallOutcome? = none
   if @call.take() is some(call) {
@@ -174,8 +212,8 @@ fn PlainThread.enter(
   }
 
   bytes = frame_bytes(delivery, resumed, @blocked)
-  start = Int(frame - @stack.base)
-  @stack.bytes[start..start + 184].copy_from(bytes)
+  start = Int(frame - stack.base)
+  stack.bytes[start..start + 184].copy_from(bytes)
   @saved.push(Saved { registers: resumed, blocked: @blocked, frame, bytes })
   @registers.general[..3].copy_from([u64(delivery.signal), delivery.value, frame])
   @registers.general[15] = handler.return_address
@@ -199,8 +237,9 @@ fn frame_bytes(delivery: Delivery, registers: Registers, blocked: Set<Int>) -> L
 }
 
 fn PlainThread.frame_at_sp(self) -> [u8]? {
-  start = try Size.of(try @registers.sp.checked_sub(@stack.base))
-  bytes = try @stack.bytes.slice(start, start + 184)
+  stack = @current_stack()
+  start = try Size.of(try @registers.sp.checked_sub(stack.base))
+  bytes = try stack.bytes.slice(start, start + 184)
   if @registers.sp % 16 == 0 and bytes.starts_with("SIGFRAME") { bytes } else { none }
 }
 
