@@ -48,13 +48,16 @@ This prints `run from 2000` and `the call returns -4`. demo/main.stet is a toy k
 |-|-|
 | `add_thread`, `remove_thread`, `has_thread` | Manage threads. A removed thread's id is given out again. |
 | `registers(id)`, `stack(id)` | Lend a thread's registers or stack, to read or edit in place. |
-| `set_action`, `action` | A signal is handled, ignored, or at first left to the kernel (`:default`). |
+| `set_alternate_stack(id, stack)`, `remove_alternate_stack(id)` | Give a thread an alternate stack, replace it or take it away. A new thread has none. |
+| `alternate_stack(id)`, `is_on_alternate_stack(id)` | Lend that stack, if there is one, and say whether the thread is on it. |
+| `set_action`, `action`, `wants_alternate_stack` | A signal is handled, ignored, or at first left to the kernel (`:default`). |
 | `set_mask`, `mask` | The signals that a thread blocks. |
 | `send(signal, value)` | Sends to the process. The recipient is the lowest-numbered thread that doesn't block the signal, or else the first to unblock it. If the recipient blocks it or is removed, it's passed on. |
 | `send_to(id, signal, value)` | Sends to one thread. |
 | `next_to_wake()` | Names a thread that has been given a signal. After any change, ask until there are none. |
 | `has_pending(id)` | The check to make after every system call. |
 | `step(id)` | Takes one signal: uncatchable ones first, and then the lowest. Repeat it while `has_pending`. |
+| `report_fault(id, signal, value)` | Enters the fault's handler at once, or says why the fault is fatal. |
 | `return_from_handler(id)` | Restores the registers and mask from the frame at sp. |
 | `begin_call`, `finish_call`, `call` | Mark a wait that a handler may interrupt. Finish a call that has done part of its work before you step its thread, or a restart would repeat that part. |
 
@@ -62,12 +65,12 @@ Signals 1 to 31 are ordinary, and 32 to 64 are queued. 9 and 19 can't be blocked
 
 Queued signals keep the order in which their handlers start. **If the handler `is_reentrant`, a burst's handlers run newest first.** Stepping while `has_pending` nests each in the one before, so values 1, 2 and 3 run as 3, 2 and 1.
 
-Four things can fail, and each leaves the process as it was: a queued send beyond `queue_capacity` (`QueueFull`), a step whose frame doesn't fit (`NoRoomForFrame`), a return with no frame at sp (`BadFrame`), and an action for an uncatchable signal (`Uncatchable`). A thread can cause all four, so a kernel should catch them.
+Five things can fail, and each leaves the process as it was: a queued send beyond `queue_capacity` (`QueueFull`), a step whose frame doesn't fit (`NoRoomForFrame`), a return with no frame at sp (`BadFrame`), an action for an uncatchable signal (`Uncatchable`), and a change of alternate stack (`StackRefusal`). A thread can cause all five, so a kernel should catch them.
 
-A kernel's own mistakes panic: a signal outside 1 to 64, making a process with any of 32 to 64 uncatchable, an id that isn't a thread's, finishing a call that hasn't begun, or beginning a call or returning from a handler while the thread waits in a call. So check numbers from a thread with `Signal.of(n)`, `ThreadId.of(n)` and `has_thread(id)`. A `Process` has no lock of its own.
+A kernel's own mistakes panic: a signal outside 1 to 64, a fault's outside 1 to 31, making a process with any of 32 to 64 uncatchable, an id that isn't a thread's, finishing a call that hasn't begun, or beginning a call or returning from a handler while the thread waits in a call. So check numbers from a thread with `Signal.of(n)`, `ThreadId.of(n)` and `has_thread(id)`. A `Process` has no lock of its own.
 
 ## The machine
-A thread has 16 general registers, pc, sp and flags, all of 64 bits. Its stack grows down, and nothing below sp is preserved. A handler starts with the signal in r0, its value in r1, the frame's address in r2 and sp, and its `return_address` in r15.
+A thread has 16 general registers, pc, sp and flags, all of 64 bits. Its stacks grow down, and nothing below sp is preserved. A handler starts with the signal in r0, its value in r1, the frame's address in r2 and sp, and its `return_address` in r15.
 
 A frame is 184 bytes at a multiple of 16, laid out as at the top of core/frames.stet. A handler may edit it to change what's restored, so keep privileged state out of `Registers`.
 
@@ -79,7 +82,56 @@ When a handler interrupts a call, the call's `policy` decides. A restart puts pc
 | `:ask_handler` | restarts | fails | goes on waiting |
 | `:always_fail` | fails | fails | goes on waiting |
 
-There are no alternate stacks, job control, `sigsuspend` or `sigwait`.
+There's no job control, `sigsuspend` or `sigwait`.
+
+## Faults and the alternate stack
+Report a bad address or a stack overflow with `report_fault`, and not with a send. It enters the handler just as a step would, but ahead of everything pending, and takes no send. Or else it changes nothing and returns `:fatal` with the first reason that applies: `:blocked`, `:no_handler` (which covers an ignored signal) or `:no_room`. You may report one after a step has found no room. Afterward, ask `next_to_wake` and `has_pending` as after any other change.
+
+An overflow's handler needs another stack to run on:
+
+```stet
+import kernel/signals { Handler, Process, Registers, Stack }
+
+fn main() {
+  var process = Process(queue_capacity: 64)
+  handler = Handler { entry: 0x2000, return_address: 0x3000 }
+  process.set_action(11, :handle(handler), wants_alternate_stack: true)
+  stack = Stack { base: 0x7000, bytes: List.filled(512, u8(0)) }
+  thread = process.add_thread(Registers { pc: 0x1004, sp: 0x7200 }, stack)
+
+  // The thread asks for this stack, so a refusal mustn't end the kernel.
+  alternate = Stack { base: 0x5000, bytes: List.filled(512, u8(0)) }
+  process.set_alternate_stack(thread, alternate) catch e { Console.print("refused, as {e}") }
+
+  // The thread runs off the base of its stack, and tries to write at 0x6fe8.
+  process.registers(thread).sp = 0x6ff0
+  match process.report_fault(thread, 11, 0x6fe8) {
+    :entered_handler(_) => {
+      registers = process.registers(thread)
+      address = registers.general[signals.value_register]
+      Console.print("handle a fault at {address.hex(4)}, with sp {registers.sp.hex(4)}")
+    }
+    :fatal(reason) => Console.print("the process ends: {reason}")
+  }
+}
+```
+This prints `handle a fault at 6fe8, with sp 5140`.
+
+A handler asks for the alternate stack by that argument of `set_action`, which is false by default. It isn't part of the `Handler`, so **to save an action and put it back, save `wants_alternate_stack(signal)` too.**
+
+If the handler asks, and the thread has an alternate stack and isn't on it, the frame goes at that stack's top, and saves the true sp. Otherwise it goes below sp, on the stack that the thread is on. If it doesn't fit, the other stack isn't tried. That goes for sent signals and faults alike, and a return reads the stack that the thread is on.
+
+Only sp decides which that is, so a handler may jump out without returning. A thread is on the lowest of its stacks whose top (base plus size) is at or above sp, even if it has run off that stack's base, and on the ordinary one if there's no such stack. The limit of this is that **a wild sp is taken for an overflow of the stack above it.** If that's the alternate stack, no frame fits and a fault is fatal. And a thread that overflows one stack all the way into the other is taken to be on the other.
+
+A `StackRefusal` is the first of these that applies:
+
+| Refusal | When |
+|-|-|
+| `:in_use` | The thread is on the alternate stack that would be replaced or taken away. |
+| `:unusable` | The new stack can't hold an aligned frame, or its top is beyond 2^64. |
+| `:meets_ordinary` | It overlaps or touches the ordinary stack. |
+
+If you later move or resize either stack, keeping them apart is your job.
 
 ## Speed
 `has_pending` combines two words of one thread, with no loop. A send or a change of mask takes at most time that's logarithmic in the number of threads, with one exception. When a queued signal is sent to threads while it's also pending for the process, those sends are numbered, and at most one in 32,768 of them renumbers the rest and visits every thread. Setting a signal to `:ignore` visits every thread too.
@@ -114,35 +166,41 @@ These hold after any sequence of calls on a new process, whatever its threads pu
 
 **Repeats merge, and queued signals keep their values and order.**
 - A send is `:ignored` exactly when its signal is ignored and a thread that it could go to doesn't block it. Otherwise an ordinary one is `:merged` exactly when it's already pending for the same target, and a queued one fails exactly when `queue_capacity` are pending. None of those changes anything.
-- A step takes a signal exactly when `has_pending` says so, unless that signal has a handler and the stack has no room for its frame. It's one that the thread doesn't block: the lowest of the process's uncatchable set if there is one, and otherwise the lowest.
+- A step takes a signal exactly when `has_pending` says so, unless that signal has a handler whose frame doesn't fit where it should go. It's one that the thread doesn't block: the lowest of the process's uncatchable set if there is one, and otherwise the lowest.
 - It delivers the value of the oldest send that the thread could take, from its own queue or, if it's the recipient, the process's, however long those alternate. Of an ordinary signal, it takes the thread's own first. The clocks and stamps that keep this order always have room for another tick.
 
 **Handlers.**
-- A signal keeps the action that it was given, and a step follows that action.
+- A signal keeps the action that it was given, with its choice of stack, and a step follows that action.
 - A handler starts with the registers given under "The machine", and the others intact. Its frame shows the same signal and value. Its mask is the thread's, plus the handler's and its own signal unless it's reentrant, less the uncatchable ones.
-- Returning through an untouched frame restores the registers and the mask bit for bit, whatever happened in between.
-- Entering a handler changes no byte of the stack outside the new frame, which lies below sp.
+- Returning through an untouched frame restores the registers and the mask bit for bit, whatever happened in between. That's so for a step's frame and a fault's, on either stack, if the thread's stacks are apart both times.
+- Entering a handler changes no byte of either stack outside the new frame, and none at or above sp on the stack that the thread is on.
 - The frame of an interrupted call holds the restart or the failure that the table above gives, with every other register intact. A step that enters no handler leaves the call waiting.
-- Whatever is in the stack and the registers, a step or a return can't panic outside the 17 functions that proved.stet lists. Those keep the queues, the recipients and the wake list.
+- Whatever is in the stacks and the registers, a step, a fault or a return can't panic outside the 17 functions that proved.stet lists. Those keep the queues, the recipients and the wake list.
+
+**Faults and the alternate stack.**
+- A fault is fatal exactly when one of the three reasons applies. It gives the first, and changes nothing. Otherwise its handler starts, with the frame, registers, mask and outcome that a step would give it. Either way, the pending sends stay as they were.
+- Which stack a thread is on, where a frame goes, and which stack a return reads are as given above.
+- A change of alternate stack is refused exactly as the table says, and then changes nothing. Otherwise it changes that stack, and no registers, wait or other stack. No stack that a thread asks for can make it panic.
+- A thread's stacks stay apart, unless the kernel edits them in place.
 
 **Other rules.**
-- No thread ever blocks an uncatchable signal, even by forging a frame, and none is ever ignored or handled. A send of one never fails, whatever is queued. Once one is sent to a thread, its next step hands the kernel an uncatchable signal, whatever its stack and sp.
-- A call changes no mask, registers, stack or wait but those of the thread that it's about. A thread goes only when it's named to `remove_thread`. Sending, waking, and setting a mask or an action change no registers, stack or wait at all.
-- A new thread has the registers and stack that it was given. Beginning a call changes neither, finishing one only puts its result in r0, and a return leaves the stack as it is.
+- No thread ever blocks an uncatchable signal, even by forging a frame, and none is ever ignored or handled. A send of one never fails, whatever is queued. Once one is sent to a thread, its next step hands the kernel an uncatchable signal, whatever its stacks and sp.
+- A call changes no mask, registers, stacks or wait but those of the thread that it's about. A thread goes only when it's named to `remove_thread`. Sending, waking, and setting a mask or an action change no registers, stacks or wait at all.
+- A new thread has the registers and stack that it was given, and no alternate stack. Beginning a call changes none of those, finishing one only puts its result in r0, and a return leaves the stacks as they are.
 - A send, a step, a return or a change of action that fails changes nothing. `NoRoomForFrame` names the signal that was due, and `BadFrame` gives sp.
-- Checking, sending, waking, stepping, returning, beginning or finishing a call, and setting a mask or an action never allocate.
-- Those calls come to an end, apart from `send_to`, and so does adding or removing a thread.
+- Checking, sending, waking, stepping, reporting a fault, returning, beginning or finishing a call, and setting a mask or an action never allocate.
+- Those calls come to an end, apart from `send_to`, and so does adding or removing a thread or an alternate stack.
 
 ## What's checked at run time
-Nothing proves that those 17 functions don't panic, or that the other calls don't. The 17 read no registers and no stack, but no claim holds them to that. Indexes into the queues and the tables, the range of a stamp as it's stored, and a kernel's own mistakes are all checked as the code runs.
+Nothing proves that those 17 functions don't panic, or that the other calls don't, apart from a change of alternate stack. The 17 read no registers and no stack, but no claim holds them to that. Indexes into the queues and the tables, the range of a stamp as it's stored, and a kernel's own mistakes are all checked as the code runs.
 
 ## What's only tested
-- The order among threads that one call wakes, and that a frame's words are at the offsets that core/frames.stet draws. So is that `send_to` ends when it renumbers, and that none of the checks above fails unless the kernel has made a mistake. These are compared with a plain model over random histories (tests/histories.tests). Those have up to 20 threads, any signals, up to three ordinary ones uncatchable, stacks at any base, edited and forged frames, and wild stack pointers. They're too short to renumber, so tests/scale.tests does that among six threads with random queues.
-- That `Process` accepts each of 1 to 31 as uncatchable, and the empty set (tests/actions.tests).
+- The order among threads that one call wakes, and that a frame's words are at the offsets that core/frames.stet draws. So is that `send_to` ends when it renumbers, and that none of the checks above fails unless the kernel has made a mistake. These are compared with a plain model over random histories (tests/histories.tests). Those have up to 20 threads, any signals, up to three ordinary ones uncatchable, ordinary and alternate stacks at any base, faults, edited and forged frames, and wild stack pointers. They're too short to renumber, so tests/scale.tests does that among six threads with random queues.
+- That `Process` accepts each of 1 to 31 as uncatchable, and the empty set (tests/actions.tests). So is that a fault may be any of those, and panics otherwise (tests/faults.tests).
 - That `has_pending` takes a few word operations. test/has_pending.sh reads its machine code, and fails on a loop, a call or more than 24 instructions. Other speeds are only measured.
-- That a new program can add the package, prove its claims and be released with it. slow/as_a_user.sh does that with no saved proof and no cache, for the example above and for a program that makes every public call.
+- That a new program can add the package, prove its claims and be released with it. slow/as_a_user.sh does that with no saved proof and no cache, for the two examples above and for a program that makes every public call.
 
 ## Changing the package
 Run `stet prove --thorough`, and then `stet test --thorough --scripts`. Those use the proofs in proofs/found, which a kernel builder doesn't get, so they can pass when no kernel could use the package.
 
-So **run `slow/as_a_user.sh` too, before you hand on any change to the package's code, claims or proofs, to the example above, or to the version of Stet.** It takes a minute or two on four cores. If it finds a claim that isn't proved, give that claim a step, with a comment so that `stet prove --prune` keeps it.
+So **run `slow/as_a_user.sh` too, before you hand on any change to the package's code, claims or proofs, to the examples above, or to the version of Stet.** It takes about two minutes on four cores. If it finds a claim that isn't proved, give that claim a step, with a comment so that `stet prove --prune` keeps it.

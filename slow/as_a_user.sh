@@ -39,6 +39,14 @@ release_prints() {
   }
 }
 
+# Prints the README's Nth example.
+readme_example() {
+  awk -v wanted="$1" '
+    /^```/ { is_wanted = ($0 == "```stet" && ++count == wanted); next }
+    is_wanted
+  ' "$package/README.md"
+}
+
 # A call that's added to the package has to be added to every_call.stet.
 for name in $(cat "$package/signals.stet" "$package"/core/*.stet |
   sed -nE 's/^pub (inline |simd )?fn (Process|SignalSet|Call)\.([a-z_0-9]+).*/\3/p'); do
@@ -58,10 +66,15 @@ cp -Rp "$folder/user" "$folder/just_added"
 
 run stet prove deps
 
-echo "README.md's example:"
+echo "README.md's first example:"
 start_over
-sed -n '/^```stet$/,/^```$/p' "$package/README.md" | grep -v '^```' > src/main.stet
+readme_example 1 > src/main.stet
 release_prints 'run from 2000' 'the call returns -4'
+
+echo "README.md's example of an overflow:"
+start_over
+readme_example 2 > src/main.stet
+release_prints 'handle a fault at 6fe8, with sp 5140'
 
 echo "A program that makes every call:"
 start_over
