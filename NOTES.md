@@ -4,16 +4,18 @@
 None.
 
 ## Rules that must always hold
-1. A thread never gets a signal that it blocks.
+1. A thread never gets a signal that it blocks. While it's in a wait that has a mask, that mask alone says what it blocks.
 2. No signal is lost or left stranded. It waits while it's blocked, and once an eligible thread unblocks it, exactly one thread gets it.
 3. Repeats of an ordinary signal merge. Queued signals arrive once each, with their values, and those of one signal to one target in the order they were sent.
-4. Returning through an untouched frame restores the registers and the mask bit for bit, however deeply handlers nest, and across both stacks.
+4. Returning through an untouched frame restores the registers and the mask bit for bit, however deeply handlers nest, and across both stacks. If the handler interrupted a wait that had a mask, it's the thread's own mask that's restored.
 5. Entering a handler changes no byte of either stack outside the new frame, and none at or above sp on the stack that the thread is on. Nothing that a thread puts in its stacks or registers, and no alternate stack that it asks for, can crash the kernel.
 6. An interrupted call either restarts with its arguments intact or fails, as the call and the handler ask.
 7. Checking for pending signals takes a few word operations, however many threads and signals there are.
 8. A send of an uncatchable signal is never refused, whatever the threads have queued. So only signals 1 to 31 may be uncatchable.
 9. A new program can add the package, prove its claims and be released with it, with no step that README.md doesn't give.
 10. A fault is never lost or put off: either its handler starts, with the thread's state at the fault in its frame, or the kernel is told that it's fatal. It's never pending, and neither merges with nor uses up any send.
+11. After a wait that had a mask, the thread's own mask comes back bit for bit, when the call finishes or when the handler that interrupted it returns through an untouched frame.
+12. A thread never sleeps through a signal that's sent to it and that the wait's mask lets in, whether that came before the wait or during it.
 
 ## Other rules
 - Order is kept for one signal and one target. Between the process's sends and a thread's, it's kept only while that thread is the recipient.
@@ -27,7 +29,7 @@ None.
 - A signal that's ignored is dropped as it's sent, unless it's blocked. Then it waits, and gets the action that it has when it's taken.
 - Setting a signal to be ignored discards every pending send of it, blocked or not.
 - Removing a thread discards the signals that were sent to it in particular. `has_pending` is false for its id.
-- A mask that names an uncatchable signal is accepted, without that signal.
+- A mask that names an uncatchable signal is accepted, without that signal. That goes for a wait's mask too.
 - `queue_capacity` is shared by the process and all its threads. Ordinary signals don't count toward it.
 - Of nested handlers, only the one that interrupted a call decides whether it restarts.
 - Threads are woken in the order they joined the wake list. One that's already in it keeps its place.
@@ -37,3 +39,6 @@ None.
 - A new alternate stack is accepted even if sp is already in it, or would count as its overflow. Only the one that it replaces is in use.
 - If the kernel edits the alternate stack so that it can't hold a frame, or its top is beyond 2^64, a handler that asks for it has no room. The ordinary stack isn't tried.
 - If the kernel makes the stacks overlap, the lower is the one with the lower top, and the ordinary one in a tie.
+- A wait's mask holds back one of the process's signals only if every other thread blocks it too. Otherwise it goes to one that doesn't, and stays there when the wait is over. Nor does a wait take a signal from another recipient.
+- If a call finishes before a step takes a signal that only its wait let in, that signal is blocked again. It stays pending, and if it's the process's, it's passed on.
+- During a wait that has a mask, that mask decides whether a fault is fatal for being blocked, and whether an ignored signal is dropped as it's sent.
