@@ -4,8 +4,9 @@
 import ./calls { Call }
 import ./sets { SignalSet }
 
-// A removed thread keeps its slot, with everything blocked and nothing pending.
-pub type Activity = running | waiting(Call) | removed
+// A removed thread keeps its slot, with everything blocked and nothing pending. The Bool says
+// whether the wait has a mask of its own, which is then the one in the status.
+pub type Activity = running | waiting(Call, Bool) | removed
 
 // A thread's place in the wake list.
 pub type Link = unlisted | last | before(u32)
