@@ -1,0 +1,103 @@
+// Where a wait's mask meets the other rules. The owner's own cases are in wait_mask_cases.tests.
+import signals { Call, CallPolicy, Delivery, Handler, SignalSet }
+import ./helpers { handling, plain_handler, run_handlers, spawn, stack_at, woken }
+
+const read_call = Call { address: 0x100 }
+
+test "the thread's own mask comes back, however the wait ends" (own: SignalSet, mask: SignalSet) {
+  var process = handling([10], Handler { ..plain_handler, restarts_calls: each(false, true) })
+  id = spawn(edit process)
+  process.set_mask(id, own)
+  before = process.mask(id)
+  process.begin_call(id, Call { ..read_call, policy: each(CallPolicy.all) }, mask.minus(10))
+  if each(false, true) {
+    process.finish_call(id, 0)
+  } else {
+    _ = process.send_to(id, 10)
+    expect run_handlers(edit process, id) == [(10, 0)]
+  }
+
+  expect process.mask(id) == before
+}
+
+test "a wait can't block an uncatchable signal" {
+  var process = handling([])
+  id = spawn(edit process)
+  process.begin_call(id, read_call, mask: SignalSet.all())
+  expect process.mask(id) == SignalSet.all().difference(signals.kill_and_stop)
+  _ = process.send(9)
+  expect woken(edit process) == [id]
+  expect process.step(id) == :default_action(Delivery { signal: 9, value: 0 })
+}
+
+test "a signal that the wait blocks is held until the handler that ended it has returned" {
+  var process = handling([10, 12])
+  id = spawn(edit process)
+  process.begin_call(id, read_call, mask: SignalSet.of([10]))
+  _ = if each(false, true) { process.send(10) } else { process.send_to(id, 10) }
+  _ = process.send(12)
+  expect process.step(id) is :entered_handler(Delivery { signal: 12, .. }, some(:failed))
+  expect woken(edit process).is_empty() and not process.has_pending(id)
+  process.return_from_handler(id)
+  expect woken(edit process) == [id] and run_handlers(edit process, id) == [(10, 0)]
+}
+
+test "the process's signal goes to another thread if the wait blocks it, and stays there" {
+  var process = handling([10])
+  (waiter, other) = (spawn(edit process), spawn(edit process))
+  _ = process.send(10)
+  process.begin_call(waiter, read_call, mask: SignalSet.of([10]))
+  expect woken(edit process) == [other]
+  process.finish_call(waiter, 0)
+  process.begin_call(waiter, read_call, mask: SignalSet {})
+  expect not process.has_pending(waiter) and run_handlers(edit process, other) == [(10, 0)]
+}
+
+test "a signal that only the wait let in is passed on, if the call finishes first" {
+  var process = handling([40])
+  ids = [spawn(edit process, blocked: [40]), spawn(edit process, blocked: [40])]
+  for id in ids { process.begin_call(id, read_call, mask: SignalSet {}) }
+  _ = process.send(40, 5)
+  expect woken(edit process) == [ids[0]]
+  process.finish_call(ids[0], 0)
+  expect woken(edit process) == [ids[1]] and not process.has_pending(ids[0])
+  expect run_handlers(edit process, ids[1]) == [(40, 5)]
+}
+
+test "the wait's mask decides about faults and ignored signals" {
+  var process = handling([11])
+  for signal in [10, 12] { process.set_action(signal, :ignore) }
+  id = spawn(edit process, blocked: [10])
+  _ = process.send_to(id, 10)
+  process.begin_call(id, read_call, mask: SignalSet.of([11, 12]))
+  expect process.report_fault(id, 11) == :fatal(:blocked)
+  expect process.step(id) == :discarded(Delivery { signal: 10, value: 0 })
+  expect process.send_to(id, 10) == :ignored and process.send_to(id, 12) == :added
+  expect process.call(id) == read_call and process.mask(id) == SignalSet.of([11, 12])
+}
+
+test "a handler may wait with a mask too, on either stack" {
+  var process = handling([10])
+  process.set_action(12, :handle(plain_handler), wants_alternate_stack: each(false, true))
+  id = spawn(edit process, blocked: [10, 12])
+  process.set_alternate_stack(id, stack_at(0x5000))
+  for signal in [10, 12] { _ = process.send(signal) }
+  process.begin_call(id, read_call, mask: SignalSet.of([12, 13]))
+  _ = process.step(id)
+  process.begin_call(id, read_call, mask: SignalSet {})
+  expect run_handlers(edit process, id) == [(12, 0)]
+  expect process.mask(id) == SignalSet.of([10, 12, 13])
+  process.return_from_handler(id)
+  expect process.mask(id) == SignalSet.of([10, 12])
+}
+
+test "a thread that's removed as it waits leaves no mask to the next with its id" {
+  var process = handling([])
+  id = spawn(edit process, blocked: [10])
+  process.begin_call(id, read_call, mask: SignalSet {})
+  process.remove_thread(id)
+  expect spawn(edit process, blocked: [12]) == id
+  process.begin_call(id, read_call)
+  process.finish_call(id, 0)
+  expect process.mask(id) == SignalSet.of([12])
+}
