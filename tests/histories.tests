@@ -19,6 +19,7 @@ type World {
   max_threads: Int,
   is_hostile: Bool,
   has_alternates: Bool,
+  has_wait_masks: Bool,
 }
 
 fn World.one_in(edit self, n: Int) -> Bool { @rng.below(n) == 0 }
@@ -179,13 +180,13 @@ fn World.misbehave(edit self, id: ThreadId) {
 fn World.begin_or_finish_call(edit self, id: ThreadId) {
   word = @word()
   call = Call { address: word, policy: CallPolicy.all[@rng.below(3)] }
-  edit thread = @model.thread(Int(id))
-  if thread.call.take() is none {
-    @process.begin_call(id, call)
-    @model.begin_call(Int(id), call)
+  if @model.thread(Int(id)).call is none {
+    blocked: List<Signal>? = if @has_wait_masks and not @one_in(4) { @mask() } else { none }
+    @process.begin_call(id, call, blocked.map(named => SignalSet.of(named)))
+    @model.begin_call(Int(id), call, blocked.map(named => named.map(signal => Int(signal))))
   } else {
     @process.finish_call(id, word)
-    thread.registers.general[0] = word
+    @model.finish_call(Int(id), word)
   }
 }
 
@@ -276,6 +277,7 @@ data Setup {
   max_capacity: Int = 11,
   is_hostile: Bool = false,
   has_alternates: Bool = false,
+  has_wait_masks: Bool = false,
 }
 
 fn play(seed: u32, setup: Setup, moves: Int) {
@@ -292,6 +294,7 @@ fn play(seed: u32, setup: Setup, moves: Int) {
     max_threads,
     is_hostile,
     has_alternates,
+    has_wait_masks: setup.has_wait_masks,
   }
 
   for signal in signals_in_play { world.set_action(signal) }
@@ -329,4 +332,13 @@ test "it agrees when threads edit or forge their frames, and set sp to anything"
 test "it agrees when threads have alternate stacks" (seed: u32, is_hostile: Bool) {
   setup = Setup { starting_threads: 2, is_hostile, has_alternates: true }
   play(seed, setup, moves: 400)
+}
+
+test "it agrees when waits have masks of their own" (seed: u32, is_hostile: Bool) {
+  setup = Setup { starting_threads: 2, is_hostile, has_alternates: true, has_wait_masks: true }
+  play(seed, setup, moves: 400)
+}
+
+test "it agrees when a crowd's waits have masks" (seed: u32) {
+  play(seed, Setup { starting_threads: 14, max_threads: 20, has_wait_masks: true }, moves: 200)
 }

@@ -15,6 +15,7 @@ pub data PlainThread {
   alternate: Stack? = none,
   blocked: Set<Int> = Set(),
   call: Call? = none,
+  blocked_before_wait: Set<Int>? = none,
   saved: List<Saved> = [],
 }
 
@@ -105,9 +106,21 @@ pub fn Model.set_mask(edit self, id: Int, blocked: [Int]) {
   @settle()
 }
 
-pub fn Model.begin_call(edit self, id: Int, call: Call) {
+pub fn Model.begin_call(edit self, id: Int, call: Call, blocked: List<Int>?) {
   @thread(id).call = call
+  if blocked is some(signals) {
+    @thread(id).blocked_before_wait = @thread(id).blocked
+    @set_mask(id, signals)
+  }
+
   if not @ready(id).is_empty() { @to_wake.push_unique(id) }
+}
+
+pub fn Model.finish_call(edit self, id: Int, returned: u64) {
+  edit thread = @thread(id)
+  thread.call = none
+  thread.registers.general[0] = returned
+  if thread.blocked_before_wait.take() is some(own) { @set_mask(id, own.keys()) }
 }
 
 pub fn Model.next_to_wake(edit self) -> Int? {
@@ -211,10 +224,11 @@ fn PlainThread.enter(
     }
   }
 
-  bytes = frame_bytes(delivery, resumed, @blocked)
+  own = @blocked_before_wait.take() else @blocked
+  bytes = frame_bytes(delivery, resumed, own)
   start = Int(frame - stack.base)
   stack.bytes[start..start + 184].copy_from(bytes)
-  @saved.push(Saved { registers: resumed, blocked: @blocked, frame, bytes })
+  @saved.push(Saved { registers: resumed, blocked: own, frame, bytes })
   @registers.general[..3].copy_from([u64(delivery.signal), delivery.value, frame])
   @registers.general[15] = handler.return_address
   @registers.pc = handler.entry
