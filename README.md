@@ -51,7 +51,7 @@ This prints `run from 2000` and `the call returns -4`. demo/main.stet is a toy k
 | `set_alternate_stack(id, stack)`, `remove_alternate_stack(id)` | Give a thread an alternate stack, replace it or take it away. A new thread has none. |
 | `alternate_stack(id)`, `is_on_alternate_stack(id)` | Lend that stack, if there is one, and say whether the thread is on it. |
 | `set_action`, `action`, `wants_alternate_stack` | A signal is handled, ignored, or at first left to the kernel (`:default`). |
-| `set_mask`, `mask` | The signals that a thread blocks. |
+| `set_mask`, `mask` | The signals that a thread blocks. During a wait that has a mask, they set and read the wait's. |
 | `send(signal, value)` | Sends to the process. The recipient is the lowest-numbered thread that doesn't block the signal, or else the first to unblock it. If the recipient blocks it or is removed, it's passed on. |
 | `send_to(id, signal, value)` | Sends to one thread. |
 | `next_to_wake()` | Names a thread that has been given a signal. After any change, ask until there are none. |
@@ -59,7 +59,7 @@ This prints `run from 2000` and `the call returns -4`. demo/main.stet is a toy k
 | `step(id)` | Takes one signal: uncatchable ones first, and then the lowest. Repeat it while `has_pending`. |
 | `report_fault(id, signal, value)` | Enters the fault's handler at once, or says why the fault is fatal. |
 | `return_from_handler(id)` | Restores the registers and mask from the frame at sp. |
-| `begin_call`, `finish_call`, `call` | Mark a wait that a handler may interrupt. Finish a call that has done part of its work before you step its thread, or a restart would repeat that part. |
+| `begin_call`, `finish_call`, `call` | Mark a wait that a handler may interrupt, which may have a mask of its own. Finish a call that has done part of its work before you step its thread, or a restart would repeat that part. |
 
 Signals 1 to 31 are ordinary, and 32 to 64 are queued. 9 and 19 can't be blocked, ignored or handled, unless you pass `Process` another `uncatchable` set. That may be empty, and may name only ordinary signals.
 
@@ -82,7 +82,7 @@ When a handler interrupts a call, the call's `policy` decides. A restart puts pc
 | `:ask_handler` | restarts | fails | goes on waiting |
 | `:always_fail` | fails | fails | goes on waiting |
 
-There's no job control, `sigsuspend` or `sigwait`.
+There's no job control or `sigwait`.
 
 ## Faults and the alternate stack
 Report a bad address or a stack overflow with `report_fault`, and not with a send. It enters the handler just as a step would, but ahead of everything pending, and takes no send. Or else it changes nothing and returns `:fatal` with the first reason that applies: `:blocked`, `:no_handler` (which covers an ignored signal) or `:no_room`. You may report one after a step has found no room. Afterward, ask `next_to_wake` and `has_pending` as after any other change.
@@ -133,8 +133,48 @@ A `StackRefusal` is the first of these that applies:
 
 If you later move or resize either stack, keeping them apart is your job.
 
+## A wait with a mask of its own
+For `sigsuspend`, pass the mask to `begin_call`, with the policy `:always_fail`, and never finish the call. Let the thread sleep until `next_to_wake` names it, which may be at once, and then step it. If `call(id)` shows that it's still waiting, it goes back to sleep.
+
+```stet
+import kernel/signals { Call, Handler, Process, Registers, SignalSet, Stack }
+
+fn main() {
+  var process = Process(queue_capacity: 64)
+  process.set_action(10, :handle(Handler { entry: 0x2000, return_address: 0x3000 }))
+  stack = Stack { base: 0x7000, bytes: List.filled(512, u8(0)) }
+  thread = process.add_thread(Registers { pc: 0x1004, sp: 0x7200 }, stack, SignalSet.of([10]))
+
+  // The signal comes while the thread works with it blocked. Then the thread calls sigsuspend.
+  _ = process.send(10)
+  process.begin_call(thread, Call { address: 0x1000, policy: :always_fail }, mask: SignalSet {})
+
+  {
+    while process.next_to_wake() is some(id) {
+      while process.has_pending(id) {
+        if process.step(id) is :default_action(taken) { Console.print("act on {taken.signal}") }
+      }
+    }
+
+    // A handler has ended the wait, and returns once it has run.
+    if process.call(thread) is none { process.return_from_handler(thread) }
+  } catch e {
+    Console.print("the process ends, as {e}")
+    return
+  }
+
+  returned = Int.wrap(process.registers(thread).general[0])
+  Console.print("sigsuspend returns {returned}, with 10 blocked: {process.mask(thread).has(10)}")
+}
+```
+This prints `sigsuspend returns -4, with 10 blocked: true`. For `pselect`, do the same, but call `finish_call` when a descriptor is ready or the time is up. A mask works with any policy. **An empty mask lets everything in,** while giving none leaves the thread's own in force.
+
+The wait's mask replaces the thread's for as long as the call waits, even after a step that enters no handler or a fatal fault. `set_mask` then changes only the wait's. The thread's own comes back in one of two ways:
+- `finish_call` puts it back. That may let in a signal that the wait held, or pass one of the process's to another thread, so **ask `next_to_wake` and `has_pending` after finishing such a call.**
+- A handler that interrupts the wait, for a sent signal or a fault, builds its mask on the wait's. Its frame holds the thread's own, which comes back as it returns. If the call restarts, give the mask again.
+
 ## Speed
-`has_pending` combines two words of one thread, with no loop. A send or a change of mask takes at most time that's logarithmic in the number of threads, with one exception. When a queued signal is sent to threads while it's also pending for the process, those sends are numbered, and at most one in 32,768 of them renumbers the rest and visits every thread. Setting a signal to `:ignore` visits every thread too.
+`has_pending` combines two words of one thread, with no loop. A send or a change of mask, including one at the start or end of a wait, takes at most time that's logarithmic in the number of threads, with one exception. When a queued signal is sent to threads while it's also pending for the process, those sends are numbered, and at most one in 32,768 of them renumbers the rest and visits every thread. Setting a signal to `:ignore` visits every thread too.
 
 bench/kernel.stet is a kernel's ordinary run of 200 million system calls, each followed by a check. One in ten waits, one in fifty changes its mask, and one in a hundred is sent signals. Build it with `stet build bench/kernel.stet -o tmp/kernel`, and run `tmp/kernel 2000 4 200000000`. These times are from one noisy x86-64 core, and about 1.0 s of each is the benchmark's own random choices.
 
@@ -171,8 +211,8 @@ These hold after any sequence of calls on a new process, whatever its threads pu
 
 **Handlers.**
 - A signal keeps the action that it was given, with its choice of stack, and a step follows that action.
-- A handler starts with the registers given under "The machine", and the others intact. Its frame shows the same signal and value. Its mask is the thread's, plus the handler's and its own signal unless it's reentrant, less the uncatchable ones.
-- Returning through an untouched frame restores the registers and the mask bit for bit, whatever happened in between. That's so for a step's frame and a fault's, on either stack, if the thread's stacks are apart both times.
+- A handler starts with the registers given under "The machine", and the others intact. Its frame shows the same signal and value. Its mask is the one that was in force, plus the handler's and its own signal unless it's reentrant, less the uncatchable ones.
+- Returning through an untouched frame restores the registers and the thread's own mask bit for bit, whatever happened in between. That's so for a step's frame and a fault's, on either stack, if the thread's stacks are apart both times.
 - Entering a handler changes no byte of either stack outside the new frame, and none at or above sp on the stack that the thread is on.
 - The frame of an interrupted call holds the restart or the failure that the table above gives, with every other register intact. A step that enters no handler leaves the call waiting.
 - Whatever is in the stacks and the registers, a step, a fault or a return can't panic outside the 17 functions that proved.stet lists. Those keep the queues, the recipients and the wake list.
@@ -182,6 +222,11 @@ These hold after any sequence of calls on a new process, whatever its threads pu
 - Which stack a thread is on, where a frame goes, and which stack a return reads are as given above.
 - A change of alternate stack is refused exactly as the table says, and then changes nothing. Otherwise it changes that stack, and no registers, wait or other stack. No stack that a thread asks for can make it panic.
 - A thread's stacks stay apart, unless the kernel edits them in place.
+
+**A wait's mask.**
+- A mask that's given to `begin_call` is in force from then on, less the uncatchable signals, so the rules above apply to it. While the call waits, only `set_mask` changes it. If none is given, neither beginning nor finishing the call changes the mask.
+- The thread's own mask is kept for as long as the call waits. It comes back bit for bit when the call finishes, or when the handler that interrupted it returns through an untouched frame.
+- If a signal is sent to a thread just before or after it begins a wait whose mask lets that in, `next_to_wake` names the thread, unless the send failed or was `:ignored`. With other calls in between, the rules above about the wake list apply.
 
 **Other rules.**
 - No thread ever blocks an uncatchable signal, even by forging a frame, and none is ever ignored or handled. A send of one never fails, whatever is queued. Once one is sent to a thread, its next step hands the kernel an uncatchable signal, whatever its stacks and sp.
@@ -195,10 +240,10 @@ These hold after any sequence of calls on a new process, whatever its threads pu
 Nothing proves that those 17 functions don't panic, or that the other calls don't, apart from a change of alternate stack. The 17 read no registers and no stack, but no claim holds them to that. Indexes into the queues and the tables, the range of a stamp as it's stored, and a kernel's own mistakes are all checked as the code runs.
 
 ## What's only tested
-- The order among threads that one call wakes, and that a frame's words are at the offsets that core/frames.stet draws. So is that `send_to` ends when it renumbers, and that none of the checks above fails unless the kernel has made a mistake. These are compared with a plain model over random histories (tests/histories.tests). Those have up to 20 threads, any signals, up to three ordinary ones uncatchable, ordinary and alternate stacks at any base, faults, edited and forged frames, and wild stack pointers. They're too short to renumber, so tests/scale.tests does that among six threads with random queues.
+- The order among threads that one call wakes, and that a frame's words are at the offsets that core/frames.stet draws. So is that `send_to` ends when it renumbers, and that none of the checks above fails unless the kernel has made a mistake. These are compared with a plain model over random histories (tests/histories.tests). Those have up to 20 threads, any signals, up to three ordinary ones uncatchable, ordinary and alternate stacks at any base, faults, waits with masks, edited and forged frames, and wild stack pointers. They're too short to renumber, so tests/scale.tests does that among six threads with random queues.
 - That `Process` accepts each of 1 to 31 as uncatchable, and the empty set (tests/actions.tests). So is that a fault may be any of those, and panics otherwise (tests/faults.tests).
 - That `has_pending` takes a few word operations. test/has_pending.sh reads its machine code, and fails on a loop, a call or more than 24 instructions. Other speeds are only measured.
-- That a new program can add the package, prove its claims and be released with it. slow/as_a_user.sh does that with no saved proof and no cache, for the two examples above and for a program that makes every public call.
+- That a new program can add the package, prove its claims and be released with it. slow/as_a_user.sh does that with no saved proof and no cache, for the three examples above and for a program that makes every public call.
 
 ## Changing the package
 Run `stet prove --thorough`, and then `stet test --thorough --scripts`. Those use the proofs in proofs/found, which a kernel builder doesn't get, so they can pass when no kernel could use the package.

@@ -76,6 +76,11 @@ start_over
 readme_example 2 > src/main.stet
 release_prints 'handle a fault at 6fe8, with sp 5140'
 
+echo "README.md's example of sigsuspend:"
+start_over
+readme_example 3 > src/main.stet
+release_prints 'sigsuspend returns -4, with 10 blocked: true'
+
 echo "A program that makes every call:"
 start_over
 sed 's|^import signals|import kernel/signals|' "$package/slow/every_call.stet" > src/main.stet

@@ -38,7 +38,7 @@ fn interrupt_a_call(edit process: Process, id: ThreadId) {
   process.return_from_handler(id)
   process.return_from_handler(id) catch e { Console.print("{e}") }
   Console.print("the call restarts: {process.registers(id) == restarted}")
-  process.begin_call(id, call)
+  process.begin_call(id, call, mask: SignalSet.all())
   process.finish_call(id, 0)
   Console.print("the call is over: {process.call(id) is none}")
 }
