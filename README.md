@@ -134,7 +134,7 @@ A `StackRefusal` is the first of these that applies:
 If you later move or resize either stack, keeping them apart is your job.
 
 ## A wait with a mask of its own
-For `sigsuspend`, pass the mask to `begin_call`, with the policy `:always_fail`, and never finish the call. Let the thread sleep until `next_to_wake` names it, which may be at once, and then step it. If `call(id)` shows that it's still waiting, it goes back to sleep.
+For `sigsuspend`, pass the mask to `begin_call`, with the policy `:always_fail`, and never finish the call. Let the thread sleep until `next_to_wake` names it, which may be at once, and then step it for as long as it `has_pending`. If `call(id)` then shows that it's still waiting, it goes back to sleep.
 
 ```stet
 import kernel/signals { Call, Handler, Process, Registers, SignalSet, Stack }
@@ -195,33 +195,33 @@ bench/main.stet times the slowest cases, in which only the last thread accepts s
 | 100,000 | 0.6 ns | 80 ns | 40 to 50 ns |
 
 ## What's proved
-These hold after any sequence of calls on a new process, whatever its threads put in their registers and stacks. Unless they say otherwise, they're about calls that return, so see below for panics. The claims are in signals.stet, laws.stet and proved.stet, and `stet prove --list-claims` lists them.
+These hold after any sequence of calls on a new process, whatever its threads put in their registers and stacks. Unless they say otherwise, they're about calls that return, so see below for panics. The rules about returning through a frame need the thread's two stacks to be apart, as they are unless the kernel edits them in place. The claims are in signals.stet, laws.stet and proved.stet, and `stet prove --list-claims` lists them.
 
 **No signal is lost or stranded.**
 - A send that's `:added` joins the end of its signal's queue, with its value. It leaves only when one step takes it, its signal is set to `:ignore`, or the thread that it was sent to is removed. No call makes one up.
 - `has_pending` is true exactly when a signal that the thread doesn't block has been sent to it, or to the process with it as the recipient.
-- A signal that's pending for the process has exactly one recipient, which doesn't block it, unless every thread does. A new recipient is the lowest thread that accepts the signal, and keeps it until it blocks it, is removed, or none of it is left.
-- A thread joins the wake list when it can take a signal that it couldn't before, or begins a call with one pending. While it has one to take, it leaves only by being named, and `next_to_wake` doesn't return none.
-- Threads join that list at its end. `next_to_wake` names the first that has a signal to take, and takes it off the list with those before it, so asking until there are none comes to an end.
+- A signal that's pending for the process has exactly one recipient, unless every thread blocks it. That's the lowest thread that didn't block it when the choice was made. The signal stays with that thread until the thread blocks it or is removed, or no send of it is left.
+- A thread is put in the wake list when it can take a signal that it couldn't before, or begins a call with one to take. As long as it has one to take, `next_to_wake` names it before returning none. **It needn't be named again for signals that it could already take,** so step it for as long as it `has_pending`.
+- `next_to_wake` names the first thread in that list that has a signal to take, and asking until there are none comes to an end. An id joins the list at its end, unless it's there already. That's proved of ids and not of threads: a new thread can inherit the place of the removed one whose id it has.
 
 **Repeats merge, and queued signals keep their values and order.**
 - A send is `:ignored` exactly when its signal is ignored and a thread that it could go to doesn't block it. Otherwise an ordinary one is `:merged` exactly when it's already pending for the same target, and a queued one fails exactly when `queue_capacity` are pending. None of those changes anything.
-- A step takes a signal exactly when `has_pending` says so, unless that signal has a handler whose frame doesn't fit where it should go. It's one that the thread doesn't block: the lowest of the process's uncatchable set if there is one, and otherwise the lowest.
-- It delivers the value of the oldest send that the thread could take, from its own queue or, if it's the recipient, the process's, however long those alternate. Of an ordinary signal, it takes the thread's own first. The clocks and stamps that keep this order always have room for another tick.
+- A step takes a signal exactly when `has_pending` says so, unless that signal has a handler whose frame doesn't fit where it should go. It never takes one that the thread blocks. Uncatchable signals come first, and then the lowest.
+- Of a queued signal, a step delivers the value of the oldest send among the thread's own and, if it's the recipient, the process's. Of an ordinary one, it takes the thread's own first. That's the order in which handlers start, and nested ones run newest first.
 
 **Handlers.**
 - A signal keeps the action that it was given, with its choice of stack, and a step follows that action.
 - A handler starts with the registers given under "The machine", and the others intact. Its frame shows the same signal and value. Its mask is the one that was in force, plus the handler's and its own signal unless it's reentrant, less the uncatchable ones.
-- Returning through an untouched frame restores the registers and the thread's own mask bit for bit, whatever happened in between. That's so for a step's frame and a fault's, on either stack, if the thread's stacks are apart both times.
-- Entering a handler changes no byte of either stack outside the new frame, and none at or above sp on the stack that the thread is on.
-- The frame of an interrupted call holds the restart or the failure that the table above gives, with every other register intact. A step that enters no handler leaves the call waiting.
-- Whatever is in the stacks and the registers, a step, a fault or a return can't panic outside the 17 functions that proved.stet lists. Those keep the queues, the recipients and the wake list.
+- Returning through an untouched frame restores the registers and the thread's own mask bit for bit, whatever happened in between. That's so for a step's frame and a fault's, on either stack.
+- If the handler interrupted a call, pc or r0 comes back with the restart or the failure that the table of policies gives, and every other register is intact. A step that enters no handler leaves the call waiting.
+- Entering a handler changes no byte of either stack outside the new frame, and none at or above sp on the stack that the thread is on. If a handler overflows the alternate stack into the ordinary one, though, the next frame can overwrite that handler's.
+- Whatever is in the stacks and the registers, placing, writing and reading a frame can't panic. The rest of a step, a fault or a return can panic only in 17 functions that keep the queues, the recipients and the wake list. proved.stet lists them.
 
 **Faults and the alternate stack.**
 - A fault is fatal exactly when one of the three reasons applies. It gives the first, and changes nothing. Otherwise its handler starts, with the frame, registers, mask and outcome that a step would give it. Either way, the pending sends stay as they were.
 - Which stack a thread is on, where a frame goes, and which stack a return reads are as given above.
 - A change of alternate stack is refused exactly as the table says, and then changes nothing. Otherwise it changes that stack, and no registers, wait or other stack. No stack that a thread asks for can make it panic.
-- A thread's stacks stay apart, unless the kernel edits them in place.
+- No call makes a thread's stacks overlap or touch.
 
 **A wait's mask.**
 - A mask that's given to `begin_call` is in force from then on, less the uncatchable signals, so the rules above apply to it. While the call waits, only `set_mask` changes it. If none is given, neither beginning nor finishing the call changes the mask.
@@ -231,13 +231,13 @@ These hold after any sequence of calls on a new process, whatever its threads pu
 **Other rules.**
 - No thread ever blocks an uncatchable signal, even by forging a frame, and none is ever ignored or handled. A send of one never fails, whatever is queued. Once one is sent to a thread, its next step hands the kernel an uncatchable signal, whatever its stacks and sp.
 - A call changes no mask, registers, stacks or wait but those of the thread that it's about. A thread goes only when it's named to `remove_thread`. Sending, waking, and setting a mask or an action change no registers, stacks or wait at all.
-- A new thread has the registers and stack that it was given, and no alternate stack. Beginning a call changes none of those, finishing one only puts its result in r0, and a return leaves the stacks as they are.
+- A new thread has the registers and stack that it was given, and no alternate stack. Beginning a call changes no register, and finishing one changes only r0, to the call's result. Neither changes the stacks, and nor does a return.
 - A send, a step, a return or a change of action that fails changes nothing. `NoRoomForFrame` names the signal that was due, and `BadFrame` gives sp.
 - Checking, sending, waking, stepping, reporting a fault, returning, beginning or finishing a call, and setting a mask or an action never allocate.
-- Those calls come to an end, apart from `send_to`, and so does adding or removing a thread or an alternate stack.
+- Those calls come to an end, and so does adding or removing a thread or an alternate stack. For `send_to`, that's only tested.
 
 ## What's checked at run time
-Nothing proves that those 17 functions don't panic, or that the other calls don't, apart from a change of alternate stack. The 17 read no registers and no stack, but no claim holds them to that. Indexes into the queues and the tables, the range of a stamp as it's stored, and a kernel's own mistakes are all checked as the code runs.
+Of the calls that change a process, only a change of alternate stack is proved never to panic. A step, a fault and a return are proved not to outside the 17 functions above. Those read no registers and no stack, but no claim holds them to that. Indexes into the queues and the tables, the range of the numbers that keep sends in order, and a kernel's own mistakes are all checked as the code runs.
 
 ## What's only tested
 - The order among threads that one call wakes, and that a frame's words are at the offsets that core/frames.stet draws. So is that `send_to` ends when it renumbers, and that none of the checks above fails unless the kernel has made a mistake. These are compared with a plain model over random histories (tests/histories.tests). Those have up to 20 threads, any signals, up to three ordinary ones uncatchable, ordinary and alternate stacks at any base, faults, waits with masks, edited and forged frames, and wild stack pointers. They're too short to renumber, so tests/scale.tests does that among six threads with random queues.
