@@ -1,0 +1,50 @@
+// The owner's worked cases for removing a thread, and for naming threads to wake.
+import signals { Delivery, Process, Registers, Signal, SignalSet, Step, ThreadId }
+import ./helpers { stack_at, woken }
+
+fn add_thread(edit process: Process, mask: SignalSet = SignalSet {}) -> ThreadId {
+  process.add_thread(Registers { pc: 0x1004, sp: 0x7200 }, stack_at(0x7000), mask)
+}
+
+fn to_kernel(signal: Signal, value: u64 = 0) -> Step { :default_action(Delivery { signal, value }) }
+
+test "a kill is passed on" {
+  var process = Process(queue_capacity: 1)
+  ids = List.filled_by(3, _ => add_thread(edit process))
+  for (signal, value) in [(19, 4), (9, 7), (10, 0), (40, 0)] {
+    expect process.send_to(ids[0], signal, u64(value)) == :added
+  }
+
+  process.remove_thread(ids[0])
+  expect woken(edit process) == [ids[1]]
+  expect process.step(ids[1]) == to_kernel(9, 7)
+  expect process.step(ids[1]) == to_kernel(19, 4)
+  expect process.step(ids[1]) == :idle
+  expect not process.has_pending(ids[2]) and process.send_to(ids[2], 40) == :added
+}
+
+test "it merges" {
+  var process = Process(queue_capacity: 1)
+  ids = List.filled_by(2, _ => add_thread(edit process))
+  _ = process.send_to(ids[1], 9, 7)
+  _ = process.send(9, 8)
+  process.remove_thread(ids[1])
+  expect woken(edit process) == [ids[0]]
+  expect process.step(ids[0]) == to_kernel(9, 8)
+  expect process.step(ids[0]) == :idle
+}
+
+test "no thread is left" {
+  var process = Process(queue_capacity: 1, uncatchable: SignalSet.of([31]))
+  only = add_thread(edit process)
+  _ = process.send_to(only, 31, 7)
+  _ = process.send_to(only, 9)
+  process.remove_thread(only)
+  expect woken(edit process).is_empty()
+
+  next = add_thread(edit process, SignalSet.all())
+  expect woken(edit process) == [next]
+  expect process.step(next) == to_kernel(31, 7)
+  process.set_mask(next, SignalSet {})
+  expect not process.has_pending(next)
+}
