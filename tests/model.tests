@@ -134,8 +134,10 @@ pub fn Model.next_to_wake(edit self) -> Int? {
 
 pub fn Model.remove_thread(edit self, id: Int) {
   _ = @threads.swap_remove(id)
+  kills = @waiting.filter(sent => sent.target == id and @uncatchable.has(sent.signal))
   @waiting.retain(sent => sent.target != id)
   @settle()
+  for kill in kills { _ = @send(Waiting { ..kill, target: none }) }
 }
 
 // Returns false if it's refused.
