@@ -16,6 +16,7 @@ None.
 10. A fault is never lost or put off: either its handler starts, with the thread's state at the fault in its frame, or the kernel is told that it's fatal. It's never pending, and neither merges with nor uses up any send.
 11. After a wait that had a mask, the thread's own mask comes back bit for bit, when the call finishes or when the handler that interrupted it returns through an untouched frame.
 12. A thread never sleeps through a signal that's sent to it and that the wait's mask lets in, whether that came before the wait or during it.
+13. An uncatchable signal, once sent, stays pending until a step takes it, whichever threads are removed.
 
 ## Other rules
 - Order is kept for one signal and one target. Between the process's sends and a thread's, it's kept only while that thread is the recipient.
@@ -28,7 +29,7 @@ None.
 - A signal for the process has one recipient at a time. It stays with that thread, even if others unblock it later.
 - A signal that's ignored is dropped as it's sent, unless it's blocked. Then it waits, and gets the action that it has when it's taken.
 - Setting a signal to be ignored discards every pending send of it, blocked or not.
-- Removing a thread discards the signals that were sent to it in particular. `has_pending` is false for its id.
+- Removing a thread first passes on the process's signals, and then its own uncatchable ones, so their new recipients are woken in that order. `has_pending` is false for its id.
 - A mask that names an uncatchable signal is accepted, without that signal. That goes for a wait's mask too.
 - `queue_capacity` is shared by the process and all its threads. Ordinary signals don't count toward it.
 - Of nested handlers, only the one that interrupted a call decides whether it restarts.

@@ -46,7 +46,7 @@ This prints `run from 2000` and `the call returns -4`. demo/main.stet is a toy k
 ## The calls
 | Method of `Process` | What it does |
 |-|-|
-| `add_thread`, `remove_thread`, `has_thread` | Manage threads. A removed thread's id is given out again. |
+| `add_thread`, `remove_thread`, `has_thread` | Manage threads. A removed thread's id is given out again. Of the signals that were sent to it, the uncatchable ones pass to the process, as if `send` were called with their values, and the rest are discarded. |
 | `registers(id)`, `stack(id)` | Lend a thread's registers or stack, to read or edit in place. |
 | `set_alternate_stack(id, stack)`, `remove_alternate_stack(id)` | Give a thread an alternate stack, replace it or take it away. A new thread has none. |
 | `alternate_stack(id)`, `is_on_alternate_stack(id)` | Lend that stack, if there is one, and say whether the thread is on it. |
@@ -199,6 +199,7 @@ These hold after any sequence of calls on a new process, whatever its threads pu
 
 **No signal is lost or stranded.**
 - A send that's `:added` joins the end of its signal's queue, with its value. It leaves only when one step takes it, its signal is set to `:ignore`, or the thread that it was sent to is removed. No call makes one up.
+- An uncatchable signal stays pending until a step takes it. If its thread is removed, it's then pending for the process, with its value unless the process had it already.
 - `has_pending` is true exactly when a signal that the thread doesn't block has been sent to it, or to the process with it as the recipient.
 - A signal that's pending for the process has exactly one recipient, unless every thread blocks it. That's the lowest thread that didn't block it when the choice was made. The signal stays with that thread until the thread blocks it or is removed, or no send of it is left.
 - A thread is put in the wake list when it can take a signal that it couldn't before, or begins a call with one to take. As long as it has one to take, `next_to_wake` names it before returning none. **It needn't be named again for signals that it could already take,** so step it for as long as it `has_pending`.

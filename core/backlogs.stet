@@ -64,6 +64,28 @@ pub spec fn Backlog.has_discarded(
   }
 }
 
+// Whether the signals `gone` have left a thread's row, and the process now has those of them that
+// are `kept`. Each keeps its value, unless the process had it already. All else is as it was.
+pub spec fn Backlog.has_passed_on(
+  self,
+  before: Backlog,
+  from: Int,
+  kept: SignalSet,
+  gone: SignalSet,
+) -> Bool {
+  opaque
+  every row in 0..@row_count(before) {
+    every signal: Signal {
+      (now, was, own) = (@sends(row, signal), before.sends(row, signal), before.sends(from, signal))
+      if row == 0 and kept.has(signal) and was.is_empty() and not own.is_empty() {
+        now.size == 1 and now[0].value == own[0].value
+      } else {
+        now == if row == from and gone.has(signal) { [] } else { was }
+      }
+    }
+  }
+}
+
 // Whether a signal now has these sends in one row, and all other sends are as they were.
 spec fn Backlog.has_just(self, before: Backlog, row: Int, signal: Signal, sends: [Send]) -> Bool {
   @sends(row, signal) == sends and every other_row in 0..@row_count(before) {

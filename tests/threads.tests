@@ -1,4 +1,4 @@
-import signals { Call, ThreadId }
+import signals { Call, Delivery, ThreadId }
 import ./helpers { handling, run_handlers, spawn, woken }
 
 test "a removed thread's own signals go with it, and the process's are passed on" {
@@ -10,6 +10,15 @@ test "a removed thread's own signals go with it, and the process's are passed on
   expect not process.has_thread(first) and process.has_thread(second)
   expect woken(edit process) == [second]
   expect run_handlers(edit process, second) == [(10, 1)]
+}
+
+test "a kill is passed from thread to thread, for as long as they're removed" {
+  var process = handling([])
+  ids = List.filled_by(6, _ => spawn(edit process))
+  _ = process.send_to(ids[0], 9, 7)
+  for id in ids[..5] { process.remove_thread(id) }
+  expect woken(edit process) == [ids[5]]
+  expect process.step(ids[5]) == :default_action(Delivery { signal: 9, value: 7 })
 }
 
 test "even a kill waits, while there's no thread to take it" {
