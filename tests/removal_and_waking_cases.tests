@@ -1,6 +1,10 @@
 // The owner's worked cases for removing a thread, and for naming threads to wake.
-import signals { Delivery, Process, Registers, Signal, SignalSet, Step, ThreadId }
-import ./helpers { stack_at, woken }
+import signals {
+  Call, Delivery, NoRoomForFrame, Process, Registers, Signal, SignalSet, Step, ThreadId,
+}
+import ./helpers { handling, stack_at, woken }
+
+const sleep = Call { address: 0x1000, policy: :always_fail }
 
 fn add_thread(edit process: Process, mask: SignalSet = SignalSet {}) -> ThreadId {
   process.add_thread(Registers { pc: 0x1004, sp: 0x7200 }, stack_at(0x7000), mask)
@@ -47,4 +51,33 @@ test "no thread is left" {
   expect process.step(next) == to_kernel(31, 7)
   process.set_mask(next, SignalSet {})
   expect not process.has_pending(next)
+}
+
+test "one step at a time" {
+  var process = handling([12])
+  process.set_action(10, :ignore)
+  id = add_thread(edit process, SignalSet.of([10, 12]))
+  for signal in [10, 12] { _ = process.send_to(id, signal) }
+  process.begin_call(id, sleep, mask: SignalSet {})
+  expect woken(edit process) == [id]
+  expect process.step(id) == :discarded(Delivery { signal: 10, value: 0 })
+  expect woken(edit process) == [id]
+  expect process.step(id) == :entered_handler(Delivery { signal: 12, value: 0 }, :failed)
+  expect process.registers(id).sp == 0x7140 and woken(edit process).is_empty()
+  process.return_from_handler(id)
+  expect Int.wrap(process.registers(id).general[0]) == -4
+  expect process.mask(id) == SignalSet.of([10, 12])
+}
+
+test "a wait with no mask, and a step that fails" {
+  var process = handling([20])
+  id = add_thread(edit process)
+  process.registers(id).sp = 0x7010
+  process.begin_call(id, sleep)
+  for signal in [17, 18, 20] { _ = process.send_to(id, signal) }
+  expect woken(edit process) == [id]
+  expect process.step(id) == to_kernel(17) and woken(edit process) == [id]
+  expect process.step(id) == to_kernel(18) and woken(edit process) == [id]
+  expect process.step(id) fails NoRoomForFrame { signal: 20 }
+  expect woken(edit process).is_empty() and process.has_pending(id)
 }
