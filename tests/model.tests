@@ -186,6 +186,7 @@ pub fn Model.step(edit self, id: Int) -> Step? {
 
   _ = @waiting.remove(position)
   @settle()
+  if @thread(id).call is not none and not @ready(id).is_empty() { @to_wake.push_unique(id) }
   step
 }
 
