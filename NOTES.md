@@ -17,6 +17,7 @@ None.
 11. After a wait that had a mask, the thread's own mask comes back bit for bit, when the call finishes or when the handler that interrupted it returns through an untouched frame.
 12. A thread never sleeps through a signal that's sent to it and that the wait's mask lets in, whether that came before the wait or during it.
 13. An uncatchable signal, once sent, stays pending until a step takes it, whichever threads are removed.
+14. A kernel that steps each thread once whenever it's named never leaves one waiting with a signal to take, unless a step has failed.
 
 ## Other rules
 - Order is kept for one signal and one target. Between the process's sends and a thread's, it's kept only while that thread is the recipient.

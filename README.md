@@ -54,7 +54,7 @@ This prints `run from 2000` and `the call returns -4`. demo/main.stet is a toy k
 | `set_mask`, `mask` | The signals that a thread blocks. During a wait that has a mask, they set and read the wait's. |
 | `send(signal, value)` | Sends to the process. The recipient is the lowest-numbered thread that doesn't block the signal, or else the first to unblock it. If the recipient blocks it or is removed, it's passed on. |
 | `send_to(id, signal, value)` | Sends to one thread. |
-| `next_to_wake()` | Names a thread that has been given a signal. After any change, ask until there are none. |
+| `next_to_wake()` | Names a thread that has been given a signal. After any change, ask until there are none. If a step takes a signal and leaves a thread waiting in a call with another to take, it's named again. |
 | `has_pending(id)` | The check to make after every system call. |
 | `step(id)` | Takes one signal: uncatchable ones first, and then the lowest. Repeat it while `has_pending`. |
 | `report_fault(id, signal, value)` | Enters the fault's handler at once, or says why the fault is fatal. |
@@ -134,7 +134,7 @@ A `StackRefusal` is the first of these that applies:
 If you later move or resize either stack, keeping them apart is your job.
 
 ## A wait with a mask of its own
-For `sigsuspend`, pass the mask to `begin_call`, with the policy `:always_fail`, and never finish the call. Let the thread sleep until `next_to_wake` names it, which may be at once, and then step it for as long as it `has_pending`. If `call(id)` then shows that it's still waiting, it goes back to sleep.
+For `sigsuspend`, pass the mask to `begin_call`, with the policy `:always_fail`, and never finish the call. Let the thread sleep until `next_to_wake` names it, which may be at once, and then step it. If `call(id)` then shows that it's still waiting, it can go back to sleep, and is named again if it has another signal to take.
 
 ```stet
 import kernel/signals { Call, Handler, Process, Registers, SignalSet, Stack }
@@ -202,7 +202,8 @@ These hold after any sequence of calls on a new process, whatever its threads pu
 - An uncatchable signal stays pending until a step takes it. If its thread is removed, it's then pending for the process, with its value unless the process had it already.
 - `has_pending` is true exactly when a signal that the thread doesn't block has been sent to it, or to the process with it as the recipient.
 - A signal that's pending for the process has exactly one recipient, unless every thread blocks it. That's the lowest thread that didn't block it when the choice was made. The signal stays with that thread until the thread blocks it or is removed, or no send of it is left.
-- A thread is put in the wake list when it can take a signal that it couldn't before, or begins a call with one to take. As long as it has one to take, `next_to_wake` names it before returning none. **It needn't be named again for signals that it could already take,** so step it for as long as it `has_pending`.
+- A thread is put in the wake list when it can take a signal that it couldn't before, or begins a call with one to take. As long as it has one to take, `next_to_wake` names it before returning none. **A thread that's running needn't be named again for signals that it could already take,** so step it for as long as it `has_pending`.
+- A thread that waits in a call with a signal to take is in the wake list, unless it has been named and no step of it has succeeded since. So a kernel that steps each thread once whenever it's named leaves none waiting with a signal to take, unless a step has failed.
 - `next_to_wake` names the first thread in that list that has a signal to take, and asking until there are none comes to an end. An id joins the list at its end, unless it's there already. That's proved of ids and not of threads: a new thread can inherit the place of the removed one whose id it has.
 
 **Repeats merge, and queued signals keep their values and order.**
