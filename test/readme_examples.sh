@@ -74,3 +74,36 @@ prints sigsuspend "$sigsuspend_fails"
 
 prints "first_with $usual_sp 10 12" "$(runs 10 12)" "$call_fails"
 prints "sigsuspend_with $usual_sp 10 12" "$sigsuspend_fails"
+
+# Prints this many signals with handlers. Queued ones may repeat, as each send of those is handled.
+draw_signals() {
+  awk -v count="$1" 'BEGIN {
+    srand(count)
+    is_taken[9] = is_taken[19] = 1
+    while (drawn < count) {
+      signal = 2 + int(rand() * 63)
+      if (is_taken[signal]) continue
+      is_taken[signal] = signal < 32
+      printf "%d ", signal
+      drawn++
+    }
+  }'
+}
+
+# However many signals come, each handler runs and returns, and the call fails. If none is entered,
+# the call goes on waiting. 1 has no handler, so it's no frame to return from.
+ample_sp=$((0x7000 + 192 * 64))
+prints "first_with $ample_sp" 'the call still waits'
+prints "first_with $ample_sp 1" 'signal 1 has no handler' 'the call still waits'
+prints "sigsuspend_with $ample_sp" 'sigsuspend still waits'
+prints "sigsuspend_with $ample_sp 1" 'act on 1' 'sigsuspend still waits'
+for count in $(seq 1 60); do
+  sent=$(draw_signals "$count")
+  prints "first_with $ample_sp $sent" "$(runs $sent)" "$call_fails"
+  prints "first_with $ample_sp 1 $sent" 'signal 1 has no handler' "$(runs $sent)" "$call_fails"
+
+  # The last return blocks them all again, so a repeat runs only inside another signal's handler.
+  once_each=$(printf '%s\n' $sent | sort -u)
+  prints "sigsuspend_with $ample_sp $once_each" "$sigsuspend_fails"
+  prints "sigsuspend_with $ample_sp 1 $once_each" 'act on 1' "$sigsuspend_fails"
+done
