@@ -4,7 +4,7 @@ The signal subsystem of a kernel, as a Stet package. It chooses the thread that 
 Add it with `stet add DIR kernel/signals`, where DIR is this folder. `stet prove deps` then proves its claims on your own machine, and `stet release` ships your kernel with it.
 
 ```stet
-import kernel/signals { Call, Handler, Process, Registers, Stack }
+import kernel/signals { Call, Handler, Process, Registers, Stack, ThreadId }
 
 fn main() {
   var process = Process(queue_capacity: 64)
@@ -17,28 +17,40 @@ fn main() {
   _ = process.send(10)
 
   while process.next_to_wake() is some(id) {
-    while process.has_pending(id) {
-      // The thread chooses its own sp, so this failure mustn't end the kernel.
-      step = process.step(id) catch e {
-        Console.print("the process ends, as {e}")
-        return
-      }
+    // The thread chooses its own sp, so a failure mustn't end the kernel.
+    run_handlers(edit process, id) catch e {
+      Console.print("the process ends, as {e}")
+      return
+    }
+  }
 
-      match step {
-        :entered_handler(_, _) => Console.print("run from {process.registers(id).pc.hex(4)}")
+  if process.call(thread) is none {
+    // The handler didn't ask for a restart, so the call has failed with -EINTR.
+    Console.print("the call returns {Int.wrap(process.registers(thread).general[0])}")
+  } else {
+    Console.print("the call still waits")
+  }
+}
+
+// Handlers nest, and each has to return. A real kernel would run their code first.
+fn run_handlers(edit process: Process, id: ThreadId) {
+  var depth = 0
+  loop {
+    while process.has_pending(id) {
+      match process.step(id) {
+        :entered_handler(_, _) => {
+          depth += 1
+          Console.print("run from {process.registers(id).pc.hex(4)}")
+        }
         :default_action(taken) => Console.print("signal {taken.signal} has no handler")
         :discarded(_) | :idle => {}
       }
     }
-  }
 
-  // The handler is done. It didn't ask for a restart, so the call has failed with -EINTR.
-  process.return_from_handler(thread) catch e {
-    Console.print("the process ends, as {e}")
-    return
+    if depth == 0 { return }
+    process.return_from_handler(id)
+    depth -= 1
   }
-
-  Console.print("the call returns {Int.wrap(process.registers(thread).general[0])}")
 }
 ```
 This prints `run from 2000` and `the call returns -4`. demo/main.stet is a toy kernel with two threads, nested handlers and queued values. Build it with `stet build demo/main.stet -o tmp/demo`, and run `tmp/demo`.
@@ -137,7 +149,7 @@ If you later move or resize either stack, keeping them apart is your job.
 For `sigsuspend`, pass the mask to `begin_call`, with the policy `:always_fail`, and never finish the call. Let the thread sleep until `next_to_wake` names it, which may be at once, and then step it. If `call(id)` then shows that it's still waiting, it can go back to sleep, and is named again if it has another signal to take.
 
 ```stet
-import kernel/signals { Call, Handler, Process, Registers, SignalSet, Stack }
+import kernel/signals { Call, Handler, Process, Registers, SignalSet, Stack, ThreadId }
 
 fn main() {
   var process = Process(queue_capacity: 64)
@@ -149,22 +161,37 @@ fn main() {
   _ = process.send(10)
   process.begin_call(thread, Call { address: 0x1000, policy: :always_fail }, mask: SignalSet {})
 
-  {
-    while process.next_to_wake() is some(id) {
-      while process.has_pending(id) {
-        if process.step(id) is :default_action(taken) { Console.print("act on {taken.signal}") }
+  while process.next_to_wake() is some(id) {
+    run_handlers(edit process, id) catch e {
+      Console.print("the process ends, as {e}")
+      return
+    }
+  }
+
+  if process.call(thread) is none {
+    returned = Int.wrap(process.registers(thread).general[0])
+    Console.print("sigsuspend returns {returned}, with 10 blocked: {process.mask(thread).has(10)}")
+  } else {
+    Console.print("sigsuspend still waits")
+  }
+}
+
+// The first handler ends the wait, and others may nest in it. Each has to return.
+fn run_handlers(edit process: Process, id: ThreadId) {
+  var depth = 0
+  loop {
+    while process.has_pending(id) {
+      match process.step(id) {
+        :entered_handler(_, _) => depth += 1
+        :default_action(taken) => Console.print("act on {taken.signal}")
+        :discarded(_) | :idle => {}
       }
     }
 
-    // A handler has ended the wait, and returns once it has run.
-    if process.call(thread) is none { process.return_from_handler(thread) }
-  } catch e {
-    Console.print("the process ends, as {e}")
-    return
+    if depth == 0 { return }
+    process.return_from_handler(id)
+    depth -= 1
   }
-
-  returned = Int.wrap(process.registers(thread).general[0])
-  Console.print("sigsuspend returns {returned}, with 10 blocked: {process.mask(thread).has(10)}")
 }
 ```
 This prints `sigsuspend returns -4, with 10 blocked: true`. For `pselect`, do the same, but call `finish_call` when a descriptor is ready or the time is up. A mask works with any policy. **An empty mask lets everything in,** while giving none leaves the thread's own in force.
@@ -245,6 +272,7 @@ Of the calls that change a process, only a change of alternate stack is proved n
 - The order among threads that one call wakes, and that a frame's words are at the offsets that core/frames.stet draws. So is that `send_to` ends when it renumbers, and that none of the checks above fails unless the kernel has made a mistake. These are compared with a plain model over random histories (tests/histories.tests). Those have up to 20 threads, any signals, up to three ordinary ones uncatchable, ordinary and alternate stacks at any base, faults, waits with masks, edited and forged frames, and wild stack pointers. They're too short to renumber, so tests/scale.tests does that among six threads with random queues.
 - That `Process` accepts each of 1 to 31 as uncatchable, and the empty set (tests/actions.tests). So is that a fault may be any of those, and panics otherwise (tests/faults.tests).
 - That `has_pending` takes a few word operations. test/has_pending.sh reads its machine code, and fails on a loop, a call or more than 24 instructions. Other speeds are only measured.
+- That the three examples above print what they're said to, and that the first and the last are right for any number of signals (test/readme_examples.sh).
 - That a new program can add the package, prove its claims and be released with it. slow/as_a_user.sh does that with no saved proof and no cache, for the three examples above and for a program that makes every public call.
 
 ## Changing the package
