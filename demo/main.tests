@@ -28,3 +28,21 @@ test "the demo tells its story" {
 
     """
 }
+
+// Returns how many handlers ran and returned, of a thread that's sent these signals all at once.
+fn handlers_run(sent: [Signal], room: u64 = 512) -> Int {
+  var process = Process(queue_capacity: 16), stdout = FakeStdout.new()
+  id = spawn(edit process, 0x7000, blocked: [])
+  process.registers(id).sp = 0x7000 + room
+  for signal in sent {
+    process.set_action(signal, :handle(Handler { entry: 0x2000, return_address: 0x3000 }))
+    _ = process.send(signal)
+  }
+
+  with Console = edit stdout { schedule(edit process) }
+  stdout.out.utf8_lossy().count("returns from a handler")
+}
+
+test "a third signal waits for room, if only two frames fit" {
+  expect handlers_run([10, 12, 14]) == 3
+}

@@ -66,6 +66,7 @@ runs() {
 
 call_fails='the call returns -4'
 sigsuspend_fails='sigsuspend returns -4, with 10 blocked: true'
+no_room_for='the process ends, as the stack has no room for the frame of signal'
 usual_sp=$((0x7200))
 
 prints first "$(runs 10)" "$call_fails"
@@ -74,6 +75,10 @@ prints sigsuspend "$sigsuspend_fails"
 
 prints "first_with $usual_sp 10 12" "$(runs 10 12)" "$call_fails"
 prints "sigsuspend_with $usual_sp 10 12" "$sigsuspend_fails"
+prints "first_with $usual_sp 10 12 14" "$(runs 10 12 14)" "$call_fails"
+prints "sigsuspend_with $usual_sp 10 12 14" "$sigsuspend_fails"
+prints "first_with $((0x7010)) 10" "$no_room_for 10"
+prints "sigsuspend_with $((0x7010)) 10" "$no_room_for 10"
 
 # Prints this many signals with handlers. Queued ones may repeat, as each send of those is handled.
 draw_signals() {
