@@ -31,7 +31,7 @@ test "the demo tells its story" {
 
 // Returns how many handlers ran and returned, of a thread that's sent these signals all at once.
 fn handlers_run(sent: [Signal], room: u64 = 512) -> Int {
-  var process = Process(queue_capacity: 16), stdout = FakeStdout.new()
+  var process = Process(queue_capacity: 64), stdout = FakeStdout.new()
   id = spawn(edit process, 0x7000, blocked: [])
   process.registers(id).sp = 0x7000 + room
   for signal in sent {
@@ -45,4 +45,16 @@ fn handlers_run(sent: [Signal], room: u64 = 512) -> Int {
 
 test "a third signal waits for room, if only two frames fit" {
   expect handlers_run([10, 12, 14]) == 3
+}
+
+type Room = u64 where it <= 512
+
+test "room for one frame is enough for any signals" (wanted: SignalSet, room: Room) {
+  catchable = wanted.difference(signals.kill_and_stop)
+  sent = List.filled_by(64, n => Signal(n + 1)).filter(signal => catchable.has(signal))
+  if room >= signals.frame_size or sent.is_empty() {
+    expect handlers_run(sent, room) == sent.size
+  } else {
+    expect handlers_run(sent, room) fails signals.NoRoomForFrame { .. }
+  }
 }

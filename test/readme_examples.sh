@@ -112,3 +112,23 @@ for count in $(seq 1 60); do
   prints "sigsuspend_with $ample_sp $once_each" "$sigsuspend_fails"
   prints "sigsuspend_with $ample_sp 1 $once_each" 'act on 1' "$sigsuspend_fails"
 done
+
+# Room for one frame is enough for any number of signals, and only less ends the process. The sizes
+# are either side of one, two and three frames.
+for count in $(seq 1 12) 60; do
+  sent=$(draw_signals "$count" | tr ' ' '\n' | sort -nu)
+  lowest=$(echo "$sent" | head -n 1)
+  for room in 0 183 184 375 376 567 568; do
+    sp=$((0x7000 + room))
+    if [ "$room" -lt 184 ]; then
+      prints "first_with $sp $sent" "$no_room_for $lowest"
+      prints "sigsuspend_with $sp $sent" "$no_room_for $lowest"
+      continue
+    fi
+
+    # If none can nest in sigsuspend's first handler, its return blocks the rest again.
+    left=$([ "$room" -ge 376 ] || [ "$count" -eq 1 ] || echo 'a signal is left')
+    prints "first_with $sp $sent" "$(runs $sent)" "$call_fails"
+    prints "sigsuspend_with $sp $sent" "$sigsuspend_fails" "$left"
+  done
+done
