@@ -23,7 +23,7 @@ None.
 - Order is kept for one signal and one target. Between the process's sends and a thread's, it's kept only while that thread is the recipient.
 - That order is the one in which handlers start. A queued signal may be reentrant.
 - 9 and 19 are uncatchable unless the kernel names others.
-- A frame that doesn't fit fails the step. Until the kernel acts, that thread takes no higher signal but an uncatchable one, and the process's signals stay with it even if another thread has room. That's so even if a higher signal's handler asks for the alternate stack.
+- A frame that doesn't fit fails the step. Until a return or the kernel makes room, that thread takes no higher signal but an uncatchable one, and the process's signals stay with it even if another thread has room. That's so even if a higher signal's handler asks for the alternate stack.
 - A merged signal keeps the value of its first send.
 - An ordinary signal can be pending once for the process and once for each thread. A thread takes its own first.
 - A thread that has a queued signal of its own, and is also the recipient of the process's, takes the one that was sent first.

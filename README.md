@@ -37,7 +37,13 @@ fn run_handlers(edit process: Process, id: ThreadId) {
   var depth = 0
   loop {
     while process.has_pending(id) {
-      match process.step(id) {
+      step = process.step(id) catch e {
+        // The signal stays pending, and a handler's return may make room for it.
+        if depth > 0 { break }
+        fail e
+      }
+
+      match step {
         :entered_handler(_, _) => {
           depth += 1
           Console.print("run from {process.registers(id).pc.hex(4)}")
@@ -78,6 +84,8 @@ Signals 1 to 31 are ordinary, and 32 to 64 are queued. 9 and 19 can't be blocked
 Queued signals keep the order in which their handlers start. **If the handler `is_reentrant`, a burst's handlers run newest first.** Stepping while `has_pending` nests each in the one before, so values 1, 2 and 3 run as 3, 2 and 1.
 
 Five things can fail, and each leaves the process as it was: a queued send beyond `queue_capacity` (`QueueFull`), a step whose frame doesn't fit (`NoRoomForFrame`), a return with no frame at sp (`BadFrame`), an action for an uncatchable signal (`Uncatchable`), and a change of alternate stack (`StackRefusal`). A thread can cause all five, so a kernel should catch them.
+
+**End a process for lack of room only when none of the handlers that you entered is left to return.** A few signals at once can fill a healthy thread's stack with frames. After `NoRoomForFrame` the signal stays pending, so let the innermost handler run and return, and then check `has_pending` again, as the example does. The step that failed doesn't have the thread named again.
 
 A kernel's own mistakes panic: a signal outside 1 to 64, a fault's outside 1 to 31, making a process with any of 32 to 64 uncatchable, an id that isn't a thread's, finishing a call that hasn't begun, or beginning a call or returning from a handler while the thread waits in a call. So check numbers from a thread with `Signal.of(n)`, `ThreadId.of(n)` and `has_thread(id)`. A `Process` has no lock of its own.
 
@@ -181,7 +189,13 @@ fn run_handlers(edit process: Process, id: ThreadId) {
   var depth = 0
   loop {
     while process.has_pending(id) {
-      match process.step(id) {
+      step = process.step(id) catch e {
+        // The signal stays pending, and a handler's return may make room for it.
+        if depth > 0 { break }
+        fail e
+      }
+
+      match step {
         :entered_handler(_, _) => depth += 1
         :default_action(taken) => Console.print("act on {taken.signal}")
         :discarded(_) | :idle => {}
@@ -272,7 +286,7 @@ Of the calls that change a process, only a change of alternate stack is proved n
 - The order among threads that one call wakes, and that a frame's words are at the offsets that core/frames.stet draws. So is that `send_to` ends when it renumbers, and that none of the checks above fails unless the kernel has made a mistake. These are compared with a plain model over random histories (tests/histories.tests). Those have up to 20 threads, any signals, up to three ordinary ones uncatchable, ordinary and alternate stacks at any base, faults, waits with masks, edited and forged frames, and wild stack pointers. They're too short to renumber, so tests/scale.tests does that among six threads with random queues.
 - That `Process` accepts each of 1 to 31 as uncatchable, and the empty set (tests/actions.tests). So is that a fault may be any of those, and panics otherwise (tests/faults.tests).
 - That `has_pending` takes a few word operations. test/has_pending.sh reads its machine code, and fails on a loop, a call or more than 24 instructions. Other speeds are only measured.
-- That the three examples above print what they're said to, and that the first and the last are right for any number of signals (test/readme_examples.sh).
+- That the three examples above print what they're said to, and that the first and the last are right for any number of signals and any room on the stack (test/readme_examples.sh).
 - That a new program can add the package, prove its claims and be released with it. slow/as_a_user.sh does that with no saved proof and no cache, for the three examples above and for a program that makes every public call.
 
 ## Changing the package

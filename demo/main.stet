@@ -34,7 +34,13 @@ fn resume(edit process: Process, id: ThreadId) {
   var depth = 0
   loop {
     while process.has_pending(id) {
-      match process.step(id) {
+      step = process.step(id) catch e {
+        // The signal stays pending, and a handler's return may make room for it.
+        if depth > 0 { break }
+        fail e
+      }
+
+      match step {
         :entered_handler(Delivery { signal, value }, outcome) => {
           depth += 1
           call = if outcome is some(decided) { " (the read {decided})" } else { "" }
