@@ -81,3 +81,39 @@ test "a wait with no mask, and a step that fails" {
   expect process.step(id) fails NoRoomForFrame { signal: 20 }
   expect woken(edit process).is_empty() and process.has_pending(id)
 }
+
+test "a reused id" {
+  var process = Process(queue_capacity: 1)
+  ids = List.filled_by(3, _ => add_thread(edit process))
+  for id in ids { _ = process.send_to(id, 10) }
+  process.remove_thread(ids[1])
+  expect add_thread(edit process) == ThreadId(1)
+  _ = process.send_to(ids[1], 10)
+  expect woken(edit process) == [ids[0], ids[2], ids[1]]
+}
+
+test "a new thread isn't woken ahead of one that got its signal first" {
+  var process = Process(queue_capacity: 1)
+  ids = List.filled_by(2, _ => add_thread(edit process))
+  _ = process.send_to(ids[0], 10)
+  process.remove_thread(ids[0])
+  _ = process.send_to(ids[1], 10)
+  expect add_thread(edit process) == ThreadId(0)
+  _ = process.send_to(ids[0], 10)
+  expect woken(edit process) == [ids[1], ids[0]]
+}
+
+// A search of the wake list at each removal would take 20 billion steps.
+test "many reused ids" {
+  count = 200_000
+  var process = Process(queue_capacity: 1)
+  ids = List.filled_by(count, _ => add_thread(edit process))
+  for id in ids { _ = process.send_to(id, 10) }
+  for id in reverse ids {
+    process.remove_thread(id)
+    expect add_thread(edit process) == id
+    _ = process.send_to(id, 10)
+  }
+
+  expect woken(edit process) == ids.reversed()
+}
