@@ -52,6 +52,20 @@ fn World.add_thread(edit self) {
   @model.set_mask(Int(id), blocked.map(signal => Int(signal)))
 }
 
+fn World.remove_thread(edit self, id: ThreadId) {
+  @process.remove_thread(id)
+  @model.remove_thread(Int(id))
+}
+
+fn World.remove_or_add_thread(edit self) {
+  ids = @model.threads.keys()
+  if ids.get(@rng.below(@max_threads)) is some(number) {
+    @remove_thread(ThreadId(number))
+  } else {
+    @add_thread()
+  }
+}
+
 // The new stack may be too small, end near 2^64, or lie within a few bytes of the ordinary one.
 fn World.change_alternate_stack(edit self, id: ThreadId) {
   ordinary = copy @process.stack(id)
@@ -211,10 +225,7 @@ fn World.move(edit self) {
   id = ThreadId(number)
   is_running = @model.thread(number).call is none
   match @rng.below(if @has_alternates { 58 } else { 53 }) {
-    0 => {
-      @process.remove_thread(id)
-      @model.remove_thread(number)
-    }
+    0 => @remove_thread(id)
     1..=2 => @set_action(@signal())
     3..=7 => {
       blocked = @mask()
@@ -244,7 +255,7 @@ fn World.compare(edit self, before: Model) {
   // The wake list is read from a copy, so that it can build up over several moves.
   var process = copy @process
   to_wake = woken(edit process)
-  for id in to_wake { expect not @model.ready(Int(id)).is_empty() }
+  expect to_wake.map(id => Int(id)) == @model.to_wake.filter(id => not @model.ready(id).is_empty())
   for number in 0..@max_threads {
     id = ThreadId(number)
     expect @process.has_thread(id) == @model.threads.has(number)
@@ -278,6 +289,9 @@ data Setup {
   is_hostile: Bool = false,
   has_alternates: Bool = false,
   has_wait_masks: Bool = false,
+
+  // Threads are often replaced, and the kernel seldom asks who's to wake.
+  has_churn: Bool = false,
 }
 
 fn play(seed: u32, setup: Setup, moves: Int) {
@@ -301,8 +315,9 @@ fn play(seed: u32, setup: Setup, moves: Int) {
   for _ in 0..setup.starting_threads { world.add_thread() }
   for _ in 0..moves {
     before = copy world.model
-    world.move()
+    if setup.has_churn and world.one_in(4) { world.remove_or_add_thread() } else { world.move() }
     world.compare(before)
+    if setup.has_churn and not world.one_in(10) { continue }
     while world.one_in(2) and world.wake_one() {}
   }
 }
@@ -341,4 +356,8 @@ test "it agrees when waits have masks of their own" (seed: u32, is_hostile: Bool
 
 test "it agrees when a crowd's waits have masks" (seed: u32) {
   play(seed, Setup { starting_threads: 14, max_threads: 20, has_wait_masks: true }, moves: 200)
+}
+
+test "it agrees when ids are reused while threads wait to be named" (seed: u32) {
+  play(seed, Setup { starting_threads: 5, max_threads: 9, has_churn: true }, moves: 300)
 }

@@ -134,6 +134,7 @@ pub fn Model.next_to_wake(edit self) -> Int? {
 
 pub fn Model.remove_thread(edit self, id: Int) {
   _ = @threads.swap_remove(id)
+  @to_wake.retain(listed => listed != id)
   kills = @waiting.filter(sent => sent.target == id and @uncatchable.has(sent.signal))
   @waiting.retain(sent => sent.target != id)
   @settle()
