@@ -18,6 +18,7 @@ None.
 12. A thread never sleeps through a signal that's sent to it and that the wait's mask lets in, whether that came before the wait or during it.
 13. An uncatchable signal, once sent, stays pending until a step takes it, whichever threads are removed.
 14. A kernel that steps each thread once whenever it's named never leaves one waiting with a signal to take, unless a step has failed.
+15. Threads are named in the order in which they joined the wake list, whatever ids they have.
 
 ## Other rules
 - Order is kept for one signal and one target. Between the process's sends and a thread's, it's kept only while that thread is the recipient.
@@ -34,7 +35,7 @@ None.
 - A mask that names an uncatchable signal is accepted, without that signal. That goes for a wait's mask too.
 - `queue_capacity` is shared by the process and all its threads. Ordinary signals don't count toward it.
 - Of nested handlers, only the one that interrupted a call decides whether it restarts.
-- Threads are woken in the order they joined the wake list. One that's already in it keeps its place.
+- A thread that's already in the wake list keeps its place, even if a step has taken the signal that it joined for. One that a step puts back goes to the end.
 - Addresses don't wrap, so an sp of 0 isn't the top of a stack that ends at 2^64. An alternate stack may end there, and doesn't touch an ordinary one at 0.
 - A return leaves its frame on the stack, and any frame at sp is accepted, even one that was used before.
 - A fault goes ahead of a pending uncatchable signal too, which the next step takes. A fault of an uncatchable signal is fatal for having no handler.

@@ -215,7 +215,7 @@ The wait's mask replaces the thread's for as long as the call waits, even after 
 - A handler that interrupts the wait, for a sent signal or a fault, builds its mask on the wait's. Its frame holds the thread's own, which comes back as it returns. If the call restarts, give the mask again.
 
 ## Speed
-`has_pending` combines two words of one thread, with no loop. A send or a change of mask, including one at the start or end of a wait, takes at most time that's logarithmic in the number of threads, with one exception. When a queued signal is sent to threads while it's also pending for the process, those sends are numbered, and at most one in 32,768 of them renumbers the rest and visits every thread. Setting a signal to `:ignore` visits every thread too.
+`has_pending` combines two words of one thread, with no loop. A send or a change of mask, including one at the start or end of a wait, takes at most time that's logarithmic in the number of threads, with one exception. When a queued signal is sent to threads while it's also pending for the process, those sends are numbered, and at most one in 32,768 of them renumbers the rest and visits every thread. Setting a signal to `:ignore` visits every thread too. Removing a thread takes no longer for the number that are waiting to be named.
 
 bench/kernel.stet is a kernel's ordinary run of 200 million system calls, each followed by a check. One in ten waits, one in fifty changes its mask, and one in a hundred is sent signals. Build it with `stet build bench/kernel.stet -o tmp/kernel`, and run `tmp/kernel 2000 4 200000000`. These times are from one noisy x86-64 core, and about 1.0 s of each is the benchmark's own random choices.
 
@@ -245,7 +245,7 @@ These hold after any sequence of calls on a new process, whatever its threads pu
 - A signal that's pending for the process has exactly one recipient, unless every thread blocks it. That's the lowest thread that didn't block it when the choice was made. The signal stays with that thread until the thread blocks it or is removed, or no send of it is left.
 - A thread is put in the wake list when it can take a signal that it couldn't before, or begins a call with one to take. As long as it has one to take, `next_to_wake` names it before returning none. **A thread that's running needn't be named again for signals that it could already take,** so step it for as long as it `has_pending`.
 - A thread that waits in a call with a signal to take is in the wake list, unless it has been named and no step of it has succeeded since. So a kernel that steps each thread once whenever it's named leaves none waiting with a signal to take, unless a step has failed.
-- `next_to_wake` names the first thread in that list that has a signal to take, and asking until there are none comes to an end. An id joins the list at its end, unless it's there already. That's proved of ids and not of threads: a new thread can inherit the place of the removed one whose id it has.
+- `next_to_wake` names the first thread in that list that has a signal to take, and asking until there are none comes to an end. A thread joins the list at its end, unless it's there already. One that's removed leaves it, and the others keep their order, so a new thread never has a removed one's place.
 
 **Repeats merge, and queued signals keep their values and order.**
 - A send is `:ignored` exactly when its signal is ignored and a thread that it could go to doesn't block it. Otherwise an ordinary one is `:merged` exactly when it's already pending for the same target, and a queued one fails exactly when `queue_capacity` are pending. None of those changes anything.
@@ -283,7 +283,7 @@ These hold after any sequence of calls on a new process, whatever its threads pu
 Of the calls that change a process, only a change of alternate stack is proved never to panic. A step, a fault and a return are proved not to outside the 17 functions above. Those read no registers and no stack, but no claim holds them to that. Indexes into the queues and the tables, the range of the numbers that keep sends in order, and a kernel's own mistakes are all checked as the code runs.
 
 ## What's only tested
-- The order among threads that one call wakes, and that a frame's words are at the offsets that core/frames.stet draws. So is that `send_to` ends when it renumbers, and that none of the checks above fails unless the kernel has made a mistake. These are compared with a plain model over random histories (tests/histories.tests). Those have up to 20 threads, any signals, up to three ordinary ones uncatchable, ordinary and alternate stacks at any base, faults, waits with masks, edited and forged frames, and wild stack pointers. They're too short to renumber, so tests/scale.tests does that among six threads with random queues.
+- The order among threads that one call wakes, and that a frame's words are at the offsets that core/frames.stet draws. So is that `send_to` ends when it renumbers, and that none of the checks above fails unless the kernel has made a mistake. These are compared with a plain model over random histories (tests/histories.tests). Those have up to 20 threads, any signals, up to three ordinary ones uncatchable, ordinary and alternate stacks at any base, faults, waits with masks, reused ids, edited and forged frames, and wild stack pointers. They're too short to renumber, so tests/scale.tests does that among six threads with random queues.
 - That `Process` accepts each of 1 to 31 as uncatchable, and the empty set (tests/actions.tests). So is that a fault may be any of those, and panics otherwise (tests/faults.tests).
 - That `has_pending` takes a few word operations. test/has_pending.sh reads its machine code, and fails on a loop, a call or more than 24 instructions. Other speeds are only measured.
 - That the three examples above print what they're said to, and that the first and the last are right for any number of signals and any room on the stack (test/readme_examples.sh).
