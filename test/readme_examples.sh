@@ -127,7 +127,7 @@ for count in $(seq 1 12) 60; do
     fi
 
     # If none can nest in sigsuspend's first handler, its return blocks the rest again.
-    left=$([ "$room" -ge 376 ] || [ "$count" -eq 1 ] || echo 'a signal is left')
+    left=$([ "$room" -ge 376 ] || [ "$sent" = "$lowest" ] || echo 'a signal is left')
     prints "first_with $sp $sent" "$(runs $sent)" "$call_fails"
     prints "sigsuspend_with $sp $sent" "$sigsuspend_fails" "$left"
   done
