@@ -154,7 +154,7 @@ A `StackRefusal` is the first of these that applies:
 If you later move or resize either stack, keeping them apart is your job.
 
 ## A wait with a mask of its own
-For `sigsuspend`, pass the mask to `begin_call`, with the policy `:always_fail`, and never finish the call. Let the thread sleep until `next_to_wake` names it, which may be at once, and then step it. If `call(id)` then shows that it's still waiting, it can go back to sleep, and is named again if it has another signal to take.
+For `sigsuspend`, pass the mask to `begin_call`, with the policy `:always_fail`, and never finish the call. Let the thread sleep until `next_to_wake` names it, which may be at once, and then step it. If `call(id)` then shows that it's still waiting, it can go back to sleep, and is named again if it has another signal to take. Otherwise a handler has ended the wait, so go on stepping while it `has_pending`, and return from every handler that you enter.
 
 ```stet
 import kernel/signals { Call, Handler, Process, Registers, SignalSet, Stack, ThreadId }
@@ -286,7 +286,7 @@ Of the calls that change a process, only a change of alternate stack is proved n
 - The order among threads that one call wakes, and that a frame's words are at the offsets that core/frames.stet draws. So is that `send_to` ends when it renumbers, and that none of the checks above fails unless the kernel has made a mistake. These are compared with a plain model over random histories (tests/histories.tests). Those have up to 20 threads, any signals, up to three ordinary ones uncatchable, ordinary and alternate stacks at any base, faults, waits with masks, reused ids, edited and forged frames, and wild stack pointers. They're too short to renumber, so tests/scale.tests does that among six threads with random queues.
 - That `Process` accepts each of 1 to 31 as uncatchable, and the empty set (tests/actions.tests). So is that a fault may be any of those, and panics otherwise (tests/faults.tests).
 - That `has_pending` takes a few word operations. test/has_pending.sh reads its machine code, and fails on a loop, a call or more than 24 instructions. Other speeds are only measured.
-- That the three examples above print what they're said to, and that the first and the last are right for any number of signals and any room on the stack (test/readme_examples.sh).
+- That the three examples above print what they're said to, and that the first and the last are right with up to 60 signals, on stacks that have room for all of their frames, a few or none (test/readme_examples.sh).
 - That a new program can add the package, prove its claims and be released with it. slow/as_a_user.sh does that with no saved proof and no cache, for the three examples above and for a program that makes every public call.
 
 ## Changing the package
