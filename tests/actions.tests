@@ -1,7 +1,7 @@
 import signals { Action, Delivery, Handler, Process, QueueFull, SignalSet, Uncatchable }
 import sim
 import tasks
-import ./helpers { handling, plain_handler, run_handlers, spawn, stack_base }
+import ./helpers { handling, plain_handler, handle_in_turn, spawn, stack_base }
 
 test "an ignored signal is dropped as it's sent" {
   var process = handling([])
@@ -20,7 +20,7 @@ test "an ignored signal that's blocked waits, and gets the action that it has wh
   process.set_action(11, :handle(plain_handler))
   process.set_mask(id, SignalSet {})
   expect process.step(id) == :discarded(Delivery { signal: 10, value: 1 })
-  expect run_handlers(edit process, id) == [(11, 2)]
+  expect handle_in_turn(edit process, id) == [(11, 2)]
 }
 
 test "ignoring a signal discards it everywhere, and frees its room in the queue" {

@@ -1,4 +1,4 @@
-// The ordinary stack is from 0x7000 to 0x7400.
+// The ordinary stack is from 0x7000 to 0x7200.
 import signals { BadFrame, Handler, NoRoomForFrame, Process, Stack, StackRefusal, ThreadId }
 import ./helpers { handling, plain_handler, spawn, stack_at }
 
@@ -11,7 +11,7 @@ test "an alternate stack is given, edited in place, replaced and taken away" {
   process.set_alternate_stack(id, stack_at(0x5000))
   if edit process.alternate_stack(id) is some(stack) { stack.bytes[3] = 7 }
   expect process.alternate_stack(id) is some(edited) and edited.bytes[..4] == [0, 0, 0, 7]
-  expect process.alternate_stack(other) is none and process.stack(id) == stack_at(0x7000, 1024)
+  expect process.alternate_stack(other) is none and process.stack(id) == stack_at(0x7000)
 
   process.set_alternate_stack(id, stack_at(0x5100))
   expect process.alternate_stack(id) == stack_at(0x5100)
@@ -29,14 +29,14 @@ test "a thread is on the lowest stack whose top is at or above sp, or else on th
   highest = u64.max_value()
   rows: [(u64, u64, u64); 3] = [
     (0x5000, 0, 0x5200),
-    (0x9000, 0x7401, 0x9200),
-    (highest - 511, 0x7401, highest),
+    (0x9000, 0x7201, 0x9200),
+    (highest - 511, 0x7201, highest),
   ]
   for (base, first, last) in rows {
     var process = handling([])
     id = spawn(edit process)
     process.set_alternate_stack(id, stack_at(base))
-    for sp in [0, 0x5000, 0x5200, 0x5201, 0x7000, 0x7400, 0x7401, 0x9200, 0x9201, highest] {
+    for sp in [0, 0x5000, 0x5200, 0x5201, 0x7000, 0x7200, 0x7201, 0x9200, 0x9201, highest] {
       expect is_on_it_at(edit process, id, sp) == (first <= sp <= last)
     }
   }
@@ -62,7 +62,7 @@ test "the first refusal that applies is given, and changes nothing" {
   expect process.remove_alternate_stack(id) fails :in_use
   expect process.alternate_stack(id) == stack_at(0x5000)
 
-  process.registers(id).sp = 0x7400
+  process.registers(id).sp = 0x7200
   expect refusal_of(edit process, id, stack_at(0x7100, 8)) == :unusable
   expect refusal_of(edit process, id, stack_at(0x7100)) == :meets_ordinary
 }
@@ -71,13 +71,13 @@ test "one byte between the stacks is enough, and addresses don't wrap" {
   var process = handling([])
   id = spawn(edit process)
   expect refusal_of(edit process, id, stack_at(0x6dff)) is none
-  expect refusal_of(edit process, id, stack_at(0x7401)) is none
+  expect refusal_of(edit process, id, stack_at(0x7201)) is none
   expect refusal_of(edit process, id, stack_at(0x6000, 0x2000)) == :meets_ordinary
   expect refusal_of(edit process, id, stack_at(0, 0)) == :unusable
   expect refusal_of(edit process, id, stack_at(u64.max_value() - 510)) == :unusable
 
   process.stack(id).base = 0
-  process.registers(id).sp = 1024
+  process.registers(id).sp = 512
   expect refusal_of(edit process, id, stack_at(u64.max_value() - 511)) is none
 
   // Nothing stops an ordinary stack from ending beyond 2^64.
@@ -98,12 +98,12 @@ fn with_alternate_stack() -> Process {
 test "only a handler that asks goes on the alternate stack, and each has to ask for itself" {
   var process = with_alternate_stack()
   id = ThreadId(0)
-  for (signal, frame) in [(10, 0x7340), (11, 0x5140)] {
+  for (signal, frame) in [(10, 0x7140), (11, 0x5140)] {
     _ = process.send(signal)
     _ = process.step(id)
     expect process.registers(id).sp == frame
     process.return_from_handler(id)
-    expect process.registers(id).sp == 0x7400
+    expect process.registers(id).sp == 0x7200
   }
 
   expect process.wants_alternate_stack(11) and not process.wants_alternate_stack(10)
@@ -147,5 +147,5 @@ test "a signal that has no room holds up a higher one that would fit on the alte
 // The pattern stops compiling if Handler gains a field, and so would a kernel that has one like it.
 test "a kernel can take a handler apart by its five fields" {
   Handler { entry, return_address: _, mask: _, is_reentrant: _, restarts_calls: _ } = plain_handler
-  expect entry == 0x500
+  expect entry == 0x2000
 }

@@ -1,8 +1,7 @@
 import signals { Call, CallOutcome, CallPolicy, Handler, NoRoomForFrame, Registers }
-import ./helpers { handling, plain_handler, run_handlers, spawn, woken }
+import ./helpers { handle_in_turn, handling, plain_handler, read_call, spawn, woken }
 
 const restarting_handler = Handler { ..plain_handler, restarts_calls: true }
-const read_call = Call { address: 0x100 }
 
 // Returns what a step says of the call, and the pc and r0 that the thread goes on with.
 fn interrupt(policy: CallPolicy, restarts_calls: Bool) -> (CallOutcome?, u64, Int) {
@@ -16,12 +15,12 @@ fn interrupt(policy: CallPolicy, restarts_calls: Bool) -> (CallOutcome?, u64, In
 }
 
 test interrupt {
-  :always_restart, false => (:restarted, 0x100, 9)
-  :always_restart, true  => (:restarted, 0x100, 9)
-  :ask_handler, false    => (:failed, 0x104, -4)
-  :ask_handler, true     => (:restarted, 0x100, 9)
-  :always_fail, false    => (:failed, 0x104, -4)
-  :always_fail, true     => (:failed, 0x104, -4)
+  :always_restart, false => (:restarted, 0x1000, 9)
+  :always_restart, true  => (:restarted, 0x1000, 9)
+  :ask_handler, false    => (:failed, 0x1004, -4)
+  :ask_handler, true     => (:restarted, 0x1000, 9)
+  :always_fail, false    => (:failed, 0x1004, -4)
+  :always_fail, true     => (:failed, 0x1004, -4)
 }
 
 test "the handler that interrupts a call decides, and not one that nests in it" {
@@ -36,7 +35,7 @@ test "the handler that interrupts a call decides, and not one that nests in it" 
   expect process.step(id) is :entered_handler(_, none)
   process.return_from_handler(id)
   process.return_from_handler(id)
-  expect process.registers(id) == Registers { ..before, pc: 0x100 }
+  expect process.registers(id) == Registers { ..before, pc: 0x1000 }
 }
 
 test "a call goes on waiting if no handler runs" {
@@ -56,8 +55,8 @@ test "a call that finishes keeps its result, though a signal was already pending
   process.begin_call(id, read_call)
   _ = process.send(10)
   process.finish_call(id, 512)
-  expect run_handlers(edit process, id) == [(10, 0)]
-  expect process.registers(id).general[0] == 512 and process.registers(id).pc == 0x104
+  expect handle_in_turn(edit process, id) == [(10, 0)]
+  expect process.registers(id).general[0] == 512 and process.registers(id).pc == 0x1004
 }
 
 test "a thread doesn't sleep through a signal that came just before its call" {

@@ -1,7 +1,7 @@
 import signals { Call, Delivery, Handler, Process, Signal, SignalSet, ThreadId }
 import sim
 import tasks
-import ./helpers { handling, plain_handler, run_handlers, spawn, woken }
+import ./helpers { handle_in_turn, handling, plain_handler, read_call, spawn, woken }
 
 test "a fault enters its handler just as a step does" (handler: Handler, call: Call?, value: u64) {
   var faulted = handling([11], handler)
@@ -24,7 +24,7 @@ test "a fault neither merges with nor uses up the sends of its signal" {
   expect process.report_fault(id, 11, 3) == :entered_handler(none)
   expect process.registers(id).general[signals.value_register] == 3
   process.return_from_handler(id)
-  expect run_handlers(edit process, id) == [(11, 2), (11, 1)]
+  expect handle_in_turn(edit process, id) == [(11, 2), (11, 1)]
 }
 
 test "a fault goes ahead of a kill, which the next step takes" {
@@ -38,7 +38,7 @@ test "a fault goes ahead of a kill, which the next step takes" {
 test "a fatal fault gives the first reason that applies, and leaves a call waiting" {
   var process = handling([10, 11])
   id = spawn(edit process, blocked: [4, 10], stack_size: 183)
-  process.begin_call(id, Call { address: 0x100 })
+  process.begin_call(id, read_call)
   before = (process.registers(id), process.stack(id), process.mask(id), process.call(id))
   expect process.report_fault(id, 4) == :fatal(:blocked)
   expect process.report_fault(id, 10) == :fatal(:blocked)

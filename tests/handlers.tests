@@ -1,5 +1,5 @@
 import signals { BadFrame, Delivery, Handler, NoRoomForFrame, Registers, Signal, SignalSet }
-import ./helpers { handling, plain_handler, run_handlers, spawn, stack_base }
+import ./helpers { handling, plain_handler, handle_in_turn, spawn, stack_base }
 
 test "a handler starts with its arguments, on a frame, with more blocked" {
   var process = handling([10], Handler { ..plain_handler, mask: SignalSet.of([12]) })
@@ -9,8 +9,8 @@ test "a handler starts with its arguments, on a frame, with more blocked" {
   expect process.step(id) == :entered_handler(Delivery { signal: 10, value: 77 }, none)
 
   registers = process.registers(id)
-  expect registers.pc == 0x500 and registers.sp == 0x7340
-  expect registers.general[..4] == [10, 77, 0x7340, 9] and registers.general[15] == 0x600
+  expect registers.pc == 0x2000 and registers.sp == 0x7140
+  expect registers.general[..4] == [10, 77, 0x7140, 9] and registers.general[15] == 0x3000
   expect process.mask(id) == SignalSet.of([3, 10, 12]) and not process.has_pending(id)
 }
 
@@ -33,7 +33,7 @@ test "blocked signals wait, and then come lowest first, merged or in order" {
 
   expect not process.has_pending(id) and process.step(id) == :idle
   process.set_mask(id, SignalSet {})
-  expect run_handlers(edit process, id) == [(2, 3), (40, 2), (40, 4), (40, 6), (41, 1)]
+  expect handle_in_turn(edit process, id) == [(2, 3), (40, 2), (40, 4), (40, 6), (41, 1)]
 }
 
 test "a handler is interrupted by its own signal only if it's reentrant" {
@@ -96,7 +96,7 @@ test "a signal whose frame doesn't fit can still be taken once the stack has gro
   edit stack = process.stack(id)
   stack.base -= 16
   stack.bytes = List.filled(16, u8(0)) + stack.bytes
-  expect run_handlers(edit process, id) == [(40, 7)]
+  expect handle_in_turn(edit process, id) == [(40, 7)]
 }
 
 test "a return with the wrong stack pointer is refused, and changes nothing" {
@@ -105,7 +105,7 @@ test "a return with the wrong stack pointer is refused, and changes nothing" {
   _ = process.send_to(id, 10)
   _ = process.step(id)
 
-  sp = each(u64(0), 0x7330, 0x7341, 0x7400, u64.max_value() - 15)
+  sp = each(u64(0), 0x7130, 0x7141, 0x7200, u64.max_value() - 15)
   process.registers(id).sp = sp
   before = (process.registers(id), process.mask(id))
   expect process.return_from_handler(id) fails BadFrame { .. }
@@ -114,7 +114,7 @@ test "a return with the wrong stack pointer is refused, and changes nothing" {
 
 test "a burst of a reentrant signal is taken in order, so the newest handler runs first" {
   var process = handling([40], Handler { ..plain_handler, is_reentrant: true })
-  id = spawn(edit process)
+  id = spawn(edit process, stack_size: 3 * 192)
   for value in u64(1)..=3 { _ = process.send(40, value) }
   while process.has_pending(id) { _ = process.step(id) }
   for value in [u64(3), 2, 1] {
@@ -126,10 +126,10 @@ test "a burst of a reentrant signal is taken in order, so the newest handler run
 test "sp doesn't wrap, so 0 isn't the top of a stack that ends with the address space" {
   var process = handling([10])
   id = spawn(edit process)
-  process.stack(id).base = u64.max_value() - 1023
+  process.stack(id).base = u64.max_value() - 511
   process.registers(id).sp = 0
   _ = process.send(10)
   expect process.step(id) fails NoRoomForFrame { signal: 10 }
   process.registers(id).sp = u64.max_value() - 15
-  expect run_handlers(edit process, id) == [(10, 0)]
+  expect handle_in_turn(edit process, id) == [(10, 0)]
 }

@@ -1,5 +1,5 @@
 import signals { Delivery, Process, SignalSet, ThreadId }
-import ./helpers { handling, run_handlers, spawn }
+import ./helpers { handling, handle_in_turn, spawn }
 
 fn recipients(process: Process, ids: [ThreadId]) -> List<ThreadId> {
   ids.filter(id => process.has_pending(id))
@@ -10,7 +10,7 @@ test "the first thread that doesn't block a signal is its only recipient" {
   ids = [spawn(edit process, blocked: [10]), spawn(edit process), spawn(edit process)]
   expect process.send(10, 1) == :added and process.send(10, 2) == :merged
   expect recipients(process, ids) == [ids[1]] and process.step(ids[2]) == :idle
-  expect run_handlers(edit process, ids[1]) == [(10, 1)]
+  expect handle_in_turn(edit process, ids[1]) == [(10, 1)]
   expect recipients(process, ids).is_empty()
 }
 
@@ -28,7 +28,7 @@ test "a signal waits for a thread that doesn't exist yet" {
   var process = handling([10])
   _ = process.send(10, 5)
   id = spawn(edit process)
-  expect run_handlers(edit process, id) == [(10, 5)]
+  expect handle_in_turn(edit process, id) == [(10, 5)]
 }
 
 test "a recipient that blocks a signal passes it on, unless it was sent to that thread" {
@@ -38,9 +38,9 @@ test "a recipient that blocks a signal passes it on, unless it was sent to that 
   _ = process.send_to(first, 11)
   _ = process.send(12)
   process.set_mask(first, SignalSet.all())
-  expect run_handlers(edit process, second) == [(10, 0), (12, 0)]
+  expect handle_in_turn(edit process, second) == [(10, 0), (12, 0)]
   process.set_mask(first, SignalSet {})
-  expect run_handlers(edit process, first) == [(11, 0)]
+  expect handle_in_turn(edit process, first) == [(11, 0)]
 }
 
 test "while one thread handles a queued signal, the next in line goes to another" {
@@ -51,7 +51,7 @@ test "while one thread handles a queued signal, the next in line goes to another
   expect process.step(ids[1]) == :entered_handler(Delivery { signal: 40, value: 2 }, none)
   expect recipients(process, ids).is_empty()
   process.return_from_handler(ids[1])
-  expect run_handlers(edit process, ids[1]) == [(40, 3)]
+  expect handle_in_turn(edit process, ids[1]) == [(40, 3)]
 }
 
 test "a queued signal keeps its order, whether it's sent to the thread or the process" {
@@ -61,14 +61,14 @@ test "a queued signal keeps its order, whether it's sent to the thread or the pr
   _ = process.send_to(id, 40, 2)
   _ = process.send_to(id, 40, 3)
   _ = process.send(40, 4)
-  expect run_handlers(edit process, id) == [(40, 1), (40, 2), (40, 3), (40, 4)]
+  expect handle_in_turn(edit process, id) == [(40, 1), (40, 2), (40, 3), (40, 4)]
 }
 
 test "an ordinary signal for a thread doesn't merge with one for the process" {
   var process = handling([10])
   id = spawn(edit process)
   expect process.send(10, 1) == :added and process.send_to(id, 10, 2) == :added
-  expect run_handlers(edit process, id) == [(10, 2), (10, 1)]
+  expect handle_in_turn(edit process, id) == [(10, 2), (10, 1)]
 }
 
 test "a thread's own send doesn't wait for an older one that has another recipient" {
@@ -76,9 +76,9 @@ test "a thread's own send doesn't wait for an older one that has another recipie
   (first, second) = (spawn(edit process), spawn(edit process))
   _ = process.send(40, 1)
   _ = process.send_to(second, 40, 2)
-  expect run_handlers(edit process, second) == [(40, 2)]
+  expect handle_in_turn(edit process, second) == [(40, 2)]
   process.set_mask(first, SignalSet.all())
-  expect run_handlers(edit process, second) == [(40, 1)]
+  expect handle_in_turn(edit process, second) == [(40, 1)]
 }
 
 test "a recipient with no room for a frame keeps its signals, until the kernel acts" {

@@ -1,6 +1,6 @@
 import random
 import signals { Delivery, Handler, Process, QueueFull, SignalSet }
-import ./helpers { plain_handler, run_handlers, spawn, woken }
+import ./helpers { plain_handler, handle_in_turn, spawn, woken }
 
 test "a long queue fills to its capacity, and drains in order" {
   count = 70_000
@@ -10,7 +10,7 @@ test "a long queue fills to its capacity, and drains in order" {
   for value in 0..count { _ = process.send(64, u64(value)) }
   expect process.send_to(id, 32) fails QueueFull {}
   expect process.send(31) == :added and process.step(id) is :default_action(_)
-  expect run_handlers(edit process, id) == List.filled_by(count, value => (64, u64(value)))
+  expect handle_in_turn(edit process, id) == List.filled_by(count, value => (64, u64(value)))
 }
 
 test "a signal is passed along thousands of threads, as each one blocks it" {
@@ -62,7 +62,7 @@ test "sends to a thread and to the process keep their order, however long they a
   process.set_mask(idle, SignalSet {})
   process.set_action(40, :handle(plain_handler))
   values = [1] + List.filled_by(backlog, i => 2 * (rounds - backlog + i)) + [rounds - 1]
-  expect run_handlers(edit process, idle) == values.map(value => (40, u64(value)))
+  expect handle_in_turn(edit process, idle) == values.map(value => (40, u64(value)))
 }
 
 test "turning back one signal's clock leaves the order of the others alone" {
@@ -80,7 +80,7 @@ test "turning back one signal's clock leaves the order of the others alone" {
 
   expect process.send(41, 3) == :added and process.send_to(id, 41, 4) == :added
   process.set_mask(id, SignalSet {})
-  expect run_handlers(edit process, id) == [(41, 1), (41, 2), (41, 3), (41, 4)]
+  expect handle_in_turn(edit process, id) == [(41, 1), (41, 2), (41, 3), (41, 4)]
 }
 
 // The histories are too short for a clock to run out, and no proof says that renumbering ends or

@@ -1,5 +1,5 @@
 import signals { Call, Delivery, ThreadId }
-import ./helpers { handling, run_handlers, spawn, woken }
+import ./helpers { handle_in_turn, handling, read_call, spawn, woken }
 
 test "a removed thread's own signals go with it, and the process's are passed on" {
   var process = handling([10, 11])
@@ -9,7 +9,7 @@ test "a removed thread's own signals go with it, and the process's are passed on
   process.remove_thread(first)
   expect not process.has_thread(first) and process.has_thread(second)
   expect woken(edit process) == [second]
-  expect run_handlers(edit process, second) == [(10, 1)]
+  expect handle_in_turn(edit process, second) == [(10, 1)]
 }
 
 test "a kill is passed from thread to thread, for as long as they're removed" {
@@ -35,7 +35,7 @@ test "a thread that reuses an id starts afresh, and the old one's room in the qu
     id = spawn(edit process)
     expect id == ThreadId(0) and not process.has_pending(id) and process.call(id) is none
     for _ in 0..8 { expect process.send_to(id, 40) == :added }
-    process.begin_call(id, Call { address: 0x100 })
+    process.begin_call(id, read_call)
     process.remove_thread(id)
   }
 

@@ -1,8 +1,6 @@
 // Where a wait's mask meets the other rules. The owner's own cases are in wait_mask_cases.tests.
 import signals { Call, CallPolicy, Delivery, Handler, SignalSet }
-import ./helpers { handling, plain_handler, run_handlers, spawn, stack_at, woken }
-
-const read_call = Call { address: 0x100 }
+import ./helpers { handle_in_turn, handling, plain_handler, read_call, spawn, stack_at, woken }
 
 test "the thread's own mask comes back, however the wait ends" (own: SignalSet, mask: SignalSet) {
   var process = handling([10], Handler { ..plain_handler, restarts_calls: each(false, true) })
@@ -14,7 +12,7 @@ test "the thread's own mask comes back, however the wait ends" (own: SignalSet, 
     process.finish_call(id, 0)
   } else {
     _ = process.send_to(id, 10)
-    expect run_handlers(edit process, id) == [(10, 0)]
+    expect handle_in_turn(edit process, id) == [(10, 0)]
   }
 
   expect process.mask(id) == before
@@ -39,7 +37,7 @@ test "a signal that the wait blocks is held until the handler that ended it has 
   expect process.step(id) is :entered_handler(Delivery { signal: 12, .. }, some(:failed))
   expect woken(edit process).is_empty() and not process.has_pending(id)
   process.return_from_handler(id)
-  expect woken(edit process) == [id] and run_handlers(edit process, id) == [(10, 0)]
+  expect woken(edit process) == [id] and handle_in_turn(edit process, id) == [(10, 0)]
 }
 
 test "the process's signal goes to another thread if the wait blocks it, and stays there" {
@@ -50,7 +48,7 @@ test "the process's signal goes to another thread if the wait blocks it, and sta
   expect woken(edit process) == [other]
   process.finish_call(waiter, 0)
   process.begin_call(waiter, read_call, mask: SignalSet {})
-  expect not process.has_pending(waiter) and run_handlers(edit process, other) == [(10, 0)]
+  expect not process.has_pending(waiter) and handle_in_turn(edit process, other) == [(10, 0)]
 }
 
 test "a signal that only the wait let in is passed on, if the call finishes first" {
@@ -61,7 +59,7 @@ test "a signal that only the wait let in is passed on, if the call finishes firs
   expect woken(edit process) == [ids[0]]
   process.finish_call(ids[0], 0)
   expect woken(edit process) == [ids[1]] and not process.has_pending(ids[0])
-  expect run_handlers(edit process, ids[1]) == [(40, 5)]
+  expect handle_in_turn(edit process, ids[1]) == [(40, 5)]
 }
 
 test "the wait's mask decides about faults and ignored signals" {
@@ -85,7 +83,7 @@ test "a handler may wait with a mask too, on either stack" {
   process.begin_call(id, read_call, mask: SignalSet.of([12, 13]))
   _ = process.step(id)
   process.begin_call(id, read_call, mask: SignalSet {})
-  expect run_handlers(edit process, id) == [(12, 0)]
+  expect handle_in_turn(edit process, id) == [(12, 0)]
   expect process.mask(id) == SignalSet.of([10, 12, 13])
   process.return_from_handler(id)
   expect process.mask(id) == SignalSet.of([10, 12])

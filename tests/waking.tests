@@ -1,5 +1,5 @@
 import signals { Call, SignalSet }
-import ./helpers { handling, run_handlers, spawn, woken }
+import ./helpers { handle_in_turn, handling, read_call, spawn, woken }
 
 test "each recipient is named once, in the order it got a signal" {
   var process = handling([10, 11])
@@ -34,14 +34,14 @@ test "a thread that has already taken its signal isn't woken" {
   var process = handling([10])
   id = spawn(edit process)
   _ = process.send(10)
-  expect run_handlers(edit process, id) == [(10, 0)]
+  expect handle_in_turn(edit process, id) == [(10, 0)]
   expect woken(edit process).is_empty()
 }
 
 test "a waiting thread that's named again goes behind the others" {
   var process = handling([])
   ids = [spawn(edit process), spawn(edit process)]
-  process.begin_call(ids[0], Call { address: 0x100 })
+  process.begin_call(ids[0], read_call)
   for (id, signal) in [(ids[0], 17), (ids[0], 18), (ids[1], 17)] { _ = process.send_to(id, signal) }
   expect process.next_to_wake() == ids[0] and process.step(ids[0]) is :default_action(_)
   expect woken(edit process) == [ids[1], ids[0]]
