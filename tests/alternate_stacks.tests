@@ -1,6 +1,11 @@
 // The ordinary stack is from 0x7000 to 0x7200.
-import signals { BadFrame, Handler, NoRoomForFrame, Process, Stack, StackRefusal, ThreadId }
-import ./helpers { handling, plain_handler, spawn, stack_at }
+import signals {
+  BadFrame, Handler, NoRoomForFrame, Process, SignalSet, Stack, StackRefusal, ThreadId,
+}
+import ./helpers {
+  alternate_frame_word, fault_into, handling, plain_handler, spawn, spawn_with_alternate, stack_at,
+  step_into,
+}
 
 test "an alternate stack is given, edited in place, replaced and taken away" {
   var process = handling([])
@@ -67,6 +72,26 @@ test "the first refusal that applies is given, and changes nothing" {
   expect refusal_of(edit process, id, stack_at(0x7100)) == :meets_ordinary
 }
 
+test "a new stack has to hold an aligned frame, end by 2^64 and not meet the ordinary one" {
+  var process = handling([10], on_alternate: [11, 12])
+  id = spawn_with_alternate(edit process)
+  for base in [u64(0x6e00), 0x7100, 0x7200] {
+    expect process.set_alternate_stack(id, stack_at(base)) fails :meets_ordinary
+  }
+
+  for stack in [stack_at(0x5000, 183), stack_at(0x5008, 184), stack_at(u64.wrap(-256))] {
+    expect process.set_alternate_stack(id, stack) fails :unusable
+  }
+
+  process.set_alternate_stack(id, stack_at(0x5000, 184))
+  expect fault_into(edit process, id, 11) == 0x5000
+  process.return_from_handler(id)
+  process.set_alternate_stack(id, stack_at(u64.wrap(-512)))
+  expect fault_into(edit process, id, 11) == u64.wrap(-192)
+  process.return_from_handler(id)
+  expect process.registers(id).sp == 0x7200
+}
+
 test "one byte between the stacks is enough, and addresses don't wrap" {
   var process = handling([])
   id = spawn(edit process)
@@ -87,17 +112,9 @@ test "one byte between the stacks is enough, and addresses don't wrap" {
   expect refusal_of(edit process, id, stack_at(0)) is none
 }
 
-// Of the handlers of 10 and 11, only 11's asks for the alternate stack. The one thread is number 0.
-fn with_alternate_stack() -> Process {
-  var process = handling([10])
-  process.set_action(11, :handle(plain_handler), wants_alternate_stack: true)
-  process.set_alternate_stack(spawn(edit process), stack_at(0x5000))
-  process
-}
-
 test "only a handler that asks goes on the alternate stack, and each has to ask for itself" {
-  var process = with_alternate_stack()
-  id = ThreadId(0)
+  var process = handling([10], on_alternate: [11])
+  id = spawn_with_alternate(edit process)
   for (signal, frame) in [(10, 0x7140), (11, 0x5140)] {
     _ = process.send(signal)
     _ = process.step(id)
@@ -113,9 +130,62 @@ test "only a handler that asks goes on the alternate stack, and each has to ask 
   expect not process.wants_alternate_stack(11)
 }
 
+test "an overflow is handled on the alternate stack, which can't be changed while in use" {
+  var process = handling([10], on_alternate: [11, 12])
+  id = spawn_with_alternate(edit process, sp: 0x6ff0)
+  before = process.registers(id)
+  expect fault_into(edit process, id, 11, 0x6fe8) == 0x5140
+  expect alternate_frame_word(process, id, signals.frame_pc_offset) == 0x1004
+  expect alternate_frame_word(process, id, signals.frame_sp_offset) == 0x6ff0
+  expect process.stack(id) == stack_at(0x7000)
+  expect process.set_alternate_stack(id, stack_at(0x9000)) fails :in_use
+  expect process.remove_alternate_stack(id) fails :in_use
+
+  process.return_from_handler(id)
+  expect process.registers(id) == before and process.mask(id).is_empty()
+  process.remove_alternate_stack(id)
+  expect process.report_fault(id, 11, 0x6fe8) == :fatal(:no_room)
+  process.registers(id).sp = 0x7200
+  expect fault_into(edit process, id, 11, 0x6fe8) == 0x7140
+}
+
+test "once the alternate stack is full, no frame goes on either stack" {
+  var process = handling([10], on_alternate: [11, 12])
+  id = spawn_with_alternate(edit process)
+  _ = process.send(12)
+  expect step_into(edit process, id, 12) == 0x5140
+  _ = process.send(10)
+  expect step_into(edit process, id, 10) == 0x5080
+  _ = process.send(11)
+  full = copy process.alternate_stack(id)
+  expect process.step(id) fails NoRoomForFrame { signal: 11 }
+
+  process.registers(id).sp = 0x4ff0
+  expect process.is_on_alternate_stack(id)
+  expect process.step(id) fails NoRoomForFrame { signal: 11 }
+  expect process.report_fault(id, 11) == :fatal(:no_room)
+  expect process.alternate_stack(id) == full and process.stack(id) == stack_at(0x7000)
+}
+
+test "a handler may jump out of the alternate stack, which is then free for the next" {
+  var process = handling([10], on_alternate: [11, 12])
+  id = spawn_with_alternate(edit process, alternate_base: 0x9000, sp: 0x6ff0)
+  expect fault_into(edit process, id, 11) == 0x9140
+  process.registers(id).sp = 0x7100
+  process.set_mask(id, SignalSet {})
+  expect not process.is_on_alternate_stack(id)
+  _ = process.send(10)
+  expect step_into(edit process, id, 10) == 0x7040
+
+  process.registers(id).sp = 0x6ff0
+  expect fault_into(edit process, id, 11) == 0x9140
+  process.registers(id).sp = 0x8ff0
+  expect process.report_fault(id, 12) == :fatal(:no_room)
+}
+
 test "a return reads only the stack that the thread is on" {
-  var process = with_alternate_stack()
-  id = ThreadId(0)
+  var process = handling([10], on_alternate: [11])
+  id = spawn_with_alternate(edit process)
   _ = process.report_fault(id, 11)
 
   // The ordinary stack now has the same frame at the same address, and wins the tie.
@@ -127,8 +197,8 @@ test "a return reads only the stack that the thread is on" {
 }
 
 test "an alternate stack that the kernel has spoiled has no room, and the other isn't tried" {
-  var process = with_alternate_stack()
-  id = ThreadId(0)
+  var process = handling([10], on_alternate: [11])
+  id = spawn_with_alternate(edit process)
   spoiled = each(stack_at(0x5000, 183), stack_at(0, 0), stack_at(u64.max_value() - 510))
   if edit process.alternate_stack(id) is some(stack) { stack = spoiled }
   expect process.report_fault(id, 11) == :fatal(:no_room)
@@ -137,8 +207,8 @@ test "an alternate stack that the kernel has spoiled has no room, and the other 
 }
 
 test "a signal that has no room holds up a higher one that would fit on the alternate stack" {
-  var process = with_alternate_stack()
-  id = ThreadId(0)
+  var process = handling([10], on_alternate: [11])
+  id = spawn_with_alternate(edit process)
   process.registers(id).sp = 0x7010
   for signal in [11, 10] { _ = process.send(signal) }
   expect process.step(id) fails NoRoomForFrame { signal: 10 }

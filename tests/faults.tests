@@ -1,7 +1,10 @@
-import signals { Call, Delivery, Handler, Process, Signal, SignalSet, ThreadId }
+import signals { Call, Delivery, Handler, NoRoomForFrame, Signal, SignalSet, ThreadId }
 import sim
 import tasks
-import ./helpers { handle_in_turn, handling, plain_handler, read_call, spawn, woken }
+import ./helpers {
+  alternate_frame_word, fault_into, handle_in_turn, handling, plain_handler, read_call, spawn,
+  spawn_with_alternate, step_into, woken,
+}
 
 test "a fault enters its handler just as a step does" (handler: Handler, call: Call?, value: u64) {
   var faulted = handling([11], handler)
@@ -27,12 +30,69 @@ test "a fault neither merges with nor uses up the sends of its signal" {
   expect handle_in_turn(edit process, id) == [(11, 2), (11, 1)]
 }
 
+test "a fault goes ahead of pending signals, which are taken afterward" {
+  var process = handling([10], on_alternate: [11, 12])
+  id = spawn_with_alternate(edit process)
+  _ = process.send_to(id, 10)
+  _ = process.send_to(id, 11, 5)
+  expect fault_into(edit process, id, 11, 0x99) == 0x5140
+  expect alternate_frame_word(process, id, signals.frame_pc_offset) == 0x1004
+  expect step_into(edit process, id, 10) == 0x5080
+  for _ in 0..2 { process.return_from_handler(id) }
+  expect step_into(edit process, id, 11, 5) == 0x5140
+}
+
 test "a fault goes ahead of a kill, which the next step takes" {
   var process = handling([11], Handler { ..plain_handler, mask: SignalSet.all() })
   id = spawn(edit process)
   _ = process.send(9)
   expect process.report_fault(id, 11) == :entered_handler(none)
   expect process.step(id) == :default_action(Delivery { signal: 9, value: 0 })
+}
+
+test "a fault may be reported after a step has found no room, and interrupts the call" {
+  var process = handling([10], on_alternate: [11, 12])
+  id = spawn_with_alternate(edit process, sp: 0x7010)
+  process.begin_call(id, read_call)
+  _ = process.send(10)
+  expect process.step(id) fails NoRoomForFrame { signal: 10 }
+  expect process.report_fault(id, 11) == :entered_handler(:failed)
+  expect process.registers(id).sp == 0x5140
+  expect step_into(edit process, id, 10) == 0x5080
+
+  for _ in 0..2 { process.return_from_handler(id) }
+  registers = process.registers(id)
+  expect registers.pc == 0x1004 and registers.sp == 0x7010 and Int.wrap(registers.general[0]) == -4
+}
+
+test "a fault's handler blocks its signal, so the process's send goes to another thread" {
+  var process = handling([10], on_alternate: [11, 12])
+  id = spawn_with_alternate(edit process)
+  other = spawn(edit process, base: 0x8000)
+  _ = process.send(11, 5)
+  expect woken(edit process) == [id]
+  expect fault_into(edit process, id, 11) == 0x5140
+  expect woken(edit process) == [other]
+  expect step_into(edit process, other, 11, 5) == 0x8140
+
+  process.remove_thread(id)
+  expect spawn(edit process) == id
+  expect process.alternate_stack(id) is none
+}
+
+test "a fault is fatal if it's blocked, even by its own handler, or has no handler" {
+  var process = handling([10], on_alternate: [11, 12])
+  id = spawn_with_alternate(edit process)
+  process.set_action(8, :ignore)
+  for signal in [4, 8, 9] {
+    expect process.report_fault(id, signal) == :fatal(:no_handler)
+    expect not process.has_pending(id)
+  }
+
+  process.set_mask(id, SignalSet.of([4]))
+  expect process.report_fault(id, 4) == :fatal(:blocked)
+  expect fault_into(edit process, id, 11) == 0x5140
+  expect process.report_fault(id, 11) == :fatal(:blocked)
 }
 
 test "a fatal fault gives the first reason that applies, and leaves a call waiting" {
