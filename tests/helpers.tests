@@ -5,6 +5,7 @@ import signals {
 pub const stack_base: u64 = 0x7000
 pub const plain_handler = Handler { entry: 0x2000, return_address: 0x3000 }
 pub const read_call = Call { address: 0x1000 }
+pub const sleep_call = Call { address: 0x1000, policy: :always_fail }
 
 // A process in which these signals have a handler. Those in `on_alternate` have one too, which asks
 // for the alternate stack.
