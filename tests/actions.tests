@@ -1,7 +1,7 @@
 import signals { Action, Delivery, Handler, Process, QueueFull, SignalSet, Uncatchable }
 import sim
 import tasks
-import ./helpers { handling, plain_handler, handle_in_turn, spawn, stack_base }
+import ./helpers { handle_in_turn, handling, plain_handler, spawn, stack_base, to_kernel }
 
 test "an ignored signal is dropped as it's sent" {
   var process = handling([])
@@ -70,7 +70,7 @@ test "a kill isn't held up by a lower signal whose frame doesn't fit" {
   id = spawn(edit process, stack_size: 0)
   _ = process.send(1)
   _ = process.send(9)
-  expect process.step(id) == :default_action(Delivery { signal: 9, value: 0 })
+  expect process.step(id) == to_kernel(9)
 }
 
 test "a kernel can choose its own uncatchable signals" {
@@ -84,9 +84,7 @@ test "it's the kernel's own uncatchable signals that are taken first" {
   var process = Process(queue_capacity: 0, uncatchable: SignalSet.of([30]))
   id = spawn(edit process)
   for signal in [2, 9, 19, 30] { _ = process.send(signal) }
-  for signal in [30, 2, 9, 19] {
-    expect process.step(id) == :default_action(Delivery { signal, value: 0 })
-  }
+  for signal in [30, 2, 9, 19] { expect process.step(id) == to_kernel(signal) }
 }
 
 fn panics_as_it_is_made(uncatchable: SignalSet) -> Bool {
@@ -112,7 +110,7 @@ test "a full queue can't hold off an uncatchable signal" {
   expect process.send(41) == :added
   expect process.send(40) fails QueueFull {}
   expect process.send(31, 7) == :added
-  expect process.step(id) == :default_action(Delivery { signal: 31, value: 7 })
+  expect process.step(id) == to_kernel(31, 7)
 }
 
 test "any ordinary signal may be uncatchable, and needs no room in the queue" {
@@ -120,8 +118,8 @@ test "any ordinary signal may be uncatchable, and needs no room in the queue" {
   var process = Process(queue_capacity: 0, uncatchable: SignalSet.of([signal]))
   id = spawn(edit process, blocked: [signal])
   expect process.send(signal, 1) == :added and process.send_to(id, signal, 2) == :added
-  expect process.step(id) == :default_action(Delivery { signal, value: 2 })
-  expect process.step(id) == :default_action(Delivery { signal, value: 1 })
+  expect process.step(id) == to_kernel(signal, 2)
+  expect process.step(id) == to_kernel(signal, 1)
 }
 
 test "with no uncatchable signals, 9 can be handled and blocked" {

@@ -1,9 +1,9 @@
-import signals { Call, Delivery, Handler, NoRoomForFrame, Signal, SignalSet, ThreadId }
+import signals { Call, Handler, NoRoomForFrame, Signal, SignalSet, ThreadId }
 import sim
 import tasks
 import ./helpers {
   alternate_frame_word, fault_into, handle_in_turn, handling, plain_handler, read_call, spawn,
-  spawn_with_alternate, step_into, woken,
+  spawn_with_alternate, step_into, to_kernel, woken,
 }
 
 test "a fault enters its handler just as a step does" (handler: Handler, call: Call?, value: u64) {
@@ -47,7 +47,7 @@ test "a fault goes ahead of a kill, which the next step takes" {
   id = spawn(edit process)
   _ = process.send(9)
   expect process.report_fault(id, 11) == :entered_handler(none)
-  expect process.step(id) == :default_action(Delivery { signal: 9, value: 0 })
+  expect process.step(id) == to_kernel(9)
 }
 
 test "a fault may be reported after a step has found no room, and interrupts the call" {

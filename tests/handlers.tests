@@ -1,5 +1,5 @@
 import signals { BadFrame, Delivery, Handler, NoRoomForFrame, Registers, Signal, SignalSet }
-import ./helpers { handling, plain_handler, handle_in_turn, spawn, stack_base }
+import ./helpers { handle_in_turn, handling, plain_handler, spawn, stack_base, to_kernel }
 
 test "a handler starts with its arguments, on a frame, with more blocked" {
   var process = handling([10], Handler { ..plain_handler, mask: SignalSet.of([12]) })
@@ -19,7 +19,7 @@ test "a signal with no handler is left to the kernel" {
   id = spawn(edit process)
   before = process.registers(id)
   _ = process.send_to(id, 15, 4)
-  expect process.step(id) == :default_action(Delivery { signal: 15, value: 4 })
+  expect process.step(id) == to_kernel(15, 4)
   expect process.registers(id) == before and not process.has_pending(id)
 }
 

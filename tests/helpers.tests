@@ -1,5 +1,6 @@
 import signals {
-  Call, CallOutcome, Delivery, Handler, Process, Registers, Signal, SignalSet, Stack, ThreadId,
+  Call, CallOutcome, Delivery, Handler, Process, Registers, Signal, SignalSet, Stack, Step,
+  ThreadId,
 }
 
 pub const stack_base: u64 = 0x7000
@@ -80,6 +81,11 @@ pub fn alternate_frame_word(process: Process, id: ThreadId, offset: Int) -> u64 
   stack.bytes.load_le64(Int(process.registers(id).sp - stack.base) + offset)
 }
 
+// What a step returns for a signal that has no handler.
+pub fn to_kernel(signal: Signal, value: u64 = 0) -> Step {
+  :default_action(Delivery { signal, value })
+}
+
 // Returns from each handler before it enters the next, so none nests. It goes on until a step
 // enters none, and gives the signals that were handled, with their values.
 pub fn handle_in_turn(edit process: Process, id: ThreadId) -> List<(Int, u64)> {
@@ -92,6 +98,7 @@ pub fn handle_in_turn(edit process: Process, id: ThreadId) -> List<(Int, u64)> {
   taken
 }
 
+// Asks who's to wake until there are none.
 pub fn woken(edit process: Process) -> List<ThreadId> {
   var ids = List<ThreadId>()
   while process.next_to_wake() is some(id) { ids.push(id) }

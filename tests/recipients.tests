@@ -1,5 +1,5 @@
 import signals { Delivery, Process, SignalSet, ThreadId }
-import ./helpers { handling, handle_in_turn, spawn }
+import ./helpers { handle_in_turn, handling, spawn, to_kernel }
 
 fn recipients(process: Process, ids: [ThreadId]) -> List<ThreadId> {
   ids.filter(id => process.has_pending(id))
@@ -89,5 +89,5 @@ test "a recipient with no room for a frame keeps its signals, until the kernel a
   expect not process.has_pending(roomy)
   process.remove_thread(full)
   expect process.step(roomy) == :entered_handler(Delivery { signal: 1, value: 0 }, none)
-  expect process.step(roomy) == :default_action(Delivery { signal: 15, value: 0 })
+  expect process.step(roomy) == to_kernel(15)
 }

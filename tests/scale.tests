@@ -1,6 +1,6 @@
 import random
-import signals { Delivery, Handler, Process, QueueFull, SignalSet }
-import ./helpers { plain_handler, handle_in_turn, spawn, woken }
+import signals { Handler, Process, QueueFull, SignalSet }
+import ./helpers { handle_in_turn, plain_handler, spawn, to_kernel, woken }
 
 test "a long queue fills to its capacity, and drains in order" {
   count = 70_000
@@ -23,6 +23,21 @@ test "a signal is passed along thousands of threads, as each one blocks it" {
   }
 
   expect woken(edit process).is_empty()
+}
+
+// A search of the wake list at each removal would take 20 billion steps.
+test "200,000 threads are replaced while they all wait to be named" {
+  count = 200_000
+  var process = Process(queue_capacity: 1)
+  ids = List.filled_by(count, _ => spawn(edit process))
+  for id in ids { _ = process.send_to(id, 10) }
+  for id in reverse ids {
+    process.remove_thread(id)
+    expect spawn(edit process) == id
+    _ = process.send_to(id, 10)
+  }
+
+  expect woken(edit process) == ids.reversed()
 }
 
 test "handlers nest until the stack is full, and then all unwind" {
@@ -53,7 +68,7 @@ test "sends to a thread and to the process keep their order, however long they a
     if round == 1 or round == rounds - 1 { _ = process.send_to(idle, 40, u64(round)) }
     if round < backlog { continue }
     for value in 2 * (round - backlog)..2 * (round - backlog + 1) {
-      expect process.step(busy) == :default_action(Delivery { signal: 40, value: u64(value) })
+      expect process.step(busy) == to_kernel(40, u64(value))
     }
   }
 
@@ -73,9 +88,7 @@ test "turning back one signal's clock leaves the order of the others alone" {
   expect process.send(41, 1) == :added and process.send_to(id, 41, 2) == :added
   for _ in 0..66_000 {
     expect process.send(40, 1) == :added and process.send_to(id, 40, 2) == :added
-    for value in u64(1)..=2 {
-      expect process.step(id) == :default_action(Delivery { signal: 40, value })
-    }
+    for value in u64(1)..=2 { expect process.step(id) == to_kernel(40, value) }
   }
 
   expect process.send(41, 3) == :added and process.send_to(id, 41, 4) == :added
@@ -121,7 +134,7 @@ test "order is kept as clocks run out among several threads, in any state" {
       is_own_older = own.first() is some(first) and first < (to_process.first() else first + 1)
       oldest = if is_own_older { own.pop_front() } else { to_process.pop_front() }
       expect process.step(ids[taker]) == match oldest {
-        some(value) => :default_action(Delivery { signal: 40, value })
+        some(value) => to_kernel(40, value)
         none => :idle
       }
     }

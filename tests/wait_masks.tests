@@ -2,7 +2,8 @@ import signals {
   Call, CallPolicy, Delivery, Handler, NoRoomForFrame, Process, Signal, SignalSet, ThreadId,
 }
 import ./helpers {
-  handle_in_turn, handling, plain_handler, read_call, sleep_call, spawn, stack_at, step_into, woken,
+  handle_in_turn, handling, plain_handler, read_call, sleep_call, spawn, stack_at, step_into,
+  to_kernel, woken,
 }
 
 // What a thread blocks outside its wait, in the tests that use this.
@@ -66,7 +67,7 @@ test "a step that enters no handler leaves the wait's mask in force" {
   id = spawn(edit process, blocked: own_signals)
   process.begin_call(id, sleep_call, mask: SignalSet.of([12]))
   _ = process.send(15)
-  expect process.step(id) == :default_action(Delivery { signal: 15, value: 0 })
+  expect process.step(id) == to_kernel(15)
   expect waits_with(process, id, [12])
 
   process.registers(id).sp = 0x7010
@@ -160,7 +161,7 @@ test "a wait can't block an uncatchable signal" {
   expect process.mask(id) == SignalSet.all().difference(signals.kill_and_stop)
   _ = process.send(9)
   expect woken(edit process) == [id]
-  expect process.step(id) == :default_action(Delivery { signal: 9, value: 0 })
+  expect process.step(id) == to_kernel(9)
 }
 
 test "a signal that the wait blocks is held until the handler that ended it has returned" {

@@ -1,5 +1,5 @@
-import signals { Call, SignalSet }
-import ./helpers { handle_in_turn, handling, read_call, spawn, woken }
+import signals { Delivery, NoRoomForFrame, Process, SignalSet, ThreadId }
+import ./helpers { handle_in_turn, handling, read_call, sleep_call, spawn, to_kernel, woken }
 
 test "each recipient is named once, in the order it got a signal" {
   var process = handling([10, 11])
@@ -38,11 +38,61 @@ test "a thread that has already taken its signal isn't woken" {
   expect woken(edit process).is_empty()
 }
 
+test "a waiting thread is named again after a step discards one of its two signals" {
+  var process = handling([12])
+  process.set_action(10, :ignore)
+  id = spawn(edit process, blocked: [10, 12])
+  for signal in [10, 12] { _ = process.send_to(id, signal) }
+  process.begin_call(id, sleep_call, mask: SignalSet {})
+  expect woken(edit process) == [id]
+  expect process.step(id) == :discarded(Delivery { signal: 10, value: 0 })
+  expect woken(edit process) == [id]
+  expect process.step(id) == :entered_handler(Delivery { signal: 12, value: 0 }, :failed)
+  expect process.registers(id).sp == 0x7140 and woken(edit process).is_empty()
+  process.return_from_handler(id)
+  expect Int.wrap(process.registers(id).general[0]) == -4
+  expect process.mask(id) == SignalSet.of([10, 12])
+}
+
+test "a waiting thread is named again for each signal, but not after a step that fails" {
+  var process = handling([20])
+  id = spawn(edit process)
+  process.registers(id).sp = 0x7010
+  process.begin_call(id, sleep_call)
+  for signal in [17, 18, 20] { _ = process.send_to(id, signal) }
+  expect woken(edit process) == [id]
+  expect process.step(id) == to_kernel(17) and woken(edit process) == [id]
+  expect process.step(id) == to_kernel(18) and woken(edit process) == [id]
+  expect process.step(id) fails NoRoomForFrame { signal: 20 }
+  expect woken(edit process).is_empty() and process.has_pending(id)
+}
+
 test "a waiting thread that's named again goes behind the others" {
   var process = handling([])
   ids = [spawn(edit process), spawn(edit process)]
   process.begin_call(ids[0], read_call)
   for (id, signal) in [(ids[0], 17), (ids[0], 18), (ids[1], 17)] { _ = process.send_to(id, signal) }
   expect process.next_to_wake() == ids[0] and process.step(ids[0]) is :default_action(_)
+  expect woken(edit process) == [ids[1], ids[0]]
+}
+
+test "a thread that reuses an id doesn't get the removed one's place in the wake list" {
+  var process = Process(queue_capacity: 1)
+  ids = List.filled_by(3, _ => spawn(edit process))
+  for id in ids { _ = process.send_to(id, 10) }
+  process.remove_thread(ids[1])
+  expect spawn(edit process) == ThreadId(1)
+  _ = process.send_to(ids[1], 10)
+  expect woken(edit process) == [ids[0], ids[2], ids[1]]
+}
+
+test "a new thread isn't woken ahead of one that got its signal first" {
+  var process = Process(queue_capacity: 1)
+  ids = List.filled_by(2, _ => spawn(edit process))
+  _ = process.send_to(ids[0], 10)
+  process.remove_thread(ids[0])
+  _ = process.send_to(ids[1], 10)
+  expect spawn(edit process) == ThreadId(0)
+  _ = process.send_to(ids[0], 10)
   expect woken(edit process) == [ids[1], ids[0]]
 }
