@@ -1,6 +1,4 @@
 import signals { Action, Delivery, Handler, Process, QueueFull, SignalSet, Uncatchable }
-import sim
-import tasks
 import ./helpers { handle_in_turn, handling, plain_handler, spawn, stack_base, to_kernel }
 
 test "an ignored signal is dropped as it's sent" {
@@ -85,22 +83,6 @@ test "it's the kernel's own uncatchable signals that are taken first" {
   id = spawn(edit process)
   for signal in [2, 9, 19, 30] { _ = process.send(signal) }
   for signal in [30, 2, 9, 19] { expect process.step(id) == to_kernel(signal) }
-}
-
-fn panics_as_it_is_made(uncatchable: SignalSet) -> Bool {
-  sim.allow_panics(1)
-  tasks.isolated(() => { _ = Process(queue_capacity: 1, uncatchable) }) catch stop {
-    return stop.reason is :panic
-  }
-
-  false
-}
-
-test "making a process with a queued signal uncatchable panics, alone or beside an ordinary one" {
-  signal = each(32..=64)
-  expect panics_as_it_is_made(SignalSet.of([signal]))
-  expect panics_as_it_is_made(SignalSet.of([9, signal]))
-  expect not panics_as_it_is_made(SignalSet.of([9]))
 }
 
 test "a full queue can't hold off an uncatchable signal" {

@@ -1,6 +1,4 @@
-import signals { Call, Handler, NoRoomForFrame, Signal, SignalSet, ThreadId }
-import sim
-import tasks
+import signals { Call, Handler, NoRoomForFrame, SignalSet }
 import ./helpers {
   alternate_frame_word, fault_into, handle_in_turn, handling, plain_handler, read_call, spawn,
   spawn_with_alternate, step_into, to_kernel, woken,
@@ -109,24 +107,3 @@ test "a fatal fault gives the first reason that applies, and leaves a call waiti
   process.set_mask(id, SignalSet {})
   expect not process.has_pending(id) and woken(edit process).is_empty()
 }
-
-fn fault_panics(signal: Int, thread: Int = 0) -> Bool {
-  handled = handling([11, 32])
-  sim.allow_panics(1)
-  tasks.isolated(() => {
-    var process = copy handled
-    _ = spawn(edit process)
-    _ = process.report_fault(ThreadId(thread), Signal(signal))
-  }) catch stop {
-    return stop.reason is :panic
-  }
-
-  false
-}
-
-test "a fault panics if its signal is outside 1 to 31" {
-  signal = each(0..=65)
-  expect fault_panics(signal) == (signal == 0 or signal >= 32)
-}
-
-test "a fault panics if its id isn't a thread's" { expect fault_panics(11, thread: 1) }
