@@ -92,6 +92,15 @@ test "a new stack has to hold an aligned frame, end by 2^64 and not meet the ord
   expect process.registers(id).sp == 0x7200
 }
 
+test "a refusal says why in words" {
+  var process = handling([])
+  id = spawn(edit process)
+  expect refusal_of(edit process, id, stack_at(0x5000, 183)) is some(small)
+    and "{small}" == "the alternate stack can't hold a frame, or ends beyond 2^64"
+  expect refusal_of(edit process, id, stack_at(0x7200)) is some(near)
+    and "{near}" == "the alternate stack overlaps or touches the ordinary one"
+}
+
 test "one byte between the stacks is enough, and addresses don't wrap" {
   var process = handling([])
   id = spawn(edit process)
@@ -181,6 +190,16 @@ test "a handler may jump out of the alternate stack, which is then free for the 
   expect fault_into(edit process, id, 11) == 0x9140
   process.registers(id).sp = 0x8ff0
   expect process.report_fault(id, 12) == :fatal(:no_room)
+}
+
+test "a handler that overflows into the ordinary stack has its frame overwritten by the next" {
+  var process = handling([], on_alternate: [10, 11])
+  id = spawn_with_alternate(edit process, alternate_base: 0x7210)
+  _ = process.send(10)
+  expect step_into(edit process, id, 10) == 0x7350
+  process.registers(id).sp = 0x71f0
+  expect not process.is_on_alternate_stack(id)
+  expect fault_into(edit process, id, 11) == 0x7350
 }
 
 test "a return reads only the stack that the thread is on" {

@@ -1,5 +1,7 @@
 import signals { BadFrame, Delivery, Handler, NoRoomForFrame, Registers, Signal, SignalSet }
-import ./helpers { handle_in_turn, handling, plain_handler, spawn, stack_base, to_kernel }
+import ./helpers {
+  handle_in_turn, handling, plain_handler, spawn, stack_base, step_into, to_kernel,
+}
 
 test "a handler starts with its arguments, on a frame, with more blocked" {
   var process = handling([10], Handler { ..plain_handler, mask: SignalSet.of([12]) })
@@ -83,6 +85,25 @@ test "a handler can change what it returns to" {
   process.return_from_handler(id)
   expect process.registers(id).pc == 0x200 and process.registers(id).general[3] == 42
   expect process.mask(id) == SignalSet.of([2])
+}
+
+test "a return leaves its frame on the stack, where it can be used again" {
+  var process = handling([10])
+  id = spawn(edit process)
+  before = process.registers(id)
+  _ = process.send(10)
+  expect step_into(edit process, id, 10) == 0x7140
+  expect process.registers(id).general[signals.link_register] == 0x3000
+  expect signals.frame_flags_offset == 48
+  process.stack(id).bytes.store_le64(0x140 + signals.frame_flags_offset, 3)
+  restored = Registers { ..before, pc: 0x1004, sp: 0x7200, flags: 3 }
+  process.return_from_handler(id)
+  expect process.registers(id) == restored and process.mask(id).is_empty()
+
+  process.registers(id) = Registers { ..restored, pc: 0x1008, sp: 0x7140, flags: 0 }
+  process.set_mask(id, SignalSet.of([12]))
+  process.return_from_handler(id)
+  expect process.registers(id) == restored and process.mask(id).is_empty()
 }
 
 test "a signal whose frame doesn't fit can still be taken once the stack has grown" {

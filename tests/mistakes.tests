@@ -2,7 +2,7 @@
 import signals { Process, Signal, SignalSet, ThreadId }
 import sim
 import tasks
-import ./helpers { handling, spawn }
+import ./helpers { handling, sleep_call, spawn, step_into }
 
 // Whether a call panics, on a copy of the process.
 fn panics(process: Process, call: concurrent fn(edit Process)) -> Bool {
@@ -36,4 +36,43 @@ test "a fault panics if its id isn't a thread's" {
   var process = handling([11])
   _ = spawn(edit process)
   expect panics(process, copied => { _ = copied.report_fault(ThreadId(1), 11) })
+}
+
+test "finishing a call that hasn't begun panics" {
+  var process = handling([])
+  id = spawn(edit process)
+  expect panics(process, copied => copied.finish_call(id, 0))
+}
+
+test "beginning a call panics while the thread waits in one" {
+  var process = handling([])
+  id = spawn(edit process)
+  process.begin_call(id, sleep_call)
+  expect panics(process, copied => copied.begin_call(id, sleep_call))
+}
+
+test "returning from a handler panics while that handler waits in a call" {
+  var process = handling([10])
+  id = spawn(edit process)
+  _ = process.send(10)
+  _ = step_into(edit process, id, 10)
+  process.begin_call(id, sleep_call)
+  expect panics(process, copied => {
+    copied.return_from_handler(id) catch _ {}
+  })
+}
+
+test "stepping, sending to or removing a thread that has been removed panics" {
+  var process = handling([])
+  id = spawn(edit process)
+  process.remove_thread(id)
+  expect panics(process, copied => {
+    _ = copied.step(id) catch _ {}
+  })
+
+  expect panics(process, copied => {
+    _ = copied.send_to(id, 10) catch _ {}
+  })
+
+  expect panics(process, copied => copied.remove_thread(id))
 }

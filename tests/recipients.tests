@@ -1,5 +1,5 @@
 import signals { Delivery, Process, SignalSet, ThreadId }
-import ./helpers { handle_in_turn, handling, spawn, to_kernel }
+import ./helpers { handle_in_turn, handling, sleep_call, spawn, step_into, to_kernel, woken }
 
 fn recipients(process: Process, ids: [ThreadId]) -> List<ThreadId> {
   ids.filter(id => process.has_pending(id))
@@ -79,6 +79,18 @@ test "a thread's own send doesn't wait for an older one that has another recipie
   expect handle_in_turn(edit process, second) == [(40, 2)]
   process.set_mask(first, SignalSet.all())
   expect handle_in_turn(edit process, second) == [(40, 1)]
+}
+
+test "a slow recipient keeps the process's signal from a thread that waits for it" {
+  var process = handling([10])
+  (slow, waiter) = (spawn(edit process), spawn(edit process, blocked: [10]))
+  _ = process.send(10, 1)
+  expect woken(edit process) == [slow]
+  process.begin_call(waiter, sleep_call, mask: SignalSet {})
+  expect process.send(10, 2) == :merged and woken(edit process).is_empty()
+  process.set_mask(slow, SignalSet.of([10]))
+  expect woken(edit process) == [waiter]
+  _ = step_into(edit process, waiter, 10, value: 1, outcome: :failed)
 }
 
 test "a recipient with no room for a frame keeps its signals, until the kernel acts" {

@@ -27,6 +27,17 @@ test "a removed thread's uncatchable signals pass to the process, with their val
   expect not process.has_pending(ids[2]) and process.send_to(ids[2], 40) == :added
 }
 
+test "a removal passes on the process's signals first, and then the thread's uncatchable ones" {
+  var process = handling([])
+  ids = [spawn(edit process), spawn(edit process, blocked: [10]), spawn(edit process)]
+  _ = process.send_to(ids[0], 9, 7)
+  _ = process.send(10, 5)
+  process.remove_thread(ids[0])
+  expect woken(edit process) == [ids[2], ids[1]]
+  expect process.step(ids[1]) == to_kernel(9, 7) and process.step(ids[2]) == to_kernel(10, 5)
+  expect not process.has_pending(ids[0])
+}
+
 test "a kill that's passed on merges with the process's, which keeps its value" {
   var process = Process(queue_capacity: 1)
   ids = List.filled_by(2, _ => spawn(edit process))

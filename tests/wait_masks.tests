@@ -198,6 +198,22 @@ test "a signal that only the wait let in is passed on, if the call finishes firs
   expect handle_in_turn(edit process, ids[1]) == [(40, 5)]
 }
 
+test "a pselect that always finishes before a step never takes what only its wait lets in" {
+  var process = handling([10])
+  id = spawn(edit process, blocked: [10])
+  _ = process.send_to(id, 10, 5)
+  for _ in 0..3 {
+    process.begin_call(id, sleep_call, mask: SignalSet {})
+    process.finish_call(id, 1)
+    expect process.registers(id).general[0] == 1 and blocks(process, id, [10])
+    expect not process.has_pending(id) and woken(edit process).is_empty()
+  }
+
+  process.begin_call(id, sleep_call, mask: SignalSet {})
+  expect woken(edit process) == [id]
+  _ = step_into(edit process, id, 10, value: 5, outcome: :failed)
+}
+
 test "the wait's mask decides about faults and ignored signals" {
   var process = handling([11])
   for signal in [10, 12] { process.set_action(signal, :ignore) }

@@ -38,6 +38,15 @@ test "a thread that has already taken its signal isn't woken" {
   expect woken(edit process).is_empty()
 }
 
+test "a thread keeps its place, even if a step has taken the signal that it joined for" {
+  var process = handling([])
+  ids = [spawn(edit process), spawn(edit process)]
+  for id in ids { _ = process.send_to(id, 17) }
+  expect process.step(ids[0]) == to_kernel(17)
+  _ = process.send_to(ids[0], 18)
+  expect woken(edit process) == [ids[0], ids[1]]
+}
+
 test "a waiting thread is named again after a step discards one of its two signals" {
   var process = handling([12])
   process.set_action(10, :ignore)
