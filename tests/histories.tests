@@ -11,28 +11,69 @@ import ./model { Model, PlainThread, Waiting, top }
 // There are few, so that they meet often. They include the ends of both kinds, and a kill.
 const usual_signals: List<Signal> = [1, 9, 31, 32, 40, 64]
 
-type World {
-  rng: Rng,
-  process: Process,
-  model: Model,
-  signals_in_play: List<Signal>,
-  max_threads: Int,
-  is_hostile: Bool,
-  has_alternates: Bool,
-  has_wait_masks: Bool,
+// What a history may have, beyond the moves that they all make.
+type Extra =
+  | hostile_threads  // Threads edit or forge their frames, and set sp to anything.
+  | alternate_stacks
+  | wait_masks
+  | churn  // Threads are often replaced, and the kernel seldom asks who's to wake.
+
+data Setup {
+  signals_in_play: List<Signal> = usual_signals,
+  uncatchable: List<Signal> = [9, 19],
+  starting_threads: Int = 0,
+  max_threads: Int = 5,
+  max_capacity: Int = 11,
+  extras: List<Extra> = [],
 }
+
+// Each move is drawn in proportion to its weight.
+table Move               | weight: Size {
+  remove_thread          | 1
+  set_action             | 2
+  set_mask               | 5
+  send                   | 7
+  send_to                | 4
+  begin_or_finish_call   | 4
+  compute                | 3
+  return_from_handler    | 10
+  misbehave              | 4
+  fault                  | 3
+  step                   | 10
+  change_alternate_stack | 5
+}
+
+// The moves to draw from, each as many times as its weight.
+fn Setup.deck(self) -> List<Move> {
+  moves = Move.all.filter(move => move != :change_alternate_stack or @extras.has(:alternate_stacks))
+  moves.flat_map(move => List.filled(move.weight, move))
+}
+
+type World { setup: Setup, deck: List<Move>, rng: Rng, process: Process, model: Model }
+
+fn World.new(seed: u32, setup: Setup) -> World {
+  var rng = random.new(seed)
+  queue_capacity = rng.below(setup.max_capacity + 1)
+  process = Process(u32(queue_capacity), SignalSet.of(setup.uncatchable))
+  uncatchable = Set.of(setup.uncatchable.map(signal => Int(signal)))
+  World { setup, deck: setup.deck(), rng, process, model: Model { queue_capacity, uncatchable } }
+}
+
+fn World.has(self, extra: Extra) -> Bool { @setup.extras.has(extra) }
 
 fn World.one_in(edit self, n: Int) -> Bool { @rng.below(n) == 0 }
 
 fn World.word(edit self) -> u64 { u64(@rng.below(1 << 62)) *% 0x9e37_79b9_7f4a_7c15 }
 
-fn World.signal(edit self) -> Signal { @signals_in_play[@rng.below(@signals_in_play.size)] }
+fn World.signal(edit self) -> Signal {
+  @setup.signals_in_play[@rng.below(@setup.signals_in_play.size)]
+}
 
 fn World.some_signals(edit self) -> List<Signal> { List.filled_by(@rng.below(8), _ => @signal()) }
 
 // A crowd blocks more, or its first few threads would get everything.
 fn World.mask(edit self) -> List<Signal> {
-  List.filled_by(@rng.below(8) * (@max_threads / 5), _ => @signal())
+  List.filled_by(@rng.below(8) * (@setup.max_threads / 5), _ => @signal())
 }
 
 // A stack may be misaligned, or at either end of the address space.
@@ -59,7 +100,7 @@ fn World.remove_thread(edit self, id: ThreadId) {
 
 fn World.remove_or_add_thread(edit self) {
   ids = @model.threads.keys()
-  if ids.get(@rng.below(@max_threads)) is some(number) {
+  if ids.get(@rng.below(@setup.max_threads)) is some(number) {
     @remove_thread(ThreadId(number))
   } else {
     @add_thread()
@@ -113,6 +154,12 @@ fn World.set_action(edit self, signal: Signal) {
   }
 }
 
+fn World.set_mask(edit self, id: ThreadId) {
+  blocked = @mask()
+  @process.set_mask(id, SignalSet.of(blocked))
+  @model.set_mask(Int(id), blocked.map(signal => Int(signal)))
+}
+
 fn World.send(edit self, target: Int?) {
   (signal, value) = (@signal(), @word())
   sent = some(match target {
@@ -125,8 +172,12 @@ fn World.send(edit self, target: Int?) {
   expect sent == @model.send(Waiting { target, signal, value })
 }
 
+fn World.step(edit self, id: ThreadId) {
+  expect (some(@process.step(id)) catch _ { none }) == @model.step(Int(id))
+}
+
 fn World.fault(edit self, id: ThreadId) {
-  ordinary = @signals_in_play.filter(signal => signal < 32)
+  ordinary = @setup.signals_in_play.filter(signal => signal < 32)
   (signal, value) = (@rng.choice(ordinary) else return, @word())
   expect @process.report_fault(id, signal, value)
     == @model.report_fault(Int(id), Delivery { signal, value })
@@ -195,7 +246,7 @@ fn World.begin_or_finish_call(edit self, id: ThreadId) {
   word = @word()
   call = Call { address: word, policy: CallPolicy.all[@rng.below(3)] }
   if @model.thread(Int(id)).call is none {
-    blocked: List<Signal>? = if @has_wait_masks and not @one_in(4) { @mask() } else { none }
+    blocked: List<Signal>? = if @has(:wait_masks) and not @one_in(4) { @mask() } else { none }
     @process.begin_call(id, call, blocked.map(named => SignalSet.of(named)))
     @model.begin_call(Int(id), call, blocked.map(named => named.map(signal => Int(signal))))
   } else {
@@ -218,29 +269,34 @@ fn World.return_at_sp(edit self, id: ThreadId) {
   }
 }
 
+// A thread is stepped in place of a move that it can't make. One that waits in a call runs no code
+// of its own, and only a hostile one misbehaves.
+fn World.draw_move(edit self, id: ThreadId) -> Move {
+  is_waiting = @model.thread(Int(id)).call is not none
+  match @deck[@rng.below(@deck.size)] {
+    :compute | :return_from_handler | :misbehave if is_waiting => :step
+    :misbehave if not @has(:hostile_threads) => :step
+    move => move
+  }
+}
+
 fn World.move(edit self) {
   ids = @model.threads.keys()
-  if ids.size < @max_threads and @one_in(4 + 10 * ids.size) { return @add_thread() }
-  number = @rng.choice(ids) else return @send(none)
-  id = ThreadId(number)
-  is_running = @model.thread(number).call is none
-  match @rng.below(if @has_alternates { 58 } else { 53 }) {
-    0 => @remove_thread(id)
-    1..=2 => @set_action(@signal())
-    3..=7 => {
-      blocked = @mask()
-      @process.set_mask(id, SignalSet.of(blocked))
-      @model.set_mask(number, blocked.map(signal => Int(signal)))
-    }
-    8..=14 => @send(none)
-    15..=18 => @send(number)
-    19..=22 => @begin_or_finish_call(id)
-    23..=25 if is_running => @compute(id)
-    26..=35 if is_running => @return_from_handler(id)
-    36..=39 if is_running and @is_hostile => @misbehave(id)
-    40..=42 => @fault(id)
-    53..=57 => @change_alternate_stack(id)
-    else => expect (some(@process.step(id)) catch _ { none }) == @model.step(number)
+  if ids.size < @setup.max_threads and @one_in(4 + 10 * ids.size) { return @add_thread() }
+  id = ThreadId(@rng.choice(ids) else return @send(none))
+  match @draw_move(id) {
+    :remove_thread => @remove_thread(id)
+    :set_action => @set_action(@signal())
+    :set_mask => @set_mask(id)
+    :send => @send(none)
+    :send_to => @send(Int(id))
+    :begin_or_finish_call => @begin_or_finish_call(id)
+    :compute => @compute(id)
+    :return_from_handler => @return_from_handler(id)
+    :misbehave => @misbehave(id)
+    :fault => @fault(id)
+    :step => @step(id)
+    :change_alternate_stack => @change_alternate_stack(id)
   }
 }
 
@@ -256,7 +312,7 @@ fn World.compare(edit self, before: Model) {
   var process = copy @process
   to_wake = woken(edit process)
   expect to_wake.map(id => Int(id)) == @model.to_wake.filter(id => not @model.ready(id).is_empty())
-  for number in 0..@max_threads {
+  for number in 0..@setup.max_threads {
     id = ThreadId(number)
     expect @process.has_thread(id) == @model.threads.has(number)
     thread = @model.threads.get(number) else continue
@@ -280,44 +336,16 @@ fn World.compare(edit self, before: Model) {
   }
 }
 
-data Setup {
-  signals_in_play: List<Signal> = usual_signals,
-  uncatchable: List<Signal> = [9, 19],
-  starting_threads: Int = 0,
-  max_threads: Int = 5,
-  max_capacity: Int = 11,
-  is_hostile: Bool = false,
-  has_alternates: Bool = false,
-  has_wait_masks: Bool = false,
-
-  // Threads are often replaced, and the kernel seldom asks who's to wake.
-  has_churn: Bool = false,
-}
-
 fn play(seed: u32, setup: Setup, moves: Int) {
-  Setup { signals_in_play, uncatchable, max_threads, is_hostile, has_alternates, .. } = setup
-  var rng = random.new(seed)
-  queue_capacity = rng.below(setup.max_capacity + 1)
-  process = Process(u32(queue_capacity), SignalSet.of(uncatchable))
-  model = Model { queue_capacity, uncatchable: Set.of(uncatchable.map(signal => Int(signal))) }
-  var world = World {
-    rng,
-    process,
-    model,
-    signals_in_play,
-    max_threads,
-    is_hostile,
-    has_alternates,
-    has_wait_masks: setup.has_wait_masks,
-  }
-
-  for signal in signals_in_play { world.set_action(signal) }
+  var world = World(seed, setup)
+  has_churn = world.has(:churn)
+  for signal in setup.signals_in_play { world.set_action(signal) }
   for _ in 0..setup.starting_threads { world.add_thread() }
   for _ in 0..moves {
     before = copy world.model
-    if setup.has_churn and world.one_in(4) { world.remove_or_add_thread() } else { world.move() }
+    if has_churn and world.one_in(4) { world.remove_or_add_thread() } else { world.move() }
     world.compare(before)
-    if setup.has_churn and not world.one_in(10) { continue }
+    if has_churn and not world.one_in(10) { continue }
     while world.one_in(2) and world.wake_one() {}
   }
 }
@@ -341,23 +369,25 @@ test "it agrees on any signals, whichever ordinary ones are uncatchable" (seed: 
 }
 
 test "it agrees when threads edit or forge their frames, and set sp to anything" (seed: u32) {
-  play(seed, Setup { starting_threads: 2, is_hostile: true }, moves: 400)
+  play(seed, Setup { starting_threads: 2, extras: [:hostile_threads] }, moves: 400)
 }
 
 test "it agrees when threads have alternate stacks" (seed: u32, is_hostile: Bool) {
-  setup = Setup { starting_threads: 2, is_hostile, has_alternates: true }
-  play(seed, setup, moves: 400)
+  var extras: List<Extra> = [:alternate_stacks]
+  if is_hostile { extras.push(:hostile_threads) }
+  play(seed, Setup { starting_threads: 2, extras }, moves: 400)
 }
 
 test "it agrees when waits have masks of their own" (seed: u32, is_hostile: Bool) {
-  setup = Setup { starting_threads: 2, is_hostile, has_alternates: true, has_wait_masks: true }
-  play(seed, setup, moves: 400)
+  var extras: List<Extra> = [:alternate_stacks, :wait_masks]
+  if is_hostile { extras.push(:hostile_threads) }
+  play(seed, Setup { starting_threads: 2, extras }, moves: 400)
 }
 
 test "it agrees when a crowd's waits have masks" (seed: u32) {
-  play(seed, Setup { starting_threads: 14, max_threads: 20, has_wait_masks: true }, moves: 200)
+  play(seed, Setup { starting_threads: 14, max_threads: 20, extras: [:wait_masks] }, moves: 200)
 }
 
 test "it agrees when ids are reused while threads wait to be named" (seed: u32) {
-  play(seed, Setup { starting_threads: 5, max_threads: 9, has_churn: true }, moves: 300)
+  play(seed, Setup { starting_threads: 5, max_threads: 9, extras: [:churn] }, moves: 300)
 }
