@@ -48,7 +48,7 @@ readme_example() {
 }
 
 # A call that's added to the package has to be added to every_call.stet.
-for name in $(cat "$package/signals.stet" "$package"/core/*.stet |
+for name in $(cat "$package/signals.stet" "$package"/process/*.stet "$package"/core/*.stet |
   sed -nE 's/^pub (inline |simd )?fn (Process|SignalSet|Call)\.([a-z_0-9]+).*/\3/p'); do
   [ "$name" = new ] || grep -qF ".$name(" "$package/slow/every_call.stet" || {
     echo "FAILED: slow/every_call.stet doesn't call $name"
