@@ -36,7 +36,7 @@ import ./core/nodes
 import ./core/pending { Pending, Pool }
 import ./core/sets
 import ./core/stacks { Place, Stacks }
-import ./core/statuses { Status }
+import ./core/statuses { Status, Wait }
 import ./core/wake_list { WakeList, has_woken, links_of }
 
 pub type Signal = sets.Signal

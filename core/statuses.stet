@@ -4,9 +4,11 @@
 import ./calls { Call }
 import ./sets { SignalSet }
 
-// A removed thread keeps its slot, with everything blocked and nothing pending. The Bool says
-// whether the wait has a mask of its own, which is then the one in the status.
-pub type Activity = running | waiting(Call, Bool) | removed
+// Whether a wait has a mask of its own. If so, that's the one in the status.
+pub type Wait = without_mask | with_mask
+
+// A removed thread keeps its slot, with everything blocked and nothing pending.
+pub type Activity = running | waiting(Call, Wait) | removed
 
 // A thread's place in the wake list.
 pub type Link = unlisted | last | before(u32)
