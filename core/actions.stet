@@ -31,13 +31,13 @@ const near_count = 8
 
 type Words { entry: u64 = 0, return_address: u64 = 0, mask: SignalSet = SignalSet {} }
 
-// `reentrant`, `restarting` and `switching` mean something only for the signals in `handled`.
+// The three sets after `handled` mean something only for the signals that are in it.
 pub type Actions {
   pub readonly ignored: SignalSet = SignalSet {},
   pub readonly handled: SignalSet = SignalSet {},
   reentrant: SignalSet = SignalSet {},
   restarting: SignalSet = SignalSet {},
-  switching: SignalSet = SignalSet {},
+  wants_alternate_stack: SignalSet = SignalSet {},
   near: [Words; near_count] = [Words {}; near_count],
   far: Box<[Words; last_signal - near_count]>,
 }
@@ -78,7 +78,7 @@ pub inline fn Actions.handler(self, signal: Signal) -> Handler {
 }
 
 pub inline fn Actions.wants_alternate_stack(self, signal: Signal) -> Bool {
-  @handled.has(signal) and @switching.has(signal)
+  @handled.has(signal) and @wants_alternate_stack.has(signal)
 }
 
 // Starts to load the first handlers, for a step that's likely to come soon.
@@ -86,7 +86,7 @@ pub inline fn Actions.prefetch(self) {
   for at in 0..near_count by 2 { @near.prefetch(at + 1) }
 }
 
-pub fn Actions.set(edit self, signal: Signal, action: Action, wants_alternate_stack: Bool = false) {
+pub fn Actions.set(edit self, signal: Signal, action: Action, wants_alternate_stack: Bool) {
   claim if (old self).is_valid() { @is_valid() }
   claim @get(signal) == action
   claim every other: Signal { other == signal or @get(other) == (old self).get(other) }
@@ -122,7 +122,7 @@ pub fn Actions.set(edit self, signal: Signal, action: Action, wants_alternate_st
     @words(position) = Words { entry, return_address, mask }
     @reentrant = marked(@reentrant, signal, is_reentrant)
     @restarting = marked(@restarting, signal, restarts_calls)
-    @switching = marked(@switching, signal, wants_alternate_stack)
+    @wants_alternate_stack = marked(@wants_alternate_stack, signal, wants_alternate_stack)
   }
 
   // A signal's own place depends only on the lower ones, so `get` finds the words just stored.
