@@ -15,7 +15,7 @@ pub spec fn Backlog.sends(self, row: Int, signal: Signal) -> [Send] { @queue(row
 // How many sends of queued signals are pending, in all the rows.
 pub spec fn Backlog.queued_count(self) -> Int { @rows.sum(pending => pending.queued_count()) }
 
-pub spec fn Backlog.is_sound(self) -> Bool { @is_stored() and @orders_all_but(0) }
+pub spec fn Backlog.is_sound(self) -> Bool { @is_stored() and @orders_all(but: none) }
 
 pub spec fn Backlog.has_sends_of(self, before: Backlog) -> Bool {
   opaque

@@ -20,6 +20,9 @@ import ./sets { Signal, SignalSet, first_queued, last_signal }
 const ordinary_count = first_queued - 1
 const queued_count = last_signal - ordinary_count
 
+// This stands in where a field has no room for an optional. Signals start at 1.
+const no_signal = 0
+
 // A table that grows is copied in blocks of this many items.
 const block_size = 512
 
@@ -41,13 +44,13 @@ type Tables {
   clocks: [u32; queued_count] = [0; queued_count],
 }
 
-// `word` is that of the signal `held`, which is 0 if there's none. An entry in the row means
+// `word` is that of the signal `held`, which may be `no_signal`. An entry in the row means
 // something only while its signal is in `set` and isn't the one that's held.
 pub type Pending {
   pub readonly set: SignalSet = SignalSet {},
   word: u64 = 0,
   pub readonly row: u32,
-  held: u8 = 0,
+  held: u8 = no_signal,
   queues: ProofOnly<List<Queue>> = proof_only(range_list(0, last_signal).map(_ => Queue {})),
 }
   claim @queues.size == last_signal
@@ -75,7 +78,10 @@ pub fn Pool.new_pending(edit self, row: u32) -> Pending {
     tables.last_nodes = padded(tables.last_nodes, wanted * queued_count, 0)
   }
 
-  proof if before.is_valid() { other_rows_stay(before, self, Owner { row, signal: 0 }) }
+  proof if before.is_valid() {
+    other_rows_stay(before, self, Owner { row, signal: no_signal })
+  }
+
   Pending { row }
 }
 
@@ -116,12 +122,12 @@ inline fn Pending.last_node(self, pool: Pool, signal: Signal) -> u32 {
 }
 
 inline fn Pending.mark(edit self, signal: Signal) {
-  if @held == 0 { @held = u8(signal) }
+  if @held == no_signal { @held = u8(signal) }
   @set = @set.plus(signal)
 }
 
 inline fn Pending.unmark(edit self, signal: Signal) {
-  if @held == signal { @held = 0 }
+  if @held == signal { @held = no_signal }
   @set = @set.minus(signal)
 }
 
@@ -350,7 +356,7 @@ pub fn Pending.discard(edit self, edit pool: Pool, signals: SignalSet) {
     invariant every other: Signal { signals.has(other) or @set.has(other) == was.set.has(other) }
     invariant if was.is_in(before) {
       @changed_alone(was, pool, before)
-        and pool.has_clocks_of(before, but: 0)
+        and pool.has_clocks_of(before, but: none)
         and every other: Signal {
           signals.has(other) or identical(@queue(other), was.queue(other))
         }
@@ -379,9 +385,9 @@ pub spec fn Pool.time(self, signal: Signal) -> Int {
   }
 }
 
-pub spec fn Pool.has_clocks_of(self, before: Pool, but: Int) -> Bool {
+pub spec fn Pool.has_clocks_of(self, before: Pool, but: Signal?) -> Bool {
   @next_number() == before.next_number()
-    and every signal: Signal { signal == but or @time(signal) == before.time(signal) }
+    and every signal: Signal { but == signal or @time(signal) == before.time(signal) }
 }
 
 pub spec fn Pool.is_valid(self) -> Bool {
@@ -406,7 +412,7 @@ pub spec fn Pending.is_in(self, pool: Pool) -> Bool {
 
   pool.is_valid()
     and pool.has_row(@row)
-    and (@held == 0 or (@held <= last_signal and @set.has(@held)))
+    and (@held == no_signal or (@held <= last_signal and @set.has(@held)))
     and every signal: Signal { @holds(pool, signal) }
 }
 
@@ -444,7 +450,7 @@ pub spec fn Pending.is_new(self, pool: Pool, before: Pool) -> Bool {
   @is_in(pool)
     and pool.keeps_other_rows(before, @row)
     and pool.used() == before.used()
-    and pool.has_clocks_of(before, but: 0)
+    and pool.has_clocks_of(before, but: none)
     and @queued_count() == 0
     and every signal: Signal { @queue(signal).size() == 0 }
 }
@@ -479,7 +485,7 @@ pub spec fn Pending.has_removed(
 ) -> Bool {
   opaque
   @changed_one(was, pool, before, signal)
-    and pool.has_clocks_of(before, but: 0)
+    and pool.has_clocks_of(before, but: none)
     and identical(@queue(signal), was.queue(signal).rest())
     and was.queue(signal).size() > 0
     and was.queue(signal).sends[0].value == value
@@ -494,7 +500,7 @@ pub spec fn Pending.has_discarded(
 ) -> Bool {
   opaque
   @changed_alone(was, pool, before)
-    and pool.has_clocks_of(before, but: 0)
+    and pool.has_clocks_of(before, but: none)
     and every signal: Signal {
       if signals.has(signal) {
         @queue(signal).size() == 0
@@ -542,6 +548,6 @@ pub spec fn Pending.has_turned_stamps(
 ) -> Bool {
   opaque
   @changed_one(was, pool, before, signal)
-    and pool.has_clocks_of(before, but: 0)
+    and pool.has_clocks_of(before, but: none)
     and identical(@queue(signal), was.queue(signal).turned_back(ticks))
 }

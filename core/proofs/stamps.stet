@@ -29,19 +29,21 @@ spec fn follows(thread: Queue, process: Queue, time: Int, is_late: Bool) -> Bool
   }
 }
 
-spec fn Backlog.orders(self, signal: Signal, late_row: Int) -> Bool {
+// Whether the stamps of a signal put its sends in order. The newest send in `late_row` is yet to be
+// stamped.
+spec fn Backlog.orders(self, signal: Signal, late_row: Int?) -> Bool {
   opaque
   leads(@queue(0, signal), @pool.time(signal)) and every row in 1..@rows.size {
-    follows(@queue(row, signal), @queue(0, signal), @pool.time(signal), row == late_row)
+    follows(@queue(row, signal), @queue(0, signal), @pool.time(signal), late_row == row)
   }
 }
 
-// Whether every queued signal but this one is in order, with time left on its clock.
-spec fn Backlog.orders_all_but(self, signal: Int) -> Bool {
+// Whether every queued signal except `but` is in order, with time left on its clock.
+spec fn Backlog.orders_all(self, but: Signal?) -> Bool {
   opaque
   every other: Signal {
-    if other >= first_queued and other != signal {
-      @orders(other, late_row: 0) and @pool.time(other) < @pool.max_stamp()
+    if other >= first_queued and but != other {
+      @orders(other, late_row: none) and @pool.time(other) < @pool.max_stamp()
     }
   }
 }
@@ -49,14 +51,14 @@ spec fn Backlog.orders_all_but(self, signal: Int) -> Bool {
 // Whether all is sound, but that a row's newest send of a signal is waiting for its stamp.
 pub spec fn Backlog.needs_stamp(self, row: Int, signal: Signal) -> Bool {
   @is_stored()
-    and @orders_all_but(signal)
-    and @orders(signal, row)
+    and @orders_all(but: signal)
+    and @orders(signal, late_row: row)
     and @pool.time(signal) < @pool.max_stamp()
 }
 
 // Whether all is sound, but that a signal's clock may have run out.
 pub spec fn Backlog.is_sound_but_clock(self, signal: Signal) -> Bool {
-  @is_stored() and @orders_all_but(signal) and @orders(signal, late_row: 0)
+  @is_stored() and @orders_all(but: signal) and @orders(signal, late_row: none)
 }
 
 // Whether a signal's clock has been turned back, and so have its stamps in the rows below `end`.
@@ -72,7 +74,7 @@ pub spec fn Backlog.has_turned_back(
   claim if result { @is_stored() }
 
   @is_stored()
-    and @orders_all_but(signal)
+    and @orders_all(but: signal)
     and @has_sends_of(start)
     and @rows.size == start.rows.size
     and @pool.capacity() == start.pool.capacity()
@@ -84,28 +86,28 @@ pub spec fn Backlog.has_turned_back(
 }
 
 // Taking sends away never upsets the order of the rest.
-proof fn orders_stay(before: Backlog, after: Backlog, but: Int) {
-  require before.orders_all_but(but) or before.orders_all_but(0)
+proof fn orders_stay(before: Backlog, after: Backlog, but: Signal?) {
+  require before.orders_all(but) or before.orders_all(but: none)
   require after.pool.capacity() == before.pool.capacity()
   require every signal: Signal {
-    signal == but or after.pool.time(signal) == before.pool.time(signal)
+    but == signal or after.pool.time(signal) == before.pool.time(signal)
   }
 
   require every signal: Signal {
     every row in 0..max(after.rows.size, 1) {
       was = before.queue(row, signal)
       now = after.queue(row, signal)
-      signal == but or now.size() == 0 or identical(now, was) or identical(now, was.rest())
+      but == signal or now.size() == 0 or identical(now, was) or identical(now, was.rest())
     }
   }
 
-  claim after.orders_all_but(but)
+  claim after.orders_all(but)
 }
 
 proof fn empty_is_in_order(backlog: Backlog, signal: Signal) {
   require backlog.pool.time(signal) == 0
   require every row in 0..backlog.rows.size { backlog.queue(row, signal).size() == 0 }
-  claim backlog.orders(signal, late_row: 0)
+  claim backlog.orders(signal, late_row: none)
 }
 
 // Each send of a queued signal has a node of its own.
@@ -141,7 +143,7 @@ proof fn add_keeps_order(
 
   require identical(after.queue(row, signal), before.queue(row, signal).plus(send, node, time))
 
-  claim after.orders(signal, late_row: if after.queue(0, signal).size() > 0 { row } else { 0 })
+  claim after.orders(signal, late_row: if after.queue(0, signal).size() > 0 { row } else { none })
 
   spec process = before.queue(0, signal)
   if row == 0 {
@@ -159,10 +161,10 @@ proof fn add_keeps_order(
 proof fn add_keeps_orders(before: Backlog, after: Backlog, row: Int, signal: Signal, value: u64) {
   require before.is_sound(), after.differs_in(before, row)
   require after.rows[row].has_added(before.rows[row], after.pool, before.pool, signal, value)
-  claim after.orders_all_but(signal)
+  claim after.orders_all(but: signal)
   claim if signal >= first_queued {
     after.pool.time(signal) < after.pool.max_stamp()
-      and after.orders(signal, late_row: if after.queue(0, signal).size() > 0 { row } else { 0 })
+      and after.orders(signal, late_row: if after.queue(0, signal).size() > 0 { row } else { none })
   }
 
   if signal >= first_queued and before.pool.used() == 0 {
@@ -175,17 +177,18 @@ proof fn add_keeps_orders(before: Backlog, after: Backlog, row: Int, signal: Sig
     }
 
     prove every other: Signal {
-      if other >= first_queued and other != signal { after.orders(other, late_row: 0) }
+      if other >= first_queued and other != signal { after.orders(other, late_row: none) }
     } by {
       empty_is_in_order(after, other)
     }
   } else {
-    orders_stay(before, after, signal)
+    orders_stay(before, after, but: signal)
   }
 
   if signal >= first_queued {
     spec nodes = after.queue(row, signal).nodes
-    prove before.orders(signal, late_row: 0) and before.pool.time(signal) < before.pool.max_stamp()
+    prove before.orders(signal, late_row: none)
+      and before.pool.time(signal) < before.pool.max_stamp()
 
     add_keeps_order(
       before,
@@ -233,7 +236,7 @@ pub proof fn stamps(before: Backlog, after: Backlog, row: Int, signal: Signal) {
   spec (time, now) = (before.pool.time(signal), after.pool.time(signal))
   spec process = before.queue(0, signal)
   stays_stored(before, after, row)
-  orders_stay(before, after, signal)
+  orders_stay(before, after, but: signal)
   clock_moves(process, before.queue(row, signal), time, now, true)
 
   // Each thread's sends still compare rightly with the process's, at the new time.
@@ -250,7 +253,7 @@ pub proof fn turns_back_clock(start: Backlog, after: Backlog, signal: Signal, ti
   require start.rows[0].has_turned_clock(after.pool, start.pool, signal, ticks)
   claim after.has_turned_back(start, signal, ticks, end: 0)
 
-  orders_stay(start, after, signal)
+  orders_stay(start, after, but: signal)
 }
 
 pub proof fn turns_back_row(
@@ -272,7 +275,7 @@ pub proof fn turns_back_row(
   claim after.has_turned_back(start, signal, ticks, end: row + 1)
 
   stays_stored(before, after, row)
-  orders_stay(before, after, signal)
+  orders_stay(before, after, but: signal)
   prove after.has_sends_of(start)
 }
 
@@ -319,7 +322,7 @@ pub proof fn stamps_tell_order(backlog: Backlog, row: Int, signal: Signal) {
     (process.stamps[0] < thread.stamps[0]) == (process.sends[0].number < thread.sends[0].number)
   }
 
-  prove backlog.orders(signal, late_row: 0)
+  prove backlog.orders(signal, late_row: none)
 }
 
 pub proof fn starts_sound(backlog: Backlog) {
