@@ -33,7 +33,7 @@ import ./core/backlogs { Backlog }
 import ./core/calls
 import ./core/frames
 import ./core/nodes
-import ./core/pending { Pending, Pool }
+import ./core/pending { Pending, Pool, process_row, row_of }
 import ./core/sets
 import ./core/stacks { Place, Stacks }
 import ./core/statuses { Status, Wait }

@@ -2,11 +2,11 @@
 
 part proofs/backlogs, proofs/stamps
 
-import ./pending { Pending, Pool }
+import ./pending { Pending, Pool, process_row, row_of }
 import ./queues { Queue, Send, are_in_order }
 import ./sets { Signal, SignalSet, first_queued }
 
-// Row 0 has the sends to the process as a whole, and row n + 1 has those to thread n.
+// `process_row` has the sends to the process as a whole, and `row_of(n)` has those to thread n.
 pub spec data Backlog { pool: Pool, rows: List<Pending> }
 
 // A signal's pending sends in one row, with the oldest first.
@@ -77,7 +77,7 @@ pub spec fn Backlog.has_passed_on(
   every row in 0..@row_count(before) {
     every signal: Signal {
       (now, was, own) = (@sends(row, signal), before.sends(row, signal), before.sends(from, signal))
-      if row == 0 and kept.has(signal) and was.is_empty() and not own.is_empty() {
+      if row == process_row and kept.has(signal) and was.is_empty() and not own.is_empty() {
         now.size == 1 and now[0].value == own[0].value
       } else {
         now == if row == from and gone.has(signal) { [] } else { was }

@@ -26,6 +26,11 @@ const no_signal = 0
 // A table that grows is copied in blocks of this many items.
 const block_size = 512
 
+// The process's Pending has the first row of the pool, and the threads' follow in order.
+pub const process_row = 0
+
+pub inline fn row_of(thread: Size) -> Int { thread + 1 }
+
 pub type Pool {
   nodes: Nodes,
 
