@@ -10,8 +10,8 @@ pub type Wait = without_mask | with_mask
 // A removed thread keeps its slot, with everything blocked and nothing pending.
 pub type Activity = running | waiting(Call, Wait) | removed
 
-// A thread's place in the wake list.
-pub type Link = unlisted | last | before(u32)
+// A thread's place in the wake list. `next` has the thread that's to be named after it.
+pub type Link = unlisted | last | next(u32)
 
 pub data Status {
   mask: SignalSet = SignalSet.all(),

@@ -10,8 +10,9 @@ pub type WakeList {
   first: u32? = none,
   last: u32 = 0,
 
-  // For each listed thread but the first, the one ahead of it. A Status has no room for this.
-  ahead: List<u32> = [],
+  // For each listed thread but the first, the one whose `next` it is. A Status has no room for
+  // this.
+  previous: List<u32> = [],
   pub readonly order: ProofOnly<List<u32>> = proof_only([]),
 }
 
@@ -28,12 +29,12 @@ pub fn WakeList.add_thread(edit self) {
     if (old self).is_linked_by(links) { @is_linked_by(links + [:unlisted]) }
   }
 
-  @ahead.push(0)
+  @previous.push(0)
 }
 
 pub fn WakeList.add(edit self, edit statuses: [Status], thread: u32) {
   claim has_only_new_links(statuses, old statuses)
-  claim statuses[thread].link is not :unlisted and has_woken(statuses, old statuses)
+  claim statuses[thread].link is not :unlisted and lists_all_due(statuses, old statuses)
   claim @continues(old self)
   claim if (old self).is_linked_by(links_of(old statuses)) {
     @is_linked_by(links_of(statuses))
@@ -45,8 +46,8 @@ pub fn WakeList.add(edit self, edit statuses: [Status], thread: u32) {
   if @first is none {
     @first = thread
   } else {
-    statuses[@last].link = :before(thread)
-    @ahead[thread] = @last
+    statuses[@last].link = :next(thread)
+    @previous[thread] = @last
   }
 
   @last = thread
@@ -73,7 +74,7 @@ pub fn WakeList.pop(edit self, edit statuses: [Status]) -> u32? {
 
   thread = try @first
   link = replace(edit statuses[thread].link, :unlisted)
-  @first = if link is :before(next) { next } else { none }
+  @first = if link is :next(next) { next } else { none }
   @order = proof_only(@order[min(1, @order.size)..])
   thread
 }
@@ -92,13 +93,13 @@ pub fn WakeList.remove(edit self, edit statuses: [Status], thread: u32) {
   link = replace(edit statuses[thread].link, :unlisted)
   if link is :unlisted { return }
   if @first == thread {
-    @first = if link is :before(next) { next } else { none }
+    @first = if link is :next(next) { next } else { none }
     return
   }
 
-  previous = @ahead[thread]
+  previous = @previous[thread]
   statuses[previous].link = link
-  if link is :before(next) { @ahead[next] = previous } else { @last = previous }
+  if link is :next(next) { @previous[next] = previous } else { @last = previous }
 }
 
 // The claims are written in terms of these definitions, which are never compiled.
@@ -109,15 +110,15 @@ pub spec fn links_of(statuses: [Status]) -> [Link] { statuses.map(status => stat
 pub spec fn WakeList.is_linked_by(self, links: [Link]) -> Bool {
   opaque
   @first == @order.first()
-    and @ahead.size == links.size
+    and @previous.size == links.size
     and (@order.is_empty() or @order[@order.size - 1] == @last)
     and (every thread in 0..links.size {
       links[thread] is :unlisted or any listed in @order { listed == thread }
     })
     and every j in 0..@order.size {
       @order[j] < links.size
-        and links[@order[j]] == (if j + 1 < @order.size { :before(@order[j + 1]) } else { :last })
-        and (j == 0 or @ahead[@order[j]] == @order[j - 1])
+        and links[@order[j]] == (if j + 1 < @order.size { :next(@order[j + 1]) } else { :last })
+        and (j == 0 or @previous[@order[j]] == @order[j - 1])
         and every i in 0..j { @order[i] != @order[j] }
     }
 }
@@ -163,8 +164,9 @@ spec fn is_idle(statuses: [Status], thread: Int) -> Bool {
   statuses.get(thread) is some(status) and status.ready().is_empty()
 }
 
-// Whether each thread is in the list if it was before, or has a signal to take that it hadn't.
-pub spec fn has_woken(statuses: [Status], before: [Status]) -> Bool {
+// Whether the list has every thread that's due a place: those that were in it before, and those
+// that now have a signal to take that they hadn't.
+pub spec fn lists_all_due(statuses: [Status], before: [Status]) -> Bool {
   every i in 0..statuses.size {
     was = before.get(i) else Status {}
     if statuses[i].link is :unlisted {
