@@ -64,23 +64,30 @@ pub spec fn Backlog.has_discarded(
   }
 }
 
-// Whether the signals `gone` have left a thread's row, and the process now has those of them that
-// are `kept`. Each keeps its value, unless the process had it already. All else is as it was.
-pub spec fn Backlog.has_passed_on(
-  self,
-  before: Backlog,
-  from: Int,
-  kept: SignalSet,
-  gone: SignalSet,
-) -> Bool {
+// Whether the signals `moved` have gone from a thread's row to the process's, and its others stay.
+pub spec fn Backlog.has_passed_on(self, before: Backlog, from: Int, moved: SignalSet) -> Bool {
   opaque
+  @has_received(before, from, moved) and every signal: Signal {
+    @sends(from, signal) == if moved.has(signal) { [] } else { before.sends(from, signal) }
+  }
+}
+
+// The same, but that its others have been discarded.
+pub spec fn Backlog.has_emptied(self, before: Backlog, from: Int, moved: SignalSet) -> Bool {
+  opaque
+  @has_received(before, from, moved) and every signal: Signal { @sends(from, signal).is_empty() }
+}
+
+// Whether the process now has those of the signals `moved` that were in the row `from`. Each keeps
+// its value, unless the process had it already. All else is as it was, outside that row.
+spec fn Backlog.has_received(self, before: Backlog, from: Int, moved: SignalSet) -> Bool {
   every row in 0..@row_count(before) {
     every signal: Signal {
       (now, was, own) = (@sends(row, signal), before.sends(row, signal), before.sends(from, signal))
-      if row == process_row and kept.has(signal) and was.is_empty() and not own.is_empty() {
+      if row == process_row and moved.has(signal) and was.is_empty() and not own.is_empty() {
         now.size == 1 and now[0].value == own[0].value
       } else {
-        now == if row == from and gone.has(signal) { [] } else { was }
+        row == from or now == was
       }
     }
   }
