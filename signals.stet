@@ -37,7 +37,7 @@ import ./core/pending { Pending, Pool, process_row, row_of }
 import ./core/sets
 import ./core/stacks { Place, Stacks }
 import ./core/statuses { Status, Wait }
-import ./core/wake_list { WakeList, lists_all_due, links_of }
+import ./core/wake_list { WakeList, is_listed_if_due, links_of, lists_all_due }
 
 pub type Signal = sets.Signal
 pub type SignalSet = sets.SignalSet
