@@ -185,3 +185,8 @@ pub spec fn has_only_new_links(statuses: [Status], before: [Status]) -> Bool {
     statuses[i] == Status { ..before[i], link: statuses[i].link }
   }
 }
+
+pub proof fn still_lists_all_due(start: [Status], before: [Status], after: [Status]) {
+  require lists_all_due(before, start), lists_all_due(after, before), after.size == before.size
+  claim lists_all_due(after, start)
+}
