@@ -3,6 +3,11 @@ The signal subsystem of a kernel, as a Stet package. It chooses the thread that 
 
 Add it with `stet add DIR kernel/signals`, where DIR is this folder. `stet prove deps` then proves its claims on your own machine, and `stet release` ships your kernel with it.
 
+<!--
+test/readme_examples.sh and slow/as_a_user.sh run the examples, and compare what they print with the outputs here. They find each block by the comment above it. The first script also gives them a main of its own, which calls deliver_signals and sigsuspend, and expects the words that they print.
+-->
+
+<!-- example: first -->
 ```stet
 import kernel/signals { Call, Handler, Process, Registers, Stack, ThreadId }
 
@@ -15,7 +20,11 @@ fn main() {
   // The thread waits in a call that it made at 0x1000, and a signal comes.
   process.begin_call(thread, Call { address: 0x1000 })
   _ = process.send(10)
+  deliver_signals(edit process, thread)
+}
 
+// Runs the handlers of each thread that's named, and then says what became of a thread's call.
+fn deliver_signals(edit process: Process, thread: ThreadId) {
   while process.next_to_wake() is some(id) {
     // The thread chooses its own sp, so a failure mustn't end the kernel.
     run_handlers(edit process, id) catch e {
@@ -59,7 +68,14 @@ fn run_handlers(edit process: Process, id: ThreadId) {
   }
 }
 ```
-This prints `run from 2000` and `the call returns -4`. demo/main.stet is a toy kernel with two threads, nested handlers and queued values. Build it with `stet build demo/main.stet -o tmp/demo`, and run `tmp/demo`.
+It prints:
+
+<!-- output: first -->
+```text
+run from 2000
+the call returns -4
+```
+demo/main.stet is a toy kernel with two threads, nested handlers and queued values. Build it with `stet build demo/main.stet -o tmp/demo`, and run `tmp/demo`.
 
 ## The calls
 | Method of `Process` | What it does |
@@ -109,6 +125,7 @@ Report a bad address or a stack overflow with `report_fault`, and not with a sen
 
 An overflow's handler needs another stack to run on:
 
+<!-- example: overflow -->
 ```stet
 import kernel/signals { Handler, Process, Registers, Stack }
 
@@ -135,7 +152,12 @@ fn main() {
   }
 }
 ```
-This prints `handle a fault at 6fe8, with sp 5140`.
+It prints:
+
+<!-- output: overflow -->
+```text
+handle a fault at 6fe8, with sp 5140
+```
 
 A handler asks for the alternate stack by that argument of `set_action`, which is false by default. It isn't part of the `Handler`, so **to save an action and put it back, save `wants_alternate_stack(signal)` too.**
 
@@ -156,59 +178,37 @@ If you later move or resize either stack, keeping them apart is your job.
 ## A wait with a mask of its own
 For `sigsuspend`, pass the mask to `begin_call`, with the policy `:always_fail`, and never finish the call. Let the thread sleep until `next_to_wake` names it, which may be at once, and then step it. If `call(id)` then shows that it's still waiting, it can go back to sleep, and is named again if it has another signal to take. Otherwise a handler has ended the wait, so go on stepping while it `has_pending`, and return from every handler that you enter.
 
-```stet
-import kernel/signals { Call, Handler, Process, Registers, SignalSet, Stack, ThreadId }
+To try it, put these two functions in place of the first example's `main`:
 
+<!-- example: sigsuspend -->
+```stet
 fn main() {
   var process = Process(queue_capacity: 64)
   process.set_action(10, :handle(Handler { entry: 0x2000, return_address: 0x3000 }))
   stack = Stack { base: 0x7000, bytes: List.filled(512, u8(0)) }
-  thread = process.add_thread(Registers { pc: 0x1004, sp: 0x7200 }, stack, SignalSet.of([10]))
+  thread = process.add_thread(Registers { pc: 0x1004, sp: 0x7200 }, stack)
 
-  // The signal comes while the thread works with it blocked. Then the thread calls sigsuspend.
+  // The signal comes while the thread works with it blocked. Then the thread waits for it.
+  process.set_mask(thread, signals.SignalSet.of([10]))
   _ = process.send(10)
-  process.begin_call(thread, Call { address: 0x1000, policy: :always_fail }, mask: SignalSet {})
-
-  while process.next_to_wake() is some(id) {
-    run_handlers(edit process, id) catch e {
-      Console.print("the process ends, as {e}")
-      return
-    }
-  }
-
-  if process.call(thread) is none {
-    returned = Int.wrap(process.registers(thread).general[0])
-    Console.print("sigsuspend returns {returned}, with 10 blocked: {process.mask(thread).has(10)}")
-  } else {
-    Console.print("sigsuspend still waits")
-  }
+  sigsuspend(edit process, thread, signals.SignalSet {})
+  Console.print("10 is blocked again: {process.mask(thread).has(10)}")
 }
 
-// The first handler ends the wait, and others may nest in it. Each has to return.
-fn run_handlers(edit process: Process, id: ThreadId) {
-  var depth = 0
-  loop {
-    while process.has_pending(id) {
-      step = process.step(id) catch e {
-        // The signal stays pending, and a handler's return may make room for it.
-        if depth > 0 { break }
-        fail e
-      }
-
-      match step {
-        :entered_handler(_, _) => depth += 1
-        :default_action(taken) => Console.print("act on {taken.signal}")
-        :discarded(_) | :idle => {}
-      }
-    }
-
-    if depth == 0 { return }
-    process.return_from_handler(id)
-    depth -= 1
-  }
+fn sigsuspend(edit process: Process, thread: ThreadId, mask: signals.SignalSet) {
+  process.begin_call(thread, Call { address: 0x1000, policy: :always_fail }, mask)
+  deliver_signals(edit process, thread)
 }
 ```
-This prints `sigsuspend returns -4, with 10 blocked: true`. For `pselect`, do the same, but call `finish_call` when a descriptor is ready or the time is up. A mask works with any policy. **An empty mask lets everything in,** while giving none leaves the thread's own in force.
+It prints:
+
+<!-- output: sigsuspend -->
+```text
+run from 2000
+the call returns -4
+10 is blocked again: true
+```
+For `pselect`, do the same, but call `finish_call` when a descriptor is ready or the time is up. A mask works with any policy. **An empty mask lets everything in,** while giving none leaves the thread's own in force.
 
 The wait's mask replaces the thread's for as long as the call waits, even after a step that enters no handler or a fatal fault. `set_mask` then changes only the wait's. The thread's own comes back in one of two ways:
 - `finish_call` puts it back. That may let in a signal that the wait held, or pass one of the process's to another thread, so **ask `next_to_wake` and `has_pending` after finishing such a call.**

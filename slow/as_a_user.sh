@@ -6,6 +6,9 @@
 set -eu
 
 package=$(cd "$(dirname "$0")/.." && pwd)
+readme=$package/README.md
+. "$package/test/readme_functions.sh"
+
 folder=$(mktemp -d)
 trap 'rm -rf "$folder"' EXIT
 
@@ -29,7 +32,7 @@ start_over() {
   cd user/kernel
 }
 
-# Releases the program, and compares what it prints with the arguments, which are a line each.
+# Releases the program, and compares what it prints with the arguments, a line or more each.
 release_prints() {
   run stet release
   run out/main
@@ -37,14 +40,6 @@ release_prints() {
     echo "FAILED: the released program printed something else"
     exit 1
   }
-}
-
-# Prints the README's Nth example.
-readme_example() {
-  awk -v wanted="$1" '
-    /^```/ { is_wanted = ($0 == "```stet" && ++count == wanted); next }
-    is_wanted
-  ' "$package/README.md"
 }
 
 # A call that's added to the package has to be added to every_call.stet.
@@ -66,20 +61,12 @@ cp -Rp "$folder/user" "$folder/just_added"
 
 run stet prove deps
 
-echo "README.md's first example:"
-start_over
-readme_example 1 > src/main.stet
-release_prints 'run from 2000' 'the call returns -4'
-
-echo "README.md's example of an overflow:"
-start_over
-readme_example 2 > src/main.stet
-release_prints 'handle a fault at 6fe8, with sp 5140'
-
-echo "README.md's example of sigsuspend:"
-start_over
-readme_example 3 > src/main.stet
-release_prints 'sigsuspend returns -4, with 10 blocked: true'
+for name in $examples; do
+  echo "README.md's example called $name:"
+  start_over
+  example "$name" > src/main.stet
+  release_prints "$(example_output "$name")"
+done
 
 echo "A program that makes every call:"
 start_over
